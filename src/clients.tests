@@ -1,0 +1,31 @@
+// What the scenes share: a client for each team, and the requests that they often send.
+import json
+import server/scenarios { Reply, TestClient, as_user }
+
+pub const token_settings: List<Text> = [
+  "ENGINEER_TOKENS=eve:token-of-eve-for-tests",
+  "ANALYST_TOKENS=ana:token-of-ana-for-tests",
+  "SUPPORT_TOKENS=sam:token-of-sam-for-tests",
+]
+
+pub fn client(name: Str) -> TestClient {
+  as_user(name).with_header("authorization", "Bearer token-of-{name}-for-tests")
+}
+
+pub fn engineer() -> TestClient { client("eve") }
+pub fn analyst() -> TestClient { client("ana") }
+pub fn support() -> TestClient { client("sam") }
+
+// Turns "mpeg2/hls h264/dash" into the body that lists those combinations.
+pub fn plays_body(plays: Str) -> Text {
+  combinations = plays.words().map(word => {
+    (format, delivery) = word.cut('/')
+    json.object().put("format", format).put("delivery", delivery else "").finish()
+  })
+
+  "\{\"plays\":[{combinations.join(",")}]}"
+}
+
+pub fn put_model(model: Str, plays: Str) -> Reply {
+  engineer().put("/models/{model}", plays_body(plays))
+}

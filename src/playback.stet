@@ -1,0 +1,20 @@
+// What a television can play.
+import json { Json }
+
+// The name of a model, a format or a delivery method. Capitals are refused, so that a retirement of
+// "h264" can't overlook a model that lists "H264".
+pub type Name = Text
+  where is_name(it),
+    "must be 1 to 64 lower-case letters, digits, dots, dashes or underscores, starting with a letter or digit"
+
+fn is_name(text: Str) -> Bool {
+  1 <= text.size <= 64
+    and text[0] is 'a'..='z' | '0'..='9'
+    and text.bytes.all(byte => byte is 'a'..='z' | '0'..='9' | '.' | '-' | '_')
+}
+
+expect ["h264", "acme-tv_2.0", "4", "a".repeat(64)].all(text => is_name(text))
+expect not ["", "H264", "a b", "a/b", "..", "é", "a".repeat(65)].any(text => is_name(text))
+
+// One way to play a video: a format, sent by a delivery method.
+pub data Combination is Json { format: Name, delivery: Name }

@@ -1,0 +1,26 @@
+// Each test breaks a rule in `State.rules` on purpose. The routes never do, so nothing else would
+// notice if a rule were weakened or removed.
+
+// Returns whether the rules let this team make this edit.
+fn is_allowed(team: Team, before: State, make_edit: fn(edit State)) -> Bool {
+  var after = copy before, tx = saved_state.fake_tx("someone", Moment.epoch(), team.role)
+  make_edit(edit after)
+  saved_state.run_rules(before, after, edit tx)
+  tx.broken_rule is none
+}
+
+fn add_models(edit state: State, count: Int) {
+  for i in 0..count {
+    state.models.put("tv{i}", Model { plays: [Combination { format: "mpeg2", delivery: "hls" }] })
+  }
+}
+
+test "only engineers change models" {
+  team = each(Team.all)
+  expect is_allowed(team, State {}, state => add_models(edit state, 1)) == (team is :engineers)
+}
+
+test "there are at most 5,000 models" {
+  expect is_allowed(:engineers, State {}, state => add_models(edit state, 5_000))
+  expect not is_allowed(:engineers, State {}, state => add_models(edit state, 5_001))
+}
