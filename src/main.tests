@@ -1,6 +1,6 @@
 // These tests run the real server on a simulated network, disk and clock.
 import server/scenarios { anonymous, kill, start }
-import ./clients { analyst, client, plays_body, put_model, support, token_settings }
+import ./clients { analyst, client, engineer, plays_body, put_model, support, token_settings }
 
 with scenarios
 
@@ -31,5 +31,27 @@ test "only engineers list models" {
     expect client("mallory").put("/models/oak", body).status() == 401
     expect analyst().put("/models/oak", body).status() == 403
     expect support().put("/models/oak", body).status() == 403
+  })
+}
+
+test "any team can read the models, a page at a time" {
+  with_server(() => {
+    for model in ["oak", "ash", "elm"] { _ = put_model(model, "h264/hls") }
+    expect support().get("/models/oak").body
+      == `{"model":"oak","plays":[{"format":"h264","delivery":"hls"}]}`
+    first = analyst().get("/models?limit=2")
+    expect first.text_at("models.0.model") == "ash" and first.text_at("models.1.model") == "elm"
+    second = analyst().get("/models?limit=2&from={first.text_at("next")}")
+    expect second.text_at("models.0.model") == "oak" and second.json_at("next") == "null"
+    expect anonymous().get("/models").status() == 401
+  })
+}
+
+test "a model that was listed by mistake can be removed" {
+  with_server(() => {
+    _ = put_model("oak", "h264/hls")
+    expect engineer().delete("/models/oak").status() == 204
+    expect engineer().get("/models/oak").status() == 404
+    expect engineer().delete("/models/oak").status() == 404
   })
 }

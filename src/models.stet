@@ -1,20 +1,55 @@
 // The routes by which engineers list what each device model can play.
+import error
 import json { Json }
-import server/http { Request, Response }
+import server/http { Request, Response, SignedIn }
 import server/verbs { Verbs }
 import ./access { Engineer }
+import ./paging { PageQuery }
 import ./playback { Name }
 import ./state { database, Model, Plays }
 
-pub fn add_routes(edit router: http.Router<Text>) { router.write("PUT /models/:model", put) }
+pub fn add_routes(edit router: http.Router<Text>) {
+  router.read("GET /models", list)
+  router.read("GET /models/:model", show)
+  router.write("PUT /models/:model", put)
+  router.write("DELETE /models/:model", remove)
+}
 
 data ModelBody is Json { plays: Plays }
 data ModelView is Json { model: Name, plays: Plays }
+
+data ModelsPage { models: List<ModelView>, next: Text? }
+ModelsPage is Json { writes_null = true }
+
+fn list(_: SignedIn<Text>, request: Request, query: PageQuery) -> ModelsPage {
+  database.read(request, state => {
+    page = state.models.all().page(query.from, query.limit, (model, row) => {
+      some(ModelView { model, plays: row.plays })
+    })
+
+    ModelsPage { models: page.items, next: page.next }
+  })
+}
+
+fn show(_: SignedIn<Text>, request: Request, model: Name) -> ModelView {
+  database.read(request, state => ModelView {
+    model,
+    plays: error.found(state.models.get(model)).plays,
+  })
+}
 
 fn put(engineer: Engineer, request: Request, model: Name, body: ModelBody) -> Response {
   database.write(request, engineer.caller, (state, _) => {
     status: u16 = if state.models.has(model) { 200 } else { 201 }
     state.models.put(model, Model { plays: body.plays })
     http.json_of(status, ModelView { model, plays: body.plays })
+  })
+}
+
+fn remove(engineer: Engineer, request: Request, model: Name) -> Response {
+  database.write(request, engineer.caller, (state, _) => {
+    if not state.models.has(model) { fail error.not_found() }
+    state.models.remove(model)
+    http.empty(204)
   })
 }
