@@ -18,3 +18,29 @@ expect not ["", "H264", "a b", "a/b", "..", "é", "a".repeat(65)].any(text => is
 
 // One way to play a video: a format, sent by a delivery method.
 pub data Combination is Json { format: Name, delivery: Name }
+
+pub type Kind = format | delivery
+
+// What one retirement switches off: a format, or a delivery method.
+pub data Target is Json { kind: Kind, name: Name }
+
+pub fn Target.takes(self, combination: Combination) -> Bool {
+  match @kind {
+    :format => combination.format == @name
+    :delivery => combination.delivery == @name
+  }
+}
+
+// What several retirements switch off between them.
+pub data Targets { formats: Set<Text> = Set(), deliveries: Set<Text> = Set() }
+
+pub fn Targets.add(edit self, target: Target) {
+  match target.kind {
+    :format => @formats.add(target.name)
+    :delivery => @deliveries.add(target.name)
+  }
+}
+
+pub fn Targets.takes(self, combination: Combination) -> Bool {
+  @formats.has(combination.format) or @deliveries.has(combination.delivery)
+}
