@@ -29,3 +29,8 @@ pub fn plays_body(plays: Str) -> Text {
 pub fn put_model(model: Str, plays: Str) -> Reply {
   engineer().put("/models/{model}", plays_body(plays))
 }
+
+// `target` is as in "format/mpeg2".
+pub fn plan_retirement(target: Str, wanted_on: Str) -> Reply {
+  engineer().put("/retirements/{target}", json.object().put("wanted_on", wanted_on).finish())
+}

@@ -9,10 +9,12 @@ import server/http
 import server/saved_state
 import ./access
 import ./models
+import ./retirements
 import ./state { database }
 
 fn add_routes(edit router: http.Router<Text>) {
   models.add_routes(edit router)
+  retirements.add_routes(edit router)
   router.health("/healthz", () => true)
 }
 

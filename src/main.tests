@@ -1,6 +1,8 @@
 // These tests run the real server on a simulated network, disk and clock.
 import server/scenarios { anonymous, kill, start }
-import ./clients { analyst, client, engineer, plays_body, put_model, support, token_settings }
+import ./clients {
+  analyst, client, engineer, plan_retirement, plays_body, put_model, support, token_settings,
+}
 
 with scenarios
 
@@ -53,5 +55,38 @@ test "a model that was listed by mistake can be removed" {
     expect engineer().delete("/models/oak").status() == 204
     expect engineer().get("/models/oak").status() == 404
     expect engineer().delete("/models/oak").status() == 404
+  })
+}
+
+test "retirements are listed by wanted date, and can be moved and withdrawn" {
+  with_server(() => {
+    _ = put_model("oak", "mpeg2/hls vc1/smooth")
+    expect plan_retirement("format/mpeg2", "2027-06-01").status() == 201
+    expect plan_retirement("format/vc1", "2027-05-01").status() == 201
+    expect plan_retirement("delivery/smooth", "2027-06-01").status() == 201
+    expect retirement_names() == "vc1 smooth mpeg2"
+
+    expect plan_retirement("format/vc1", "2027-07-01").status() == 200
+    expect engineer().delete("/retirements/delivery/smooth").status() == 204
+    expect engineer().delete("/retirements/delivery/smooth").status() == 404
+    expect retirement_names() == "mpeg2 vc1"
+  })
+}
+
+fn retirement_names() -> Text {
+  listed = support().get("/retirements")
+  List
+    .filled_by(listed.int_at("retirements.size"), i => listed.text_at("retirements.{i}.name"))
+    .join(" ")
+}
+
+test "a retirement needs a date, and something that a model plays" {
+  with_server(() => {
+    _ = put_model("oak", "h264/hls")
+    expect plan_retirement("format/h246", "2027-06-01").text_at("error") == "not_played"
+    expect plan_retirement("delivery/h264", "2027-06-01").text_at("error") == "not_played"
+    expect plan_retirement("codec/h264", "2027-06-01").status() == 404
+    expect plan_retirement("format/h264", "2027-02-30").status() == 400
+    expect plan_retirement("format/h264", "9999-12-31").status() == 400
   })
 }

@@ -1,4 +1,5 @@
-// A short way for tests to write combinations and targets.
+// A short way for tests to write combinations, targets and dates.
+import time
 import ./playback { Combination, Kind, Name, Target }
 
 fn name(text: Str?) -> Name { Name.of(text else "") else panic("that isn't a name") }
@@ -16,3 +17,5 @@ pub fn target(text: Str) -> Target {
   (kind, rest) = text.cut('/')
   Target { kind: Kind.from_name(kind) else panic("that isn't a kind"), name: name(rest) }
 }
+
+pub fn date(text: Str) -> time.Date { time.Date.read(text) else panic("that isn't a date") }

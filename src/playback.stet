@@ -20,6 +20,7 @@ expect not ["", "H264", "a b", "a/b", "..", "é", "a".repeat(65)].any(text => is
 pub data Combination is Json { format: Name, delivery: Name }
 
 pub type Kind = format | delivery
+pub Kind is Json
 
 // What one retirement switches off: a format, or a delivery method.
 pub data Target is Json { kind: Kind, name: Name }

@@ -1,5 +1,6 @@
 // Each test breaks a rule in `State.rules` on purpose. The routes never do, so nothing else would
 // notice if a rule were weakened or removed.
+import ./notation { date }
 
 // Returns whether the rules let this team make this edit.
 fn is_allowed(team: Team, before: State, make_edit: fn(edit State)) -> Bool {
@@ -15,12 +16,24 @@ fn add_models(edit state: State, count: Int) {
   }
 }
 
-test "only engineers change models" {
+fn add_retirements(edit state: State, count: Int) {
+  for i in 0..count {
+    state.retirements.put(("format", "f{i}"), Retirement { wanted_on: date("2027-06-01") })
+  }
+}
+
+test "only engineers change models and retirements" {
   team = each(Team.all)
   expect is_allowed(team, State {}, state => add_models(edit state, 1)) == (team is :engineers)
+  expect is_allowed(team, State {}, state => add_retirements(edit state, 1)) == (team is :engineers)
 }
 
 test "there are at most 5,000 models" {
   expect is_allowed(:engineers, State {}, state => add_models(edit state, 5_000))
   expect not is_allowed(:engineers, State {}, state => add_models(edit state, 5_001))
+}
+
+test "there are at most 200 retirements" {
+  expect is_allowed(:engineers, State {}, state => add_retirements(edit state, 200))
+  expect not is_allowed(:engineers, State {}, state => add_retirements(edit state, 201))
 }

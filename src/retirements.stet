@@ -1,0 +1,73 @@
+// The routes by which engineers plan retirements. A retirement is named by what it retires, as in
+// /retirements/format/mpeg2 or /retirements/delivery/smooth.
+import error
+import json { Json }
+import time
+import server/http { Request, Response, SignedIn }
+import server/verbs { Verbs }
+import ./access { Engineer }
+import ./calendar { GivenDate }
+import ./playback { Kind, Name, Target }
+import ./state { database, key_of, Retirement, State }
+
+pub fn add_routes(edit router: http.Router<Text>) {
+  router.read("GET /retirements", list)
+  router.write("PUT /retirements/:kind/:name", put)
+  router.write("DELETE /retirements/:kind/:name", withdraw)
+}
+
+data RetirementView is Json { kind: Kind, name: Name, wanted_on: time.Date }
+data RetirementList is Json { retirements: List<RetirementView> }
+
+fn view(target: Target, retirement: Retirement) -> RetirementView {
+  RetirementView { kind: target.kind, name: target.name, wanted_on: retirement.wanted_on }
+}
+
+fn list(_: SignedIn<Text>, request: Request) -> RetirementList {
+  database.read(request, state => {
+    RetirementList {
+      retirements: state.retirements_in_order().map(((target, row)) => view(target, row)),
+    }
+  })
+}
+
+data RetirementBody is Json { wanted_on: GivenDate }
+
+fn put(
+  engineer: Engineer,
+  request: Request,
+  kind: Kind,
+  name: Name,
+  body: RetirementBody,
+) -> Response {
+  target = Target { kind, name }
+  database.write(request, engineer.caller, (state, _) => {
+    is_new = not state.retirements.has(key_of(target))
+
+    // A misspelled name would strand nobody, and so be cleared at once.
+    if is_new and not is_played(state, target) {
+      fail error.conflict("no model plays that {kind}", code: "not_played")
+    }
+
+    retirement = Retirement { wanted_on: body.wanted_on }
+    state.retirements.put(key_of(target), retirement)
+    http.json_of(if is_new { 201 } else { 200 }, view(target, retirement))
+  })
+}
+
+fn is_played(state: State, target: Target) -> Bool {
+  for row in state.models.all() {
+    if row.value().plays.any(combination => target.takes(combination)) { return true }
+  }
+
+  false
+}
+
+fn withdraw(engineer: Engineer, request: Request, kind: Kind, name: Name) -> Response {
+  key = key_of(Target { kind, name })
+  database.write(request, engineer.caller, (state, _) => {
+    if not state.retirements.has(key) { fail error.not_found() }
+    state.retirements.remove(key)
+    http.empty(204)
+  })
+}
