@@ -58,3 +58,13 @@ pub Engineer is verbs.Caller<Text> {
     Engineer { caller: by }
   }
 }
+
+pub check Analyst { pub readonly caller: SignedIn<Text> }
+
+pub Analyst is verbs.Caller<Text> {
+  checks = ["analysts"]
+  fn admit(take by: SignedIn<Text>, _given: (), edit _tx: verbs.NoDatabase) -> Analyst {
+    check_team(by, :analysts)
+    Analyst { caller: by }
+  }
+}

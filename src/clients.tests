@@ -34,3 +34,10 @@ pub fn put_model(model: Str, plays: Str) -> Reply {
 pub fn plan_retirement(target: Str, wanted_on: Str) -> Reply {
   engineer().put("/retirements/{target}", json.object().put("wanted_on", wanted_on).finish())
 }
+
+pub fn post_counts(week: Str, counts: [(Str, Int)]) -> Reply {
+  items = counts.map(
+    ((model, viewers)) => json.object().put("model", model).put("viewers", viewers).finish()
+  )
+  analyst().post("/counts", "\{\"week\":\"{week}\",\"counts\":[{items.join(",")}]}")
+}

@@ -8,6 +8,7 @@ import server/config
 import server/http
 import server/saved_state
 import ./access
+import ./counts
 import ./models
 import ./retirements
 import ./state { database }
@@ -15,6 +16,7 @@ import ./state { database }
 fn add_routes(edit router: http.Router<Text>) {
   models.add_routes(edit router)
   retirements.add_routes(edit router)
+  counts.add_routes(edit router)
   router.health("/healthz", () => true)
 }
 

@@ -1,7 +1,9 @@
-// These tests run the real server on a simulated network, disk and clock.
-import server/scenarios { anonymous, kill, start }
+// These tests run the real server on a simulated network, disk and clock. Each starts on Monday
+// 2027-03-01, just after 09:00.
+import server/scenarios { anonymous, day, kill, start, wait }
 import ./clients {
-  analyst, client, engineer, plan_retirement, plays_body, put_model, support, token_settings,
+  analyst, client, engineer, plan_retirement, plays_body, post_counts, put_model, support,
+  token_settings,
 }
 
 with scenarios
@@ -88,5 +90,45 @@ test "a retirement needs a date, and something that a model plays" {
     expect plan_retirement("codec/h264", "2027-06-01").status() == 404
     expect plan_retirement("format/h264", "2027-02-30").status() == 400
     expect plan_retirement("format/h264", "9999-12-31").status() == 400
+  })
+}
+
+test "counts are listed latest first, and can be corrected or taken back" {
+  with_server(() => {
+    _ = put_model("oak", "h264/hls")
+    for week in ["2027-02-08", "2027-02-15", "2027-02-22"] {
+      expect post_counts(week, [("oak", 7)]).status() == 200
+    }
+
+    expect post_counts("2027-02-22", [("oak", 0)]).status() == 200
+    expect analyst().delete("/models/oak/counts/2027-02-15").status() == 204
+    expect analyst().delete("/models/oak/counts/2027-02-15").status() == 404
+    expect support().get("/models/oak/counts").json_at("counts")
+      == `[{"week":"2027-02-22","viewers":0},{"week":"2027-02-08","viewers":7}]`
+    expect engineer().delete("/models/oak").status() == 409
+  })
+}
+
+test "one bad count refuses the whole batch" {
+  with_server(() => {
+    _ = put_model("oak", "h264/hls")
+    expect post_counts("2027-02-22", [("oak", 1), ("ash", 1)]).text_at("field") == "counts[1].model"
+    expect post_counts("2027-02-22", [("oak", 900), ("oak", 1)]).text_at("field")
+      == "counts[1].model"
+    expect post_counts("2027-02-22", [("oak", -1)]).text_at("field") == "counts[0].viewers"
+    expect post_counts("2027-02-23", [("oak", 1)]).text_at("field") == "week"
+    expect analyst().post("/counts", `{"week":"2027-02-22","counts":[{"model":"oak"}]}`).status()
+      == 400
+    expect analyst().get("/models/oak/counts").int_at("counts.size") == 0
+  })
+}
+
+test "a week is counted only once it's over" {
+  with_server(() => {
+    _ = put_model("oak", "h264/hls")
+    wait(6 * day + 14h)  // to Sunday night
+    expect post_counts("2027-03-01", [("oak", 1)]).text_at("error") == "week_not_over"
+    wait(1h)
+    expect post_counts("2027-03-01", [("oak", 1)]).status() == 200
   })
 }

@@ -1,20 +1,24 @@
 // The stored data, and the rules that it follows. Rows are kept in memory, and each change is
 // synced to a log on disk before its response is sent.
+import time
 import server/saved_state { Tx }
 import server/store
 import ./access { Team }
-import ./calendar { GivenDate }
+import ./calendar { GivenDate, Week, week_of }
 import ./playback { Combination, Kind, Name, Target }
 
 pub type Plays = List<Combination> where 1 <= it.size <= 64, "must list 1 to 64 combinations"
 
 pub data Model { plays: Plays }
 
+pub type Viewers = Int where it >= 0
+
 pub data Retirement { wanted_on: GivenDate }
 
 pub type State {
   pub models: store.Table<Name, Model> = store.Table(),
   pub retirements: store.Table<(Text, Name), Retirement> = store.Table(),  // by `key_of` its target
+  pub counts: store.Table<(Name, Week), Viewers> = store.Table(),
 }
 
 pub State is store.Tables
@@ -37,13 +41,36 @@ pub State is saved_state.Stored {
   // This runs after every change, whichever route made it. If a rule is broken, nothing is saved.
   fn rules(before: State, after: State, edit tx: Tx) {
     // A new table won't compile until it's listed here.
-    State { models, retirements } = after
+    State { models, retirements, counts } = after
 
     by_engineer = tx.role == Team.engineers.role
     tx.guard_rule(
       "only engineers change models and retirements",
       models.all_changes(before.models, (_, _, _) => by_engineer)
         and retirements.all_changes(before.retirements, (_, _, _) => by_engineer),
+    )
+
+    tx.guard_rule(
+      "only analysts change counts",
+      counts.all_changes(before.counts, (_, _, _) => tx.role == Team.analysts.role),
+    )
+
+    this_week = week_of(time.date(tx.now))
+    tx.guard_rule(
+      "a count is for a listed model and a week that is over",
+      counts.all_changes(before.counts, ((model, week), _, viewers) => {
+        viewers is none or (models.has(model) and week < this_week)
+      }),
+    )
+
+    // Removing a model would clear the retirements that strand it, so it's only for a mistake.
+    tx.guard_rule(
+      "a model with records isn't removed",
+      models.all_changes(
+        before.models,
+        (model, _, row) => row is not none or counts.count_under(model) == 0,
+      ),
+      message: "That model has viewer counts.",
     )
 
     tx.guard_rule(

@@ -2,9 +2,11 @@
 // notice if a rule were weakened or removed.
 import ./notation { date }
 
+const today = date("2027-03-01")
+
 // Returns whether the rules let this team make this edit.
 fn is_allowed(team: Team, before: State, make_edit: fn(edit State)) -> Bool {
-  var after = copy before, tx = saved_state.fake_tx("someone", Moment.epoch(), team.role)
+  var after = copy before, tx = saved_state.fake_tx("someone", today.start_of_day(), team.role)
   make_edit(edit after)
   saved_state.run_rules(before, after, edit tx)
   tx.broken_rule is none
@@ -36,4 +38,41 @@ test "there are at most 5,000 models" {
 test "there are at most 200 retirements" {
   expect is_allowed(:engineers, State {}, state => add_retirements(edit state, 200))
   expect not is_allowed(:engineers, State {}, state => add_retirements(edit state, 201))
+}
+
+// Returns a State that has the model tv0.
+fn with_model() -> State {
+  var state = State {}
+  add_models(edit state, 1)
+  state
+}
+
+fn add_count(edit state: State, model: Name, monday: Str) {
+  state.counts.put((model, week_of(date(monday))), 5)
+}
+
+test "only analysts change counts" {
+  team = each(Team.all)
+  expect is_allowed(team, with_model(), state => add_count(edit state, "tv0", "2027-02-22"))
+    == (team is :analysts)
+}
+
+test "a count is for a listed model and a week that is over" {
+  expect not is_allowed(
+    :analysts,
+    with_model(),
+    state => add_count(edit state, "tv1", "2027-02-22"),
+  )
+  expect not is_allowed(
+    :analysts,
+    with_model(),
+    state => add_count(edit state, "tv0", "2027-03-01"),
+  )
+}
+
+test "a model with records isn't removed" {
+  var counted = with_model()
+  expect is_allowed(:engineers, counted, state => state.models.remove("tv0"))
+  add_count(edit counted, "tv0", "2027-02-22")
+  expect not is_allowed(:engineers, counted, state => state.models.remove("tv0"))
 }
