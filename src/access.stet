@@ -68,3 +68,13 @@ pub Analyst is verbs.Caller<Text> {
     Analyst { caller: by }
   }
 }
+
+pub check Support { pub readonly caller: SignedIn<Text> }
+
+pub Support is verbs.Caller<Text> {
+  checks = ["support"]
+  fn admit(take by: SignedIn<Text>, _given: (), edit _tx: verbs.NoDatabase) -> Support {
+    check_team(by, :support)
+    Support { caller: by }
+  }
+}

@@ -41,3 +41,7 @@ pub fn post_counts(week: Str, counts: [(Str, Int)]) -> Reply {
   )
   analyst().post("/counts", "\{\"week\":\"{week}\",\"counts\":[{items.join(",")}]}")
 }
+
+pub fn warn(sent_on: Str, models: List<Text>) -> Reply {
+  support().post("/warnings", json.object().put("sent_on", sent_on).put("models", models).finish())
+}

@@ -12,11 +12,13 @@ import ./counts
 import ./models
 import ./retirements
 import ./state { database }
+import ./warnings
 
 fn add_routes(edit router: http.Router<Text>) {
   models.add_routes(edit router)
   retirements.add_routes(edit router)
   counts.add_routes(edit router)
+  warnings.add_routes(edit router)
   router.health("/healthz", () => true)
 }
 

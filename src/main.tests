@@ -3,7 +3,7 @@
 import server/scenarios { anonymous, day, kill, start, wait }
 import ./clients {
   analyst, client, engineer, plan_retirement, plays_body, post_counts, put_model, support,
-  token_settings,
+  token_settings, warn,
 }
 
 with scenarios
@@ -130,5 +130,61 @@ test "a week is counted only once it's over" {
     expect post_counts("2027-03-01", [("oak", 1)]).text_at("error") == "week_not_over"
     wait(1h)
     expect post_counts("2027-03-01", [("oak", 1)]).status() == 200
+  })
+}
+
+fn warnings_of(model: Str) -> Text {
+  support().get("/models/{model}/warnings").json_at("warnings")
+}
+
+test "warnings are listed by date, once each, and can be taken back" {
+  with_server(() => {
+    _ = put_model("oak", "mpeg2/hls")
+    _ = plan_retirement("format/mpeg2", "2027-06-01")
+    for sent_on in ["2027-03-01", "2027-01-05", "2027-02-01", "2027-03-01"] {
+      expect warn(sent_on, ["oak"]).status() == 200
+    }
+
+    expect support().delete("/models/oak/warnings/2027-02-01").status() == 204
+    expect support().delete("/models/oak/warnings/2027-02-01").status() == 404
+    expect warnings_of("oak")
+      == `[{"sent_on":"2027-01-05","has_lapsed":false},{"sent_on":"2027-03-01","has_lapsed":false}]`
+  })
+}
+
+test "a warning has to have gone out, to models that the plan strands" {
+  with_server(() => {
+    _ = put_model("oak", "mpeg2/hls")
+    _ = put_model("elm", "mpeg2/hls h264/hls")
+    _ = plan_retirement("format/mpeg2", "2027-06-01")
+    expect warn("2027-03-02", ["oak"]).text_at("field") == "sent_on"
+    expect warn("2027-03-01", ["oak", "ash"]).text_at("field") == "models[1]"
+    expect warn("2027-03-01", ["oak", "oak"]).text_at("field") == "models[1]"
+    expect warn("2027-03-01", ["oak", "elm"]).text_at("error") == "not_stranded"
+    expect warnings_of("oak") == "[]"
+  })
+}
+
+test "a warning lapses when its model is spared, and stays lapsed" {
+  with_server(() => {
+    _ = put_model("oak", "mpeg2/hls")
+    _ = put_model("elm", "vc1/smooth")
+    for target in ["format/mpeg2", "format/vc1"] { _ = plan_retirement(target, "2027-06-01") }
+    _ = warn("2027-03-01", ["oak", "elm"])
+
+    if each(true, false) {
+      expect put_model("oak", "mpeg2/hls h264/hls").status() == 200
+      expect put_model("oak", "mpeg2/hls").status() == 200
+    } else {
+      expect engineer().delete("/retirements/format/mpeg2").status() == 204
+      expect plan_retirement("format/mpeg2", "2027-06-01").status() == 201
+    }
+
+    expect warnings_of("oak") == `[{"sent_on":"2027-03-01","has_lapsed":true}]`
+    expect warnings_of("elm") == `[{"sent_on":"2027-03-01","has_lapsed":false}]`
+
+    // Support can vouch for it again, as when the retirement was withdrawn by mistake.
+    _ = warn("2027-03-01", ["oak"])
+    expect warnings_of("oak") == `[{"sent_on":"2027-03-01","has_lapsed":false}]`
   })
 }

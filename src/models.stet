@@ -42,6 +42,7 @@ fn put(engineer: Engineer, request: Request, model: Name, body: ModelBody) -> Re
   database.write(request, engineer.caller, (state, _) => {
     status: u16 = if state.models.has(model) { 200 } else { 201 }
     state.models.put(model, Model { plays: body.plays })
+    state.lapse_warnings_if_spared([model])
     http.json_of(status, ModelView { model, plays: body.plays })
   })
 }

@@ -45,3 +45,7 @@ pub fn Targets.add(edit self, target: Target) {
 pub fn Targets.takes(self, combination: Combination) -> Bool {
   @formats.has(combination.format) or @deliveries.has(combination.delivery)
 }
+
+pub fn Targets.takes_all(self, combinations: [Combination]) -> Bool {
+  combinations.all(combination => @takes(combination))
+}

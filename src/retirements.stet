@@ -68,6 +68,7 @@ fn withdraw(engineer: Engineer, request: Request, kind: Kind, name: Name) -> Res
   database.write(request, engineer.caller, (state, _) => {
     if not state.retirements.has(key) { fail error.not_found() }
     state.retirements.remove(key)
+    state.lapse_warnings_if_spared(state.warnings.all().keys())
     http.empty(204)
   })
 }

@@ -5,7 +5,7 @@ import server/saved_state { Tx }
 import server/store
 import ./access { Team }
 import ./calendar { GivenDate, Week, week_of }
-import ./playback { Combination, Kind, Name, Target }
+import ./playback { Combination, Kind, Name, Target, Targets }
 
 pub type Plays = List<Combination> where 1 <= it.size <= 64, "must list 1 to 64 combinations"
 
@@ -15,10 +15,14 @@ pub type Viewers = Int where it >= 0
 
 pub data Retirement { wanted_on: GivenDate }
 
+// A warning lapses, and no longer counts as notice, if the plan stops stranding its model.
+pub data Warning { sent_on: GivenDate, has_lapsed: Bool = false }
+
 pub type State {
   pub models: store.Table<Name, Model> = store.Table(),
   pub retirements: store.Table<(Text, Name), Retirement> = store.Table(),  // by `key_of` its target
   pub counts: store.Table<(Name, Week), Viewers> = store.Table(),
+  pub warnings: store.Table<Name, List<Warning>> = store.Table(),  // only for models that have some
 }
 
 pub State is store.Tables
@@ -37,11 +41,31 @@ pub fn State.retirements_in_order(self) -> List<(Target, Retirement)> {
   rows.sorted_by(((_, retirement)) => retirement.wanted_on)
 }
 
+pub fn State.all_targets(self) -> Targets {
+  var targets = Targets {}
+  for (target, _) in @retirements_in_order() { targets.add(target) }
+  targets
+}
+
+pub fn State.warnings_of(self, model: Name) -> List<Warning> { @warnings.get(model) else [] }
+
+// Lapses the warnings of those of `models` that the plan no longer strands. Any change that may
+// spare a model has to call this.
+pub fn State.lapse_warnings_if_spared(edit self, models: [Name]) {
+  targets = @all_targets()
+  for model in models {
+    row = @models.get(model) else panic("only a listed model is warned")
+    if not targets.takes_all(row.plays) {
+      _ = @warnings.update(model, sent => for edit warning in sent { warning.has_lapsed = true })
+    }
+  }
+}
+
 pub State is saved_state.Stored {
   // This runs after every change, whichever route made it. If a rule is broken, nothing is saved.
   fn rules(before: State, after: State, edit tx: Tx) {
     // A new table won't compile until it's listed here.
-    State { models, retirements, counts } = after
+    State { models, retirements, counts, warnings } = after
 
     by_engineer = tx.role == Team.engineers.role
     tx.guard_rule(
@@ -63,14 +87,31 @@ pub State is saved_state.Stored {
       }),
     )
 
+    // An engineer's change may lapse a warning, but can't give a model any notice.
+    tx.guard_rule(
+      "only support records warnings",
+      warnings.all_changes(before.warnings, (model, _, sent) => {
+        tx.role == Team.support.role
+          or sent
+            == before.warnings_of(model).map(warning => Warning { ..warning, has_lapsed: true })
+      }),
+    )
+
+    tx.guard_rule(
+      "a model has at most 100 warnings",
+      warnings.all_new_values(before.warnings, sent => sent.size, size => size <= 100),
+      message: "A model can have at most 100 warnings.",
+    )
+
     // Removing a model would clear the retirements that strand it, so it's only for a mistake.
     tx.guard_rule(
       "a model with records isn't removed",
       models.all_changes(
         before.models,
-        (model, _, row) => row is not none or counts.count_under(model) == 0,
+        (model, _, row) => row is not none
+          or (counts.count_under(model) == 0 and not warnings.has(model)),
       ),
-      message: "That model has viewer counts.",
+      message: "That model has viewer counts or warnings.",
     )
 
     tx.guard_rule(

@@ -75,4 +75,27 @@ test "a model with records isn't removed" {
   expect is_allowed(:engineers, counted, state => state.models.remove("tv0"))
   add_count(edit counted, "tv0", "2027-02-22")
   expect not is_allowed(:engineers, counted, state => state.models.remove("tv0"))
+
+  var warned = with_model()
+  set_warnings(edit warned, 1)
+  expect not is_allowed(:engineers, warned, state => state.models.remove("tv0"))
+}
+
+fn set_warnings(edit state: State, count: Int, has_lapsed: Bool = false) {
+  state.warnings.put("tv0", List.filled(count, Warning { sent_on: today, has_lapsed }))
+}
+
+test "only support records warnings" {
+  team = each(Team.all)
+  expect is_allowed(team, with_model(), state => set_warnings(edit state, 1)) == (team is :support)
+
+  var lapsed = with_model()
+  set_warnings(edit lapsed, 1, has_lapsed: true)
+  expect is_allowed(team, lapsed, state => set_warnings(edit state, 1)) == (team is :support)
+  expect is_allowed(team, lapsed, state => state.warnings.remove("tv0")) == (team is :support)
+}
+
+test "a model has at most 100 warnings" {
+  expect is_allowed(:support, with_model(), state => set_warnings(edit state, 100))
+  expect not is_allowed(:support, with_model(), state => set_warnings(edit state, 101))
 }

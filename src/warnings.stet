@@ -1,0 +1,89 @@
+// The routes by which support staff record that a model's owners were told they'll lose playback.
+import error
+import json { Json }
+import time
+import server/http { Request, Response, SignedIn }
+import server/verbs { Verbs }
+import ./access { Support }
+import ./calendar { GivenDate }
+import ./playback { Name }
+import ./state { database, State, Warning }
+
+pub fn add_routes(edit router: http.Router<Text>) {
+  router.read("GET /models/:model/warnings", list)
+  router.write("DELETE /models/:model/warnings/:sent_on", remove)
+
+  // This leaves room for every model.
+  router.with(http.Options { max_body: 1 << 20 }, group => group.write("POST /warnings", add))
+}
+
+data Mailing is Json { sent_on: GivenDate, models: List<Name> }
+data Saved is Json { saved: Int }
+
+// Records the warning for all of the models or none.
+fn add(support: Support, request: Request, mailing: Mailing) -> Response {
+  database.write(request, support.caller, (state, tx) => {
+    if mailing.sent_on > time.date(tx.now) {
+      fail error.with_field(error.bad_request("can't be in the future"), "sent_on")
+    }
+
+    targets = state.all_targets()
+    var seen = Set<Text>()
+    for index, model in mailing.models {
+      field = "models[{index}]"
+      if seen.has(model) {
+        fail error.with_field(error.bad_request("is listed twice"), field)
+      }
+
+      seen.add(model)
+      row = state.models.get(model)
+        else fail error.with_field(error.bad_request("isn't a listed model"), field)
+
+      // Otherwise the clock would start before there's anything to warn of.
+      if not targets.takes_all(row.plays) {
+        fail error.with_field(
+          error.conflict("isn't stranded by the plan", code: "not_stranded"),
+          field,
+        )
+      }
+
+      remove_warning(edit state, model, mailing.sent_on)
+      state.warnings.put(model, state.warnings_of(model) + [Warning { sent_on: mailing.sent_on }])
+    }
+
+    http.json_of(200, Saved { saved: mailing.models.size })
+  })
+}
+
+data WarningView is Json { sent_on: time.Date, has_lapsed: Bool }
+data WarningList is Json { warnings: List<WarningView> }
+
+fn list(_: SignedIn<Text>, request: Request, model: Name) -> WarningList {
+  database.read(request, state => {
+    if not state.models.has(model) { fail error.not_found() }
+    by_date = state.warnings_of(model).sorted_by(warning => warning.sent_on)
+    WarningList {
+      warnings: by_date.map(warning => WarningView {
+        sent_on: warning.sent_on,
+        has_lapsed: warning.has_lapsed,
+      }),
+    }
+  })
+}
+
+// Takes back a warning that was recorded by mistake.
+fn remove(support: Support, request: Request, model: Name, sent_on: GivenDate) -> Response {
+  database.write(request, support.caller, (state, _) => {
+    if not state.warnings_of(model).any(warning => warning.sent_on == sent_on) {
+      fail error.not_found()
+    }
+
+    remove_warning(edit state, model, sent_on)
+    http.empty(204)
+  })
+}
+
+fn remove_warning(edit state: State, model: Name, sent_on: time.Date) {
+  others = state.warnings_of(model).filter(warning => warning.sent_on != sent_on)
+  if others.is_empty() { state.warnings.remove(model) } else { state.warnings.put(model, others) }
+}
