@@ -5,7 +5,7 @@ import time
 pub type GivenDate = time.Date where 2000 <= it.year <= 2999, "must be in the years 2000 to 2999"
 
 // Weeks run from Monday to Sunday. Week 0 has January 1, 1970, which was a Thursday.
-pub type Week = Int where -110_000 <= it <= 420_000
+pub type Week = Int
 
 pub fn week_of(date: time.Date) -> Week {
   claim monday_of(result) == date.day_number() - (date.weekday() - 1)

@@ -1,0 +1,89 @@
+// When a model may lose playback: once its owners have had full notice, and the latest weeks have
+// all been low-usage weeks.
+import time
+import ./calendar { monday_of, week_of }
+import ./playback { Name }
+import ./state { State }
+import ./terms { Terms }
+
+// The days are day numbers. One that's still ahead supposes that a missing warning goes out today,
+// and that every week from this one on is a low one.
+pub data Readiness {
+  model: Name,
+  warned_on: time.Date?,
+  notice_ends: Int,
+  low_weeks: Int,  // how many in a row there have just been, up to the number that's needed
+  run_ends: Int,
+}
+
+pub fn Readiness.ready_day(self) -> Int { max(@notice_ends, @run_ends) }
+
+pub fn readiness_of(state: State, model: Name, terms: Terms, today: time.Date) -> Readiness {
+  claim result.model == model
+  claim (result.warned_on is not none) == is_warned(state, model)
+  claim (result.notice_ends <= today.day_number()) == has_had_notice(state, model, terms, today)
+  claim (result.run_ends <= today.day_number()) == has_low_run(state, model, terms, today)
+  claim if is_warned(state, model) {
+    every day: time.Date {
+      (result.notice_ends <= day.day_number()) == has_had_notice(state, model, terms, day)
+    }
+  } else {
+    result.notice_ends == today.day_number() + terms.notice_days
+  }
+
+  warned_on = first_warning(state, model)
+  low_weeks = count_low_weeks(state, model, terms, today)
+  Readiness {
+    model,
+    warned_on,
+    notice_ends: (warned_on else today).day_number() + terms.notice_days,
+    low_weeks,
+    run_ends: monday_of(week_of(today) + terms.low_weeks - low_weeks),
+  }
+}
+
+// Notice runs from the first warning, so a reminder doesn't start it again.
+fn first_warning(state: State, model: Name) -> time.Date? {
+  standing = state.warnings_of(model).filter(warning => not warning.has_lapsed)
+  standing.min_by(warning => warning.sent_on.day_number())?.sent_on
+}
+
+// Counts back from last week, and stops at one that's busy or missing.
+fn count_low_weeks(state: State, model: Name, terms: Terms, today: time.Date) -> Int {
+  claim 0 <= result <= terms.low_weeks
+  claim every week in week_of(today) - result..week_of(today) { is_low(state, model, week, terms) }
+  claim result == terms.low_weeks or not is_low(state, model, week_of(today) - result - 1, terms)
+
+  this_week = week_of(today)
+  for count in 0..terms.low_weeks {
+    invariant every week in this_week - count..this_week { is_low(state, model, week, terms) }
+
+    viewers = state.counts.get((model, this_week - count - 1)) else return count
+    if viewers > terms.low_viewers { return count }
+  }
+
+  terms.low_weeks
+}
+
+// The claims' own words for the rules, which read the stored rows and nothing that the code found.
+
+pub spec fn is_warned(state: State, model: Name) -> Bool {
+  state.warnings.row(model) is some(sent) and any warning in sent { not warning.has_lapsed }
+}
+
+pub spec fn has_had_notice(state: State, model: Name, terms: Terms, today: time.Date) -> Bool {
+  state.warnings.row(model) is some(sent) and any warning in sent {
+    not warning.has_lapsed and time.days_between(warning.sent_on, today) >= terms.notice_days
+  }
+}
+
+// A week with no count is never a low one.
+spec fn is_low(state: State, model: Name, week: Int, terms: Terms) -> Bool {
+  state.counts.row((model, week)) is some(viewers) and viewers <= terms.low_viewers
+}
+
+pub spec fn has_low_run(state: State, model: Name, terms: Terms, today: time.Date) -> Bool {
+  every week in week_of(today) - terms.low_weeks..week_of(today) {
+    is_low(state, model, week, terms)
+  }
+}

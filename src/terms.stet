@@ -1,0 +1,12 @@
+// What has to be true of a model before it may be stranded. The operator sets these for the whole
+// service, and no request can change them.
+import json { Json }
+
+pub type NoticeDays = Int where 1 <= it <= 3_650
+pub type LowWeeks = Int where 1 <= it <= 104
+
+pub data Terms is Json {
+  notice_days: NoticeDays,
+  low_weeks: LowWeeks,  // how many low-usage weeks in a row are needed
+  low_viewers: Int,     // the most viewers that a low-usage week can have
+}
