@@ -33,6 +33,13 @@ pub spec fn Gone.takes(self, combination: Combination) -> Bool {
   @formats.has(combination.format) or @deliveries.has(combination.delivery)
 }
 
+pub spec fn Gone.and_also(self, target: Target) -> Gone {
+  match target.kind {
+    :format => Gone { ..self, formats: @formats.with_key(target.name) }
+    :delivery => Gone { ..self, deliveries: @deliveries.with_key(target.name) }
+  }
+}
+
 pub spec fn Gone.is_among(self, targets: Targets) -> Bool {
   every name: Text {
     (if @formats.has(name) { targets.formats.has(name) })
