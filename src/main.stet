@@ -10,8 +10,10 @@ import server/saved_state
 import ./access
 import ./counts
 import ./models
+import ./reports
 import ./retirements
 import ./state { database }
+import ./terms { terms_from_settings }
 import ./warnings
 
 fn add_routes(edit router: http.Router<Text>) {
@@ -19,6 +21,7 @@ fn add_routes(edit router: http.Router<Text>) {
   retirements.add_routes(edit router)
   counts.add_routes(edit router)
   warnings.add_routes(edit router)
+  reports.add_routes(edit router)
   router.health("/healthz", () => true)
 }
 
@@ -27,11 +30,12 @@ fn main() {
   host = settings.host("HOST") else "127.0.0.1"
   port = settings.port("PORT") else 8080
   tokens = access.tokens_from_settings()
+  terms = terms_from_settings()
   http_config = http.Config { max_body: 65_536 }
 
   // Check the settings first, since opening the data may upgrade it, and that can't be undone.
   http_config.validate(host)
-  with saved_state.Store = database.open() {
+  with saved_state.Store = database.open(), settings.Given = settings.give(terms) {
     cores.each(config.core_count(port), _ => {
       http.serve(
         host,

@@ -188,3 +188,50 @@ test "a warning lapses when its model is spared, and stays lapsed" {
     expect warnings_of("oak") == `[{"sent_on":"2027-03-01","has_lapsed":false}]`
   })
 }
+
+// Returns a line for each planned retirement, with its earliest date and what it's waiting for.
+fn plan_lines() -> List<Text> {
+  plan = support().get("/plan")
+  List.filled_by(plan.int_at("retirements.size"), i => {
+    at = "retirements.{i}"
+    waits = plan.json_at("{at}.waiting_for").replace(`"`, "")
+    expect plan.json_at("{at}.is_cleared") == "{waits == "[]"}"
+    "{plan.text_at("{at}.name")} {plan.text_at("{at}.earliest_on")} {waits}"
+  })
+}
+
+const february_weeks: List<Text> = ["2027-02-01", "2027-02-08", "2027-02-15", "2027-02-22"]
+
+test "a retirement is cleared on the day that both the notice and the run are complete" {
+  with_server(() => {
+    _ = put_model("oak", "mpeg2/hls vc1/smooth")
+    _ = plan_retirement("delivery/smooth", "2027-03-01")
+    _ = plan_retirement("format/mpeg2", "2027-03-02")
+    expect plan_lines()
+      == ["smooth 2027-03-01 []", "mpeg2 2027-05-30 [wanted_date,warnings,notice,low_usage]"]
+
+    _ = warn("2026-12-03", ["oak"])
+    expect plan_lines()[1] == "mpeg2 2027-03-29 [wanted_date,notice,low_usage]"
+    for week in february_weeks { _ = post_counts(week, [("oak", 100)]) }
+    wait(day)
+    expect plan_lines()[1] == "mpeg2 2027-03-03 [notice]"
+    wait(day)
+    expect plan_lines()[1] == "mpeg2 2027-03-03 []"
+
+    // Once another week is over, it's missing until it has been counted.
+    wait(5 * day)
+    expect plan_lines()[1] == "mpeg2 2027-04-05 [low_usage]"
+    _ = post_counts("2027-03-01", [("oak", 101)])
+    expect plan_lines()[1] == "mpeg2 2027-04-05 [low_usage]"
+    _ = post_counts("2027-03-01", [("oak", 0)])
+    expect plan_lines()[1] == "mpeg2 2027-03-08 []"
+  })
+}
+
+test "the terms come from the settings" {
+  terms = ["NOTICE_DAYS=7", "LOW_WEEKS=2", "LOW_VIEWERS=0"]
+  scenarios.run(main, settings: token_settings + terms, () => {
+    expect support().get("/plan").json_at("terms")
+      == `{"notice_days":7,"low_weeks":2,"low_viewers":0}`
+  })
+}
