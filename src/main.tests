@@ -235,3 +235,32 @@ test "the terms come from the settings" {
       == `{"notice_days":7,"low_weeks":2,"low_viewers":0}`
   })
 }
+
+fn warnings_due() -> Text { support().get("/plan").json_at("warnings_due") }
+
+test "a warning is due from two weeks before it would delay its retirement, until it's sent" {
+  with_server(() => {
+    _ = put_model("oak", "mpeg2/hls")
+    _ = put_model("elm", "mpeg2/hls h264/hls")
+    _ = plan_retirement("format/mpeg2", "2027-06-14")
+    expect warnings_due() == "[]"
+
+    due = `[{"model":"oak","retirement":{"kind":"format","name":"mpeg2"},"send_by":"2027-03-16"}]`
+    wait(day)
+    expect warnings_due() == due
+    wait(20 * day)
+    expect warnings_due() == due
+    _ = warn("2027-03-22", ["oak"])
+    expect warnings_due() == "[]"
+  })
+}
+
+test "a model that two retirements could strand is due one warning, for the first" {
+  with_server(() => {
+    _ = put_model("oak", "mpeg2/hls")
+    _ = plan_retirement("delivery/hls", "2027-05-02")
+    _ = plan_retirement("format/mpeg2", "2027-05-01")
+    expect warnings_due()
+      == `[{"model":"oak","retirement":{"kind":"format","name":"mpeg2"},"send_by":"2027-01-31"}]`
+  })
+}

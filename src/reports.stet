@@ -1,12 +1,14 @@
-// The routes that say when each retirement may happen, and what it's waiting for.
+// The routes that say when each retirement may happen, what it's waiting for, and who is due a
+// warning.
 import json { Json }
 import settings
 import time
 import server/http { Request, SignedIn }
 import server/verbs { Verbs }
 import ./calendar { date_of }
+import ./due { due_warnings }
 import ./plan
-import ./playback { Kind, Name }
+import ./playback { Kind, Name, Target }
 import ./schedule { Verdict }
 import ./state { database }
 import ./terms { Terms }
@@ -49,12 +51,28 @@ fn is_waiting_for(verdict: Verdict, wait: Wait, today: time.Date) -> Bool {
   }
 }
 
-data PlanView is Json { today: time.Date, terms: Terms, retirements: List<VerdictView> }
+data DueView is Json { model: Name, retirement: Target, send_by: time.Date }
+
+data PlanView is Json {
+  today: time.Date,
+  terms: Terms,
+  retirements: List<VerdictView>,
+  warnings_due: List<DueView>,
+}
 
 fn show_plan(_: SignedIn<Text>, request: Request) -> PlanView {
   (terms, today) = (settings.Given<Terms>.get(), time.date(Clock.now()))
   database.read(request, state => {
     verdicts = plan.verdicts(state, terms, today)
-    PlanView { today, terms, retirements: verdicts.map(verdict => view(verdict, today)) }
+    warnings_due = due_warnings(verdicts, terms, today).map(due => {
+      DueView { model: due.model, retirement: due.retirement, send_by: date_of(due.last_day) }
+    })
+
+    PlanView {
+      today,
+      terms,
+      retirements: verdicts.map(verdict => view(verdict, today)),
+      warnings_due,
+    }
   })
 }
