@@ -45,3 +45,5 @@ pub fn post_counts(week: Str, counts: [(Str, Int)]) -> Reply {
 pub fn warn(sent_on: Str, models: List<Text>) -> Reply {
   support().post("/warnings", json.object().put("sent_on", sent_on).put("models", models).finish())
 }
+
+pub fn complete(target: Str) -> Reply { engineer().post("/retirements/{target}/complete", "") }

@@ -2,7 +2,7 @@
 // 2027-03-01, just after 09:00.
 import server/scenarios { anonymous, day, kill, start, wait }
 import ./clients {
-  analyst, client, engineer, plan_retirement, plays_body, post_counts, put_model, support,
+  analyst, client, complete, engineer, plan_retirement, plays_body, post_counts, put_model, support,
   token_settings, warn,
 }
 
@@ -262,5 +262,47 @@ test "a model that two retirements could strand is due one warning, for the firs
     _ = plan_retirement("format/mpeg2", "2027-05-01")
     expect warnings_due()
       == `[{"model":"oak","retirement":{"kind":"format","name":"mpeg2"},"send_by":"2027-01-31"}]`
+  })
+}
+
+// Gives a model that the plan strands full notice and a full run, as of March 1.
+fn make_ready(model: Str) {
+  expect warn("2026-12-01", [model]).status() == 200
+  for week in february_weeks { expect post_counts(week, [(model, 0)]).status() == 200 }
+}
+
+test "only a cleared retirement can be completed, and that is final" {
+  with_server(() => {
+    _ = put_model("oak", "mpeg2/hls")
+    expect complete("format/mpeg2").status() == 404
+    _ = plan_retirement("format/mpeg2", "2027-03-01")
+    expect complete("format/mpeg2").text_at("error") == "not_cleared"
+    make_ready("oak")
+    expect complete("format/mpeg2").text_at("completed_on") == "2027-03-01"
+    expect plan_lines().is_empty() and retirement_names() == "mpeg2"
+
+    expect complete("format/mpeg2").text_at("error") == "completed"
+    expect plan_retirement("format/mpeg2", "2028-01-01").text_at("error") == "completed"
+    expect engineer().delete("/retirements/format/mpeg2").text_at("error") == "completed"
+  })
+}
+
+test "a completed retirement leaves the next one to strand the model, whatever its date" {
+  with_server(() => {
+    _ = put_model("oak", "mpeg2/hls vc1/smooth")
+    _ = plan_retirement("format/mpeg2", "2027-03-01")
+    expect complete("format/mpeg2").status() == 200
+    _ = plan_retirement("format/vc1", "2027-01-01")
+    expect plan_lines() == ["vc1 2027-05-30 [warnings,notice,low_usage]"]
+  })
+}
+
+test "retirements that strand a model together can be completed in either order" {
+  with_server(() => {
+    _ = put_model("oak", "mpeg2/hls vc1/smooth")
+    for target in ["format/mpeg2", "format/vc1"] { _ = plan_retirement(target, "2027-03-01") }
+    make_ready("oak")
+    order = each(["format/mpeg2", "format/vc1"], ["format/vc1", "format/mpeg2"])
+    for target in order { expect complete(target).status() == 200 }
   })
 }

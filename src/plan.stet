@@ -1,30 +1,128 @@
 // Puts the stored records together, to judge the planned retirements.
+import error
 import time
+import ./playback { Combination, Name, Target, Targets }
 import ./readiness { has_had_notice, has_low_run, readiness_of }
-import ./schedule { judge_all, outlasts_cleared, Outlook, Planned, Verdict }
-import ./state { State }
+import ./schedule { judge, judge_all, outlasts_cleared, Outlook, Planned, Verdict }
+import ./state { key_of, Retirement, State }
 import ./terms { Terms }
 
 // Judges every planned retirement, in the order in which they're meant to happen.
 pub fn verdicts(state: State, terms: Terms, today: time.Date) -> List<Verdict> {
-  // If all that's cleared is carried out, a model that hasn't had full notice and a full run of
-  // low weeks can still play something.
+  // If all that's cleared is carried out, a model that isn't ready can still play something.
   claim every (model, row) in state.models.entries() {
-    if not (has_had_notice(state, model, terms, today)
-        and has_low_run(state, model, terms, today)) {
-      any combination in row.plays { outlasts_cleared(combination, result, today) }
+    if can_play(state, row.plays) and not is_ready(state, model, terms, today) {
+      any combination in row.plays {
+        not is_retired(state, combination) and outlasts_cleared(combination, result, today)
+      }
     }
   }
 
   judge_all(planned_in_order(state), outlooks_of(state, terms, today), today)
 }
 
+// Judges one retirement as `verdicts` does. Returns none if it isn't planned, or is completed.
+pub fn verdict_for(state: State, target: Target, terms: Terms, today: time.Date) -> Verdict? {
+  claim if result is some(verdict) and verdict.is_cleared(today) {
+    every (model, row) in state.models.entries() {
+      if can_play(state, row.plays) and not is_ready(state, model, terms, today) {
+        any combination in row.plays {
+          not is_retired(state, combination) and not target.takes(combination)
+        }
+      }
+    }
+  }
+
+  var earlier = Targets {}
+  for planned in planned_in_order(state) {
+    if planned.target == target {
+      return judge(planned, earlier, outlooks_of(state, terms, today), today)
+    }
+
+    earlier.add(planned.target)
+  }
+
+  none
+}
+
+// Records that a retirement has been carried out. Fails unless it's cleared.
+pub fn complete(edit state: State, target: Target, terms: Terms, today: time.Date) {
+  claim if succeeds { state.is_completed(target) }
+  claim every (model, row) in (old state).models.entries() {
+    if can_play(old state, row.plays) and not can_play(state, row.plays) {
+      is_ready(old state, model, terms, today)
+    }
+  }
+
+  check_not_completed(state, target)
+  verdict = error.found(verdict_for(state, target, terms, today))
+  if not verdict.is_cleared(today) {
+    fail error.conflict("that retirement isn't cleared yet", code: "not_cleared")
+  }
+
+  row = state.retirements.get(key_of(target)) else panic("a retirement with a verdict is stored")
+  state.retirements.put(key_of(target), Retirement { ..row, completed_on: today })
+}
+
+pub fn check_not_completed(state: State, target: Target) {
+  if state.is_completed(target) {
+    fail error.conflict("that retirement is already completed", code: "completed")
+  }
+}
+
 fn planned_in_order(state: State) -> List<Planned> {
-  state.retirements_in_order().map(((target, row)) => Planned { target, wanted_on: row.wanted_on })
+  pending = state.retirements_in_order().filter(((_, row)) => row.completed_on is none)
+  pending.map(((target, row)) => Planned { target, wanted_on: row.wanted_on })
 }
 
 fn outlooks_of(state: State, terms: Terms, today: time.Date) -> List<Outlook> {
-  state.models.all().to_list().map(((model, row)) => {
-    Outlook { playable: row.plays, readiness: readiness_of(state, model, terms, today) }
-  })
+  claim result.size == state.models.entries().size
+  claim every at, (model, row) in state.models.entries() {
+    describes(result[at], state, model, row.plays, terms, today)
+  }
+
+  var outlooks = List<Outlook>()
+  rows = state.models.all().to_list()
+  for done, (model, row) in rows {
+    invariant outlooks.size == done
+    invariant every at in 0..done {
+      describes(outlooks[at], state, rows[at].0, rows[at].1.plays, terms, today)
+    }
+
+    playable = state.still_playable(row.plays)
+    outlooks.push(Outlook { playable, readiness: readiness_of(state, model, terms, today) })
+  }
+
+  outlooks
+}
+
+// The claims' own words for the rules, which read the stored rows and nothing that the code found.
+
+spec fn is_ready(state: State, model: Name, terms: Terms, today: time.Date) -> Bool {
+  has_had_notice(state, model, terms, today) and has_low_run(state, model, terms, today)
+}
+
+spec fn can_play(state: State, plays: [Combination]) -> Bool {
+  any combination in plays { not is_retired(state, combination) }
+}
+
+spec fn is_retired(state: State, combination: Combination) -> Bool {
+  (state.retirements.row(("format", combination.format)) is some(format)
+      and format.completed_on is not none)
+    or (state.retirements.row(("delivery", combination.delivery)) is some(delivery)
+      and delivery.completed_on is not none)
+}
+
+spec fn describes(
+  outlook: Outlook,
+  state: State,
+  model: Name,
+  plays: [Combination],
+  terms: Terms,
+  today: time.Date,
+) -> Bool {
+  outlook.readiness.model == model
+    and (outlook.readiness.ready_day() <= today.day_number())
+      == is_ready(state, model, terms, today)
+    and outlook.playable == plays.filter(combination => not is_retired(state, combination))
 }

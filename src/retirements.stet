@@ -2,25 +2,36 @@
 // /retirements/format/mpeg2 or /retirements/delivery/smooth.
 import error
 import json { Json }
+import settings
 import time
 import server/http { Request, Response, SignedIn }
 import server/verbs { Verbs }
 import ./access { Engineer }
 import ./calendar { GivenDate }
+import ./plan
 import ./playback { Kind, Name, Target }
 import ./state { database, key_of, Retirement, State }
+import ./terms { Terms }
 
 pub fn add_routes(edit router: http.Router<Text>) {
   router.read("GET /retirements", list)
   router.write("PUT /retirements/:kind/:name", put)
   router.write("DELETE /retirements/:kind/:name", withdraw)
+  router.write("POST /retirements/:kind/:name/complete", complete)
 }
 
-data RetirementView is Json { kind: Kind, name: Name, wanted_on: time.Date }
+data RetirementView { kind: Kind, name: Name, wanted_on: time.Date, completed_on: time.Date? }
+RetirementView is Json { writes_null = true }
+
 data RetirementList is Json { retirements: List<RetirementView> }
 
 fn view(target: Target, retirement: Retirement) -> RetirementView {
-  RetirementView { kind: target.kind, name: target.name, wanted_on: retirement.wanted_on }
+  RetirementView {
+    kind: target.kind,
+    name: target.name,
+    wanted_on: retirement.wanted_on,
+    completed_on: retirement.completed_on,
+  }
 }
 
 fn list(_: SignedIn<Text>, request: Request) -> RetirementList {
@@ -42,6 +53,7 @@ fn put(
 ) -> Response {
   target = Target { kind, name }
   database.write(request, engineer.caller, (state, _) => {
+    plan.check_not_completed(state, target)
     is_new = not state.retirements.has(key_of(target))
 
     // A misspelled name would strand nobody, and so be cleared at once.
@@ -64,11 +76,21 @@ fn is_played(state: State, target: Target) -> Bool {
 }
 
 fn withdraw(engineer: Engineer, request: Request, kind: Kind, name: Name) -> Response {
-  key = key_of(Target { kind, name })
+  target = Target { kind, name }
   database.write(request, engineer.caller, (state, _) => {
-    if not state.retirements.has(key) { fail error.not_found() }
-    state.retirements.remove(key)
+    plan.check_not_completed(state, target)
+    if not state.retirements.has(key_of(target)) { fail error.not_found() }
+    state.retirements.remove(key_of(target))
     state.lapse_warnings_if_spared(state.warnings.all().keys())
     http.empty(204)
+  })
+}
+
+// The check and the record are one change, so nothing can take the clearance away between them.
+fn complete(engineer: Engineer, request: Request, kind: Kind, name: Name) -> Response {
+  (target, terms) = (Target { kind, name }, settings.Given<Terms>.get())
+  database.write(request, engineer.caller, (state, tx) => {
+    plan.complete(edit state, target, terms, time.date(tx.now))
+    http.json_of(200, view(target, error.found(state.retirements.get(key_of(target)))))
   })
 }

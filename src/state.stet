@@ -13,7 +13,7 @@ pub data Model { plays: Plays }
 
 pub type Viewers = Int where it >= 0
 
-pub data Retirement { wanted_on: GivenDate }
+pub data Retirement { wanted_on: GivenDate, completed_on: time.Date? = none }
 
 // A warning lapses, and no longer counts as notice, if the plan stops stranding its model.
 pub data Warning { sent_on: GivenDate, has_lapsed: Bool = false }
@@ -47,6 +47,18 @@ pub fn State.all_targets(self) -> Targets {
   targets
 }
 
+// Returns those of `plays` that no completed retirement has taken.
+pub fn State.still_playable(self, plays: [Combination]) -> List<Combination> {
+  plays.filter(combination => {
+    not @is_completed(Target { kind: :format, name: combination.format })
+      and not @is_completed(Target { kind: :delivery, name: combination.delivery })
+  })
+}
+
+pub fn State.is_completed(self, target: Target) -> Bool {
+  @retirements.get(key_of(target)) is some(row) and row.completed_on is not none
+}
+
 pub fn State.warnings_of(self, model: Name) -> List<Warning> { @warnings.get(model) else [] }
 
 // Lapses the warnings of those of `models` that the plan no longer strands. Any change that may
@@ -73,6 +85,11 @@ pub State is saved_state.Stored {
       models.all_changes(before.models, (_, _, _) => by_engineer)
         and retirements.all_changes(before.retirements, (_, _, _) => by_engineer),
     )
+
+    completed_are_kept =
+      retirements.all_old_rows(before.retirements, row => row.completed_on is none)
+    is_final = tx.keeps_rule("a completed retirement is final", completed_are_kept)
+    proved require is_final
 
     tx.guard_rule(
       "only analysts change counts",

@@ -99,3 +99,10 @@ test "a model has at most 100 warnings" {
   expect is_allowed(:support, with_model(), state => set_warnings(edit state, 100))
   expect not is_allowed(:support, with_model(), state => set_warnings(edit state, 101))
 }
+
+test "a completed retirement is final" {
+  var before = State {}
+  before.retirements.put(("format", "f0"), Retirement { wanted_on: today, completed_on: today })
+  expect not is_allowed(:engineers, before, state => add_retirements(edit state, 1))
+  expect not is_allowed(:engineers, before, state => state.retirements.remove(("format", "f0")))
+}
