@@ -42,7 +42,7 @@ test "any team can read the models, a page at a time" {
   with_server(() => {
     for model in ["oak", "ash", "elm"] { _ = put_model(model, "h264/hls") }
     expect support().get("/models/oak").body
-      == `{"model":"oak","plays":[{"format":"h264","delivery":"hls"}]}`
+      == `{"model":"oak","plays":[{"format":"h264","delivery":"hls"}],"still_playable":[{"format":"h264","delivery":"hls"}]}`
     first = analyst().get("/models?limit=2")
     expect first.text_at("models.0.model") == "ash" and first.text_at("models.1.model") == "elm"
     second = analyst().get("/models?limit=2&from={first.text_at("next")}")
@@ -292,6 +292,8 @@ test "a completed retirement leaves the next one to strand the model, whatever i
     _ = put_model("oak", "mpeg2/hls vc1/smooth")
     _ = plan_retirement("format/mpeg2", "2027-03-01")
     expect complete("format/mpeg2").status() == 200
+    expect support().get("/models/oak").json_at("still_playable")
+      == `[{"format":"vc1","delivery":"smooth"}]`
     _ = plan_retirement("format/vc1", "2027-01-01")
     expect plan_lines() == ["vc1 2027-05-30 [warnings,notice,low_usage]"]
   })
@@ -304,5 +306,29 @@ test "retirements that strand a model together can be completed in either order"
     make_ready("oak")
     order = each(["format/mpeg2", "format/vc1"], ["format/vc1", "format/mpeg2"])
     for target in order { expect complete(target).status() == 200 }
+  })
+}
+
+test "a retirement's report says which models it strands, with what, and why they aren't ready" {
+  with_server(() => {
+    _ = put_model("ash", "vc1/smooth")
+    _ = put_model("elm", "mpeg2/hls h264/hls")
+    _ = put_model("oak", "mpeg2/hls vc1/smooth")
+    _ = plan_retirement("delivery/smooth", "2027-03-01")
+    _ = plan_retirement("format/mpeg2", "2027-03-02")
+    make_ready("ash")
+    _ = post_counts("2027-02-22", [("oak", 3)])
+
+    report = support().get("/plan/format/mpeg2")
+    expect report.text_at("earliest_on") == "2027-05-30" and report.int_at("stranded.size") == 1
+    expect report.json_at("stranded.0")
+      == `{"model":"oak","together_with":[{"kind":"delivery","name":"smooth"}],"warned_on":null,`
+        + `"notice_ends_on":"2027-05-30","low_weeks":1,`
+        + `"run_broken_by":{"week":"2027-02-15","viewers":null},"ready_on":"2027-05-30"}`
+
+    expect support().get("/plan/delivery/smooth").json_at("stranded")
+      == `[{"model":"ash","together_with":[],"warned_on":"2026-12-01","notice_ends_on":"2027-03-01",`
+        + `"low_weeks":4,"run_broken_by":null,"ready_on":"2027-03-01"}]`
+    expect support().get("/plan/format/h264").status() == 404
   })
 }

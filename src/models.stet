@@ -5,8 +5,8 @@ import server/http { Request, Response, SignedIn }
 import server/verbs { Verbs }
 import ./access { Engineer }
 import ./paging { PageQuery }
-import ./playback { Name }
-import ./state { database, Model, Plays }
+import ./playback { Combination, Name }
+import ./state { database, Model, Plays, State }
 
 pub fn add_routes(edit router: http.Router<Text>) {
   router.read("GET /models", list)
@@ -16,26 +16,26 @@ pub fn add_routes(edit router: http.Router<Text>) {
 }
 
 data ModelBody is Json { plays: Plays }
-data ModelView is Json { model: Name, plays: Plays }
+data ModelView is Json { model: Name, plays: Plays, still_playable: List<Combination> }
+
+fn view(state: State, model: Name, plays: Plays) -> ModelView {
+  ModelView { model, plays, still_playable: state.still_playable(plays) }
+}
 
 data ModelsPage { models: List<ModelView>, next: Text? }
 ModelsPage is Json { writes_null = true }
 
 fn list(_: SignedIn<Text>, request: Request, query: PageQuery) -> ModelsPage {
   database.read(request, state => {
-    page = state.models.all().page(query.from, query.limit, (model, row) => {
-      some(ModelView { model, plays: row.plays })
-    })
+    page = state.models.all()
+      .page(query.from, query.limit, (model, row) => some(view(state, model, row.plays)))
 
     ModelsPage { models: page.items, next: page.next }
   })
 }
 
 fn show(_: SignedIn<Text>, request: Request, model: Name) -> ModelView {
-  database.read(request, state => ModelView {
-    model,
-    plays: error.found(state.models.get(model)).plays,
-  })
+  database.read(request, state => view(state, model, error.found(state.models.get(model)).plays))
 }
 
 fn put(engineer: Engineer, request: Request, model: Name, body: ModelBody) -> Response {
@@ -43,7 +43,7 @@ fn put(engineer: Engineer, request: Request, model: Name, body: ModelBody) -> Re
     status: u16 = if state.models.has(model) { 200 } else { 201 }
     state.models.put(model, Model { plays: body.plays })
     state.lapse_warnings_if_spared([model])
-    http.json_of(status, ModelView { model, plays: body.plays })
+    http.json_of(status, view(state, model, body.plays))
   })
 }
 

@@ -70,6 +70,12 @@ pub fn check_not_completed(state: State, target: Target) {
   }
 }
 
+// Returns the retirements that are planned to go before this one.
+pub fn planned_before(state: State, target: Target) -> List<Target> {
+  order = planned_in_order(state).map(planned => planned.target)
+  copy order[..order.find(target) else panic("the retirement is planned")]
+}
+
 fn planned_in_order(state: State) -> List<Planned> {
   pending = state.retirements_in_order().filter(((_, row)) => row.completed_on is none)
   pending.map(((target, row)) => Planned { target, wanted_on: row.wanted_on })

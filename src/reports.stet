@@ -1,19 +1,25 @@
 // The routes that say when each retirement may happen, what it's waiting for, and who is due a
 // warning.
+import error
+import format
 import json { Json }
 import settings
 import time
 import server/http { Request, SignedIn }
 import server/verbs { Verbs }
-import ./calendar { date_of }
+import ./calendar { date_of, monday_of, week_of }
 import ./due { due_warnings }
 import ./plan
 import ./playback { Kind, Name, Target }
+import ./readiness { Readiness }
 import ./schedule { Verdict }
-import ./state { database }
+import ./state { database, key_of, State, Viewers }
 import ./terms { Terms }
 
-pub fn add_routes(edit router: http.Router<Text>) { router.read("GET /plan", show_plan) }
+pub fn add_routes(edit router: http.Router<Text>) {
+  router.read("GET /plan", show_plan)
+  router.read("GET /plan/:kind/:name", show_verdict)
+}
 
 type Wait = wanted_date | warnings | notice | low_usage
 
@@ -75,4 +81,57 @@ fn show_plan(_: SignedIn<Text>, request: Request) -> PlanView {
       warnings_due,
     }
   })
+}
+
+// `viewers` is null if the week has no count.
+data WeekView { week: time.Date, viewers: Viewers? }
+WeekView is Json { writes_null = true }
+
+data StrandedView {
+  model: Name,
+  together_with: List<Target>,
+  warned_on: time.Date?,
+  notice_ends_on: time.Date,
+  low_weeks: Int,
+  run_broken_by: WeekView?,
+  ready_on: time.Date,
+}
+
+StrandedView is Json { writes_null = true }
+
+data VerdictDetail is Json { verdict: format.Flat<VerdictView>, stranded: List<StrandedView> }
+
+fn show_verdict(_: SignedIn<Text>, request: Request, kind: Kind, name: Name) -> VerdictDetail {
+  (terms, today) = (settings.Given<Terms>.get(), time.date(Clock.now()))
+  target = Target { kind, name }
+  database.read(request, state => {
+    verdict = error.found(plan.verdict_for(state, target, terms, today))
+    earlier = plan.planned_before(state, target)
+    stranded = verdict.stranded.map(readiness => StrandedView {
+      model: readiness.model,
+      together_with: together_with(state, readiness.model, target, earlier),
+      warned_on: readiness.warned_on,
+      notice_ends_on: date_of(readiness.notice_ends),
+      low_weeks: readiness.low_weeks,
+      run_broken_by: run_broken_by(state, readiness, terms, today),
+      ready_on: date_of(max(readiness.ready_day(), today.day_number())),
+    })
+
+    VerdictDetail { verdict: format.Flat { value: view(verdict, today) }, stranded }
+  })
+}
+
+// Returns those of the `earlier` retirements that take a combination which `target` leaves to the
+// model. There are none if `target` strands it alone.
+fn together_with(state: State, model: Name, target: Target, earlier: [Target]) -> List<Target> {
+  row = state.models.get(model) else panic("a stranded model is listed")
+  left = state.still_playable(row.plays).filter(combination => not target.takes(combination))
+  earlier.filter(other => left.any(combination => other.takes(combination)))
+}
+
+// Returns the latest week that was busy or is missing, or none if the run is complete.
+fn run_broken_by(state: State, readiness: Readiness, terms: Terms, today: time.Date) -> WeekView? {
+  if readiness.low_weeks == terms.low_weeks { return none }
+  week = week_of(today) - readiness.low_weeks - 1
+  WeekView { week: date_of(monday_of(week)), viewers: state.counts.get((readiness.model, week)) }
 }
