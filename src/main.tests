@@ -1,10 +1,12 @@
 // These tests run the real server on a simulated network, disk and clock. Each starts on Monday
 // 2027-03-01, just after 09:00.
-import server/scenarios { anonymous, day, kill, start, wait }
+import server/scenarios { Reply, anonymous, day, kill, start, wait }
 import ./clients {
   analyst, client, complete, engineer, plan_retirement, plays_body, post_counts, put_model, support,
   token_settings, warn,
 }
+import ./notation { date }
+import ./reference { Pair, Reference, reference_settings, Retirable, Tv }
 
 with scenarios
 
@@ -76,10 +78,7 @@ test "retirements are listed by wanted date, and can be moved and withdrawn" {
 }
 
 fn retirement_names() -> Text {
-  listed = support().get("/retirements")
-  List
-    .filled_by(listed.int_at("retirements.size"), i => listed.text_at("retirements.{i}.name"))
-    .join(" ")
+  texts_at(support().get("/retirements"), "retirements", "name").join(" ")
 }
 
 test "a retirement needs a date, and something that a model plays" {
@@ -330,5 +329,132 @@ test "a retirement's report says which models it strands, with what, and why the
       == `[{"model":"ash","together_with":[],"warned_on":"2026-12-01","notice_ends_on":"2027-03-01",`
         + `"low_weeks":4,"run_broken_by":null,"ready_on":"2027-03-01"}]`
     expect support().get("/plan/format/h264").status() == 404
+  })
+}
+
+type Small = Int where 0 <= it <= 8
+type Pairs = List<Pair> where 1 <= it.size <= 3
+
+type Action =
+  | list_model(Tv, Pairs)
+  | plan(Retirable, Small)
+  | withdraw(Retirable)
+  | complete(Retirable)
+  | count(Tv, is_last_week: Bool, is_low: Bool)
+  | warn(Tv, days_ago: Small)
+  | pass(days: Small)
+  | crash
+
+type Actions = List<Action> where it.size <= 16
+
+fn on(day_index: Int) -> Text {
+  "{date("2027-03-01").plus_days(day_index) else panic("it's near")}"
+}
+
+// Takes the action on both the server and the reference, and expects them to agree on its outcome.
+fn act(edit reference: Reference, action: Action) {
+  match action {
+    :list_model(tv, pairs) => {
+      plays = pairs.map(pair => "{pair.format}/{pair.delivery}").join(" ")
+      expect put_model(tv.name, plays).status() == if reference.plays.has(tv) { 200 } else { 201 }
+      reference.plays[tv] = pairs
+      reference.lapse_warnings()
+    }
+    :plan(one, when) => {
+      wanted = if when < 6 { when - 5 } else { when * 3 }
+      expected = if reference.wanted.has(one) {
+        200
+      } else if reference.is_played(one) and not reference.completed.has(one) {
+        201
+      } else {
+        409
+      }
+
+      expect plan_retirement("{one.kind}/{one}", on(wanted)).status() == expected
+      if expected != 409 { reference.wanted[one] = wanted }
+    }
+    :withdraw(one) => {
+      expected = if reference.wanted.has(one) {
+        204
+      } else if reference.completed.has(one) {
+        409
+      } else {
+        404
+      }
+
+      expect engineer().delete("/retirements/{one.kind}/{one}").status() == expected
+      _ = reference.wanted.swap_remove(one)
+      reference.lapse_warnings()
+    }
+    :complete(one) => {
+      is_cleared = reference.wanted.has(one) and reference.earliest(one) == reference.today
+      expected = if is_cleared {
+        200
+      } else if reference.wanted.has(one) or reference.completed.has(one) {
+        409
+      } else {
+        404
+      }
+
+      expect complete("{one.kind}/{one}").status() == expected
+      if is_cleared {
+        _ = reference.wanted.swap_remove(one)
+        reference.completed.push(one)
+      }
+    }
+    :count(tv, is_last_week, is_low) => {
+      week = reference.today / 7 - if is_last_week { 1 } else { 2 }
+      viewers = if is_low { 1 } else { 2 }
+      expect post_counts(on(week * 7), [(tv.name, viewers)]).status() == 200
+      reference.viewers[(tv, week)] = viewers
+    }
+    :warn(tv, days_ago) => {
+      sent = reference.today - days_ago
+      expect warn(on(sent), [tv.name]).status() == if reference.is_doomed(tv) { 200 } else { 409 }
+      if reference.is_doomed(tv) { reference.warnings.push((tv, sent)) }
+    }
+    :pass(days) => {
+      wait(days * day)
+      reference.today += days
+    }
+    :crash => {
+      kill()
+      start([])
+    }
+  }
+}
+
+fn texts_at(reply: Reply, list: Str, field: Str) -> List<Text> {
+  List.filled_by(reply.int_at("{list}.size"), i => reply.text_at("{list}.{i}.{field}"))
+}
+
+fn expect_same_plan(reference: Reference) {
+  plan = support().get("/plan")
+  expect texts_at(plan, "retirements", "name") == reference.order().map(one => "{one}")
+  expect texts_at(plan, "warnings_due", "model").sorted() == reference.due().map(tv => "{tv}")
+  for index, one in reference.order() {
+    report = support().get("/plan/{one.kind}/{one}")
+    expect plan.text_at("retirements.{index}.earliest_on") == on(reference.earliest(one))
+    expect report.text_at("earliest_on") == on(reference.earliest(one))
+    expect texts_at(report, "stranded", "model") == reference.stranded_by(one).map(tv => "{tv}")
+  }
+}
+
+test "the server agrees with a plain reference" (ash: Pairs, oak: Pairs, actions: Actions) {
+  set_time_limit(5m)
+  scenarios.run(main, settings: token_settings + reference_settings, () => {
+    // Start with plenty planned and counted, so that a few actions can clear a retirement.
+    var reference = Reference {}
+    act(edit reference, :list_model(:ash, ash))
+    act(edit reference, :list_model(:oak, oak))
+    for one in [Retirable.mpeg2, :vc1, :hls] { act(edit reference, :plan(one, 4)) }
+    for tv in Tv.all {
+      for is_last_week in [true, false] { act(edit reference, :count(tv, is_last_week, true)) }
+    }
+
+    for action in actions {
+      act(edit reference, action)
+      expect_same_plan(reference)
+    }
   })
 }
