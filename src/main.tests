@@ -1,5 +1,8 @@
 // These tests run the real server on a simulated network, disk and clock. Each starts on Monday
 // 2027-03-01, just after 09:00.
+import tasks
+import server/access_test { Customer }
+import server/request_search
 import server/scenarios { Reply, anonymous, day, kill, start, wait }
 import ./clients {
   analyst, client, complete, engineer, plan_retirement, plays_body, post_counts, put_model, support,
@@ -457,4 +460,102 @@ test "the server agrees with a plain reference" (ash: Pairs, oak: Pairs, actions
       expect_same_plan(reference)
     }
   })
+}
+
+test "two retirements that are completed at once can't strand an unwarned model" {
+  with_server(() => {
+    _ = put_model("oak", "mpeg2/hls vc1/smooth")
+    _ = plan_retirement("format/mpeg2", "2027-02-01")
+    _ = plan_retirement("format/vc1", "2027-03-01")
+
+    // Moving vc1 ahead of mpeg2 clears it, unless mpeg2 has already gone.
+    (mpeg2, vc1) = simulate(
+      only: [],
+      () => tasks.all(
+        () => complete("format/mpeg2").status(),
+        () => {
+          _ = plan_retirement("format/vc1", "2027-01-01")
+          complete("format/vc1").status()
+        },
+      ),
+    )
+
+    expect (mpeg2, vc1) is (200, 409) | (409, 200)
+    expect support().get("/models/oak").int_at("still_playable.size") == 1
+  })
+}
+
+test "a warning that races with a withdrawal is refused or lapses" {
+  with_server(() => {
+    _ = put_model("oak", "mpeg2/hls")
+    _ = plan_retirement("format/mpeg2", "2027-06-01")
+    (warned, _) = simulate(
+      only: [],
+      () => tasks.all(
+        () => warn("2027-03-01", ["oak"]).status(),
+        () => engineer().delete("/retirements/format/mpeg2"),
+      ),
+    )
+
+    expect (warned, warnings_of("oak")) == (409, "[]")
+      or (warned, warnings_of("oak")) == (200, `[{"sent_on":"2027-03-01","has_lapsed":true}]`)
+  })
+}
+
+// This runs many times, with a crash, a power loss, a full disk or a failed sync at each write.
+test "whatever fails, a batch is saved whole or not at all, and what's acknowledged is kept" {
+  with_server(() => {
+    for model in ["ash", "oak"] { _ = put_model(model, "mpeg2/hls") }
+    _ = plan_retirement("format/mpeg2", "2027-06-01")
+    (counted, warned) = simulate(
+      () => tasks.all(
+        () => post_counts("2027-02-22", [("ash", 1), ("oak", 2)]),
+        () => warn("2027-03-01", ["ash", "oak"]),
+      )
+    )
+
+    for (records, reply) in [("counts", counted), ("warnings", warned)] {
+      saved = ["ash", "oak"].sum(
+        model => support().get("/models/{model}/{records}").int_at("{records}.size")
+      )
+      expect saved == 2 or (saved == 0 and reply.end is not :status(200))
+    }
+  })
+}
+
+// Sends each kind of write once, for the next two tests to copy. All of the teams share the data.
+fn set_up_teams(name: Str) -> Customer {
+  for model in [name, "{name}-spare"] {
+    _ = put_model(model, "{name}/hls {name}/{name} {name}-old/{name}")
+  }
+
+  _ = put_model("{name}-new", "h264/dash")
+  for target in ["format/{name}", "format/{name}-old", "delivery/{name}"] {
+    _ = plan_retirement(target, "2027-03-01")
+  }
+
+  make_ready(name)
+  _ = complete("delivery/{name}")
+  for target in ["format/h264", "delivery/dash"] {
+    _ = plan_retirement(target, "2027-06-01")
+    _ = engineer().delete("/retirements/{target}")
+  }
+
+  Customer {
+    people: [engineer(), analyst(), support()],
+    refused: [
+      (engineer(), "POST DELETE /* except /models/:model /retirements/*"),
+      (analyst(), "POST PUT DELETE /* except /counts /models/:model/counts/*"),
+      (support(), "POST PUT DELETE /* except /warnings /models/:model/warnings/*"),
+    ],
+  }
+}
+
+test "each team can use only its own writes, and a stranger can use nothing" {
+  set_time_limit(5m)
+  access_test.run(with_server, set_up_teams, [:shared("/*")])
+}
+
+test "no sequence of requests breaks a rule" (seed: request_search.Seed) {
+  request_search.run(with_server, seed, set_up_teams)
 }
