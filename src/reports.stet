@@ -17,8 +17,11 @@ import ./state { database, key_of, State, Viewers }
 import ./terms { Terms }
 
 pub fn add_routes(edit router: http.Router<Text>) {
-  router.read("GET /plan", show_plan)
-  router.read("GET /plan/:kind/:name", show_verdict)
+  // These look at every model, which takes a second or two at the limits.
+  router.with(http.Options { slow: :cut }, group => {
+    group.read("GET /plan", show_plan)
+    group.read("GET /plan/:kind/:name", show_verdict)
+  })
 }
 
 type Wait = wanted_date | warnings | notice | low_usage

@@ -1,0 +1,118 @@
+#!/usr/bin/env python3
+# Runs the built server at its limits, over a real socket: 5,000 models of 64 combinations each, and
+# 200 retirements, with the longest names. The program's path is in PROGRAM, and a free port in PORT.
+import datetime
+import http.client
+import json
+import os
+import socket
+import subprocess
+import time
+from concurrent.futures import ThreadPoolExecutor
+
+PORT = int(os.environ["PORT"])
+LOW_WEEKS = int(os.environ.get("LOW_WEEKS", 4))
+TEAMS = ["ENGINEER", "ANALYST", "SUPPORT"]
+SETTINGS = {**os.environ, **{f"{team}_TOKENS": f"{team.lower()}:test-token-of-{team}" for team in TEAMS}}
+
+
+def start():
+    """Starts the server, and waits until it's listening."""
+    with open("server.log", "a") as log:
+        server = subprocess.Popen([os.environ["PROGRAM"]], env=SETTINGS, stdout=log, stderr=log)
+    while server.poll() is None:
+        try:
+            socket.create_connection(("127.0.0.1", PORT)).close()
+            return server
+        except ConnectionRefusedError:
+            time.sleep(0.05)
+    raise AssertionError("the server didn't start")
+
+
+def call(team, method, path, body=None, status=200):
+    """Returns the response's JSON body, and prints how long a slow request took."""
+    headers = {"Content-Type": "application/json", "Authorization": f"Bearer test-token-of-{team}"}
+    connection = http.client.HTTPConnection("127.0.0.1", PORT, timeout=60)
+    began = time.monotonic()
+    connection.request(method, path, None if body is None else json.dumps(body), headers)
+    response = connection.getresponse()
+    text = response.read()
+    connection.close()
+    if (took := time.monotonic() - began) > 0.1:
+        print(f"{took:.2f} s, {len(text)} bytes: {method} {path.replace('_', '')}")
+    assert response.status == status, (method, path, response.status, text[:300])
+    return json.loads(text) if text else None
+
+
+def name(prefix, number):
+    return f"{prefix}{number:04}".rjust(63, "_").rjust(64, "x")
+
+
+def plays(model):
+    """No two share a format or a delivery method, so it takes 64 retirements to strand the model."""
+    numbers = [(model + i) % 100 for i in range(64)]
+    return [{"format": name("f", n), "delivery": name("d", n)} for n in numbers]
+
+
+def test_refuses_shared_token():
+    settings = {**SETTINGS, "SUPPORT_TOKENS": SETTINGS["ENGINEER_TOKENS"]}
+    ended = subprocess.run([os.environ["PROGRAM"]], env=settings, capture_output=True, timeout=60)
+    assert ended.returncode == 2 and b"SUPPORT_TOKENS" in ended.stderr, ended
+
+
+def fill():
+    def put_model(number):
+        call("ENGINEER", "PUT", f"/models/{MODELS[number]}", {"plays": plays(number)}, 201)
+
+    with ThreadPoolExecutor(8) as pool:
+        list(pool.map(put_model, range(len(MODELS))))
+    call("ENGINEER", "PUT", "/models/one-more", {"plays": plays(0)}, 409)
+
+    # The formats go first, so each delivery method can strand every model that uses it.
+    for kind, wanted_on in [("format", "2020-01-01"), ("delivery", "2020-01-02")]:
+        for number in range(100):
+            call("ENGINEER", "PUT", f"/retirements/{kind}/{name(kind[0], number)}", {"wanted_on": wanted_on}, 201)
+
+
+def make_ready():
+    today = datetime.date.fromisoformat(call("SUPPORT", "GET", "/plan")["today"])
+    monday = today - datetime.timedelta(days=today.weekday())
+    counts = [{"model": model, "viewers": 1} for model in MODELS]
+    for weeks_ago in range(1, LOW_WEEKS + 1):
+        week = monday - datetime.timedelta(weeks=weeks_ago)
+        call("ANALYST", "POST", "/counts", {"week": str(week), "counts": counts})
+    call("SUPPORT", "POST", "/warnings", {"sent_on": "2019-01-01", "models": MODELS})
+
+
+MODELS = [name("m", number) for number in range(5000)]
+LAST = f"delivery/{name('d', 99)}"
+
+test_refuses_shared_token()
+server = start()
+try:
+    fill()
+    plan = call("SUPPORT", "GET", "/plan")
+    assert len(plan["warnings_due"]) == 5000
+    assert sum(retirement["is_cleared"] for retirement in plan["retirements"]) == 63
+    assert len(call("SUPPORT", "GET", f"/plan/{LAST}")["stranded"]) == 3200
+    assert len(call("SUPPORT", "GET", "/models?limit=200")["models"]) > 0
+    call("ENGINEER", "POST", f"/retirements/{LAST}/complete", status=409)
+    make_ready()
+
+    # It's all really on the disk.
+    server.kill()
+    server.wait()
+    server = start()
+    plan = call("SUPPORT", "GET", "/plan")
+    assert plan["warnings_due"] == [] and all(retirement["is_cleared"] for retirement in plan["retirements"])
+    call("ENGINEER", "POST", f"/retirements/{LAST}/complete")
+
+    # Sparing one combination lapses the warnings of every model that plays it.
+    for kind in ["format", "delivery"]:
+        call("ENGINEER", "DELETE", f"/retirements/{kind}/{name(kind[0], 0)}", status=204)
+    assert call("SUPPORT", "GET", f"/models/{MODELS[0]}/warnings")["warnings"][0]["has_lapsed"]
+
+    server.terminate()
+    assert server.wait(30) == 0
+finally:
+    server.kill()
