@@ -31,7 +31,11 @@ fn main() {
   port = settings.port("PORT") else 8080
   tokens = access.tokens_from_settings()
   terms = terms_from_settings()
-  http_config = http.Config { max_body: 65_536 }
+  http_config = http.Config {
+    max_body: 65_536,
+    // so the log says who changed what
+    logged_params: ["model", "kind", "name", "week", "sent_on"],
+  }
 
   // Check the settings first, since opening the data may upgrade it, and that can't be undone.
   http_config.validate(host)
