@@ -25,3 +25,29 @@ SPEC.md leaves these open. Each has the answer that the program gives today.
 5. No model that is about to be stranded is left off the warnings due, until it has been warned.
 6. Only a cleared retirement can be recorded as completed, and that is final.
 7. Each team changes only its own records, and nothing that was acknowledged is lost.
+
+## Other rules
+- Dates are in UTC, and in the years 2000 to 2999. A week runs from Monday to Sunday.
+- A notice of 90 days that's sent on 2027-01-01 is full on 2027-04-01. It runs from the first warning
+  that hasn't lapsed, so a reminder doesn't start it again.
+- The run has to end with last week. So each Monday, a retirement that strands a model stops being
+  cleared until the new count is in. The run may be from before the warning.
+- An earliest date that's still ahead is a forecast. It supposes that missing warnings go out today,
+  and that this week and all later ones are low. Filling in a missing week can bring it forward.
+- Retirements that are wanted on the same day go in this order: delivery methods, then formats, each
+  by name. Any that are cleared may be completed in any order.
+- A wanted date in the past means as soon as possible.
+- A retirement can be planned only for something that a listed model plays, since a misspelled name
+  would strand nobody and be cleared at once.
+- A week can be counted only once it's over. A batch of counts or warnings is saved whole or not at
+  all, and can't name a model twice.
+- A warning may be dated in the past, but not in the future, and only for a model that the planned
+  and completed retirements leave with nothing to play. Recording a lapsed one again makes it count
+  again, as is needed after a retirement was withdrawn by mistake.
+- A model's list is taken as fact, even if completed retirements have already taken all of it. Such a
+  model holds nothing up, and is due no warning.
+- Names have 1 to 64 lower-case letters, digits, dots, dashes or underscores, and begin with a letter
+  or a digit.
+- There can be 5,000 models and 200 retirements, and a model can have 64 combinations and 100
+  warnings.
+- A token belongs to one team. The server won't start if two teams share one.
