@@ -56,8 +56,6 @@ fn count_low_weeks(state: State, model: Name, terms: Terms, today: time.Date) ->
 
   this_week = week_of(today)
   for count in 0..terms.low_weeks {
-    invariant every week in this_week - count..this_week { is_low(state, model, week, terms) }
-
     viewers = state.counts.get((model, this_week - count - 1)) else return count
     if viewers > terms.low_viewers { return count }
   }

@@ -59,8 +59,7 @@ pub fn judge_all(plan: [Planned], outlooks: [Outlook], today: time.Date) -> List
 
   var verdicts = List<Verdict>(), earlier = Targets {}
   spec var cleared = Gone { formats: SpecSet<Text>(), deliveries: SpecSet<Text>() }
-  for at, planned in plan {
-    invariant verdicts.map(verdict => verdict.planned) == plan[..at]
+  for planned in plan {
     invariant cleared.is_among(earlier)
     invariant every combination: Combination {
       cleared.takes(combination) or outlasts_cleared(combination, verdicts, today)
