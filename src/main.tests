@@ -8,7 +8,7 @@ import ./clients {
   analyst, client, complete, engineer, plan_retirement, plays_body, post_counts, put_model, support,
   token_settings, warn,
 }
-import ./notation { date }
+import ./expected { expected_plan, expected_report, expected_warnings, on }
 import ./reference { Pair, Reference, reference_settings, Retirable, Tv }
 
 with scenarios
@@ -340,19 +340,18 @@ type Pairs = List<Pair> where 1 <= it.size <= 3
 
 type Action =
   | list_model(Tv, Pairs)
+  | remove_model(Tv)
   | plan(Retirable, Small)
   | withdraw(Retirable)
   | complete(Retirable)
   | count(Tv, is_last_week: Bool, is_low: Bool)
+  | take_back_count(Tv, is_last_week: Bool)
   | warn(Tv, days_ago: Small)
+  | take_back_warning(Tv, is_first: Bool)
   | pass(days: Small)
   | crash
 
 type Actions = List<Action> where it.size <= 16
-
-fn on(day_index: Int) -> Text {
-  "{date("2027-03-01").plus_days(day_index) else panic("it's near")}"
-}
 
 // Takes the action on both the server and the reference, and expects them to agree on its outcome.
 fn act(edit reference: Reference, action: Action) {
@@ -362,6 +361,13 @@ fn act(edit reference: Reference, action: Action) {
       expect put_model(tv.name, plays).status() == if reference.plays.has(tv) { 200 } else { 201 }
       reference.plays[tv] = pairs
       reference.lapse_warnings()
+    }
+    :remove_model(tv) => {
+      has_records = not reference.warning_days(tv).is_empty()
+        or reference.viewers.keys().any(((counted, _)) => counted == tv)
+      expected = if has_records { 409 } else if reference.plays.has(tv) { 204 } else { 404 }
+      expect engineer().delete("/models/{tv}").status() == expected
+      if not has_records { _ = reference.plays.swap_remove(tv) }
     }
     :plan(one, when) => {
       wanted = if when < 6 { when - 5 } else { when * 3 }
@@ -408,13 +414,38 @@ fn act(edit reference: Reference, action: Action) {
     :count(tv, is_last_week, is_low) => {
       week = reference.today / 7 - if is_last_week { 1 } else { 2 }
       viewers = if is_low { 1 } else { 2 }
-      expect post_counts(on(week * 7), [(tv.name, viewers)]).status() == 200
-      reference.viewers[(tv, week)] = viewers
+      expected = if reference.plays.has(tv) { 200 } else { 400 }
+      expect post_counts(on(week * 7), [(tv.name, viewers)]).status() == expected
+      if expected == 200 { reference.viewers[(tv, week)] = viewers }
+    }
+    :take_back_count(tv, is_last_week) => {
+      week = reference.today / 7 - if is_last_week { 1 } else { 2 }
+      expected = if reference.viewers.has((tv, week)) { 204 } else { 404 }
+      expect analyst().delete("/models/{tv}/counts/{on(week * 7)}").status() == expected
+      _ = reference.viewers.swap_remove((tv, week))
     }
     :warn(tv, days_ago) => {
       sent = reference.today - days_ago
-      expect warn(on(sent), [tv.name]).status() == if reference.is_doomed(tv) { 200 } else { 409 }
-      if reference.is_doomed(tv) { reference.warnings.push((tv, sent)) }
+      expected = if not reference.plays.has(tv) {
+        400
+      } else if reference.is_doomed(tv) {
+        200
+      } else {
+        409
+      }
+
+      expect warn(on(sent), [tv.name]).status() == expected
+      if expected == 200 {
+        reference.forget_warning(tv, sent)
+        reference.warnings.push((tv, sent))
+      }
+    }
+    :take_back_warning(tv, is_first) => {
+      days = reference.warning_days(tv)
+      sent = (if is_first { days.min() } else { days.max() }) else reference.today
+      expected = if days.is_empty() { 404 } else { 204 }
+      expect support().delete("/models/{tv}/warnings/{on(sent)}").status() == expected
+      reference.forget_warning(tv, sent)
     }
     :pass(days) => {
       wait(days * day)
@@ -431,20 +462,23 @@ fn texts_at(reply: Reply, list: Str, field: Str) -> List<Text> {
   List.filled_by(reply.int_at("{list}.size"), i => reply.text_at("{list}.{i}.{field}"))
 }
 
-fn expect_same_plan(reference: Reference) {
-  plan = support().get("/plan")
-  expect texts_at(plan, "retirements", "name") == reference.order().map(one => "{one}")
-  expect texts_at(plan, "warnings_due", "model").sorted() == reference.due().map(tv => "{tv}")
-  for index, one in reference.order() {
+fn expect_same_replies(reference: Reference) {
+  expect support().get("/plan").body == expected_plan(reference)
+  for one in Retirable.all {
     report = support().get("/plan/{one.kind}/{one}")
-    expect plan.text_at("retirements.{index}.earliest_on") == on(reference.earliest(one))
-    expect report.text_at("earliest_on") == on(reference.earliest(one))
-    expect texts_at(report, "stranded", "model") == reference.stranded_by(one).map(tv => "{tv}")
+    if reference.wanted.has(one) {
+      expect report.body == expected_report(reference, one)
+    } else {
+      expect report.status() == 404
+    }
+  }
+
+  for tv in reference.plays.keys() {
+    expect warnings_of(tv.name) == expected_warnings(reference, tv)
   }
 }
 
-test "the server agrees with a plain reference" (ash: Pairs, oak: Pairs, actions: Actions) {
-  set_time_limit(5m)
+fn compare_with_reference(ash: Pairs, oak: Pairs, actions: [Action]) {
   scenarios.run(main, settings: token_settings + reference_settings, () => {
     // Start with plenty planned and counted, so that a few actions can clear a retirement.
     var reference = Reference {}
@@ -457,9 +491,54 @@ test "the server agrees with a plain reference" (ash: Pairs, oak: Pairs, actions
 
     for action in actions {
       act(edit reference, action)
-      expect_same_plan(reference)
+      expect_same_replies(reference)
     }
   })
+}
+
+test "the server agrees with a plain reference" (ash: Pairs, oak: Pairs, actions: Actions) {
+  set_time_limit(5m)
+  compare_with_reference(ash, oak, actions)
+}
+
+// Generated actions seldom undo just the record that a clearance rests on.
+test "the server agrees with the reference as records are taken back" {
+  compare_with_reference(
+    [:mpeg2_hls, :vc1_dash],
+    [:vc1_dash],
+    [
+      // Clear vc1, and then take away its notice, and its run.
+      :warn(:ash, 8),
+      :warn(:oak, 6),
+      :warn(:oak, 1),
+      :take_back_warning(:oak, true),
+      :complete(:vc1),
+      :take_back_warning(:oak, true),
+      :take_back_warning(:oak, true),
+      :warn(:oak, 5),
+      :take_back_count(:oak, false),
+      :complete(:vc1),
+      :take_back_count(:oak, true),
+      // Lapse both models' warnings, take one back, and record the other again.
+      :withdraw(:vc1),
+      :remove_model(:oak),
+      :take_back_warning(:oak, false),
+      :plan(:vc1, 6),
+      :warn(:ash, 8),
+      :remove_model(:oak),
+      :warn(:oak, 0),
+      :count(:oak, true, true),
+      // Carry out the rest, once a busy week has been corrected.
+      :plan(:vc1, 5),
+      :pass(7),
+      :count(:ash, true, false),
+      :complete(:vc1),
+      :count(:ash, true, true),
+      :complete(:vc1),
+      :complete(:hls),
+      :complete(:mpeg2),
+    ],
+  )
 }
 
 test "two retirements that are completed at once can't strand an unwarned model" {

@@ -20,6 +20,10 @@ pub table Pair | format: Retirable | delivery: Retirable {
   vc1_hls      | :vc1              | :hls
 }
 
+fn Pair.outlasts(self, gone: [Retirable]) -> Bool {
+  not gone.has(@format) and not gone.has(@delivery)
+}
+
 pub data Reference {
   today: Int = 0,
   plays: Map<Tv, List<Pair>> = Map(),
@@ -27,10 +31,11 @@ pub data Reference {
   completed: List<Retirable> = [],
   viewers: Map<(Tv, Int), Int> = Map(),  // by week
   warnings: List<(Tv, Int)> = [],        // those that haven't lapsed, with their days
+  lapsed: List<(Tv, Int)> = [],
 }
 
 fn Reference.can_play(self, tv: Tv, gone: [Retirable]) -> Bool {
-  @plays[tv].any(pair => not gone.has(pair.format) and not gone.has(pair.delivery))
+  @plays.has(tv) and @plays[tv].any(pair => pair.outlasts(gone))
 }
 
 pub fn Reference.is_doomed(self, tv: Tv) -> Bool { not @can_play(tv, @wanted.keys() + @completed) }
@@ -58,13 +63,45 @@ pub fn Reference.stranded_by(self, retirable: Retirable) -> List<Tv> {
   )
 }
 
+// Returns the earlier retirements that take something which this one would leave to the TV.
+pub fn Reference.together_with(self, retirable: Retirable, tv: Tv) -> List<Retirable> {
+  left = @plays[tv].filter(pair => pair.outlasts(@completed + [retirable]))
+  order = @order()
+  earlier = order[..order.find(retirable) else panic("it's planned")]
+  earlier.filter(one => left.any(pair => not pair.outlasts([one])))
+}
+
+pub fn Reference.warned_on(self, tv: Tv) -> Int? {
+  @warnings.filter(((warned, _)) => warned == tv).map(((_, sent)) => sent).min()
+}
+
+// Supposes that a missing warning goes out today.
+pub fn Reference.notice_ends(self, tv: Tv) -> Int { (@warned_on(tv) else @today) + 5 }
+
+fn Reference.is_low(self, tv: Tv, week: Int) -> Bool {
+  @viewers.get((tv, week)) is some(viewers) and viewers <= 1
+}
+
+// Returns the later of the last two weeks that was busy or is missing.
+pub fn Reference.run_broken_by(self, tv: Tv) -> Int? {
+  [@today / 7 - 1, @today / 7 - 2].first_where(week => not @is_low(tv, week))
+}
+
+pub fn Reference.low_weeks(self, tv: Tv) -> Int {
+  if @run_broken_by(tv) is some(week) { @today / 7 - 1 - week } else { 2 }
+}
+
 // Supposes that a warning goes out today, and that every week from this one on is low.
 fn Reference.is_ready_on(self, tv: Tv, day: Int) -> Bool {
   has_had_notice =
     day >= @today + 5 or @warnings.any(((warned, sent)) => warned == tv and day >= sent + 5)
-  has_had_notice and [day / 7 - 1, day / 7 - 2].all(week => {
-    week >= @today / 7 or (@viewers.get((tv, week)) is some(viewers) and viewers <= 1)
-  })
+  has_had_notice and [day / 7 - 1, day / 7 - 2].all(week => week >= @today / 7 or @is_low(tv, week))
+}
+
+pub fn Reference.ready_on(self, tv: Tv) -> Int {
+  var day = @today
+  while not @is_ready_on(tv, day) { day += 1 }
+  day
 }
 
 pub fn Reference.earliest(self, retirable: Retirable) -> Int {
@@ -76,13 +113,43 @@ pub fn Reference.earliest(self, retirable: Retirable) -> Int {
   day
 }
 
-pub fn Reference.due(self) -> List<Tv> {
-  soon = @order().filter(one => @wanted[one] - 5 - 14 <= @today)
-  Tv.all.filter(tv => {
-    not @warnings.any(((warned, _)) => warned == tv) and soon.any(one => @stranded_by(one).has(tv))
-  })
+pub fn Reference.waiting_for(self, retirable: Retirable) -> List<Text> {
+  stranded = @stranded_by(retirable)
+  var waits = List<Text>()
+  if @wanted[retirable] > @today { waits.push("wanted_date") }
+  if stranded.any(tv => @warned_on(tv) is none) { waits.push("warnings") }
+  if stranded.any(tv => @notice_ends(tv) > @today) { waits.push("notice") }
+  if stranded.any(tv => @low_weeks(tv) < 2) { waits.push("low_usage") }
+  waits
+}
+
+// Returns each TV that's due a warning, with the first retirement that strands it.
+pub fn Reference.due(self) -> List<(Tv, Retirable)> {
+  var due = List<(Tv, Retirable)>()
+  for one in @order().filter(one => @wanted[one] - 5 - 14 <= @today) {
+    for tv in @stranded_by(one) {
+      if @warned_on(tv) is none and not due.any(((listed, _)) => listed == tv) {
+        due.push((tv, one))
+      }
+    }
+  }
+
+  due
+}
+
+pub fn Reference.send_by(self, retirable: Retirable) -> Int { @wanted[retirable] - 5 }
+
+// Returns the days of the TV's warnings, whether or not they've lapsed.
+pub fn Reference.warning_days(self, tv: Tv) -> List<Int> {
+  (@warnings + @lapsed).filter(((warned, _)) => warned == tv).map(((_, sent)) => sent).sorted()
+}
+
+pub fn Reference.forget_warning(edit self, tv: Tv, sent: Int) {
+  @warnings.retain(warning => warning != (tv, sent))
+  @lapsed.retain(warning => warning != (tv, sent))
 }
 
 pub fn Reference.lapse_warnings(edit self) {
+  @lapsed = @lapsed + @warnings.filter(((tv, _)) => not @is_doomed(tv))
   @warnings = @warnings.filter(((tv, _)) => @is_doomed(tv))
 }
