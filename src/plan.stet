@@ -2,7 +2,7 @@
 import error
 import time
 import ./playback { Combination, Name, Target, Targets }
-import ./readiness { has_had_notice, has_low_run, readiness_of }
+import ./readiness { is_ready, readiness_of }
 import ./schedule { judge, judge_all, outlasts_cleared, Outlook, Planned, Verdict }
 import ./state { key_of, Retirement, State }
 import ./terms { Terms }
@@ -104,10 +104,6 @@ fn outlooks_of(state: State, terms: Terms, today: time.Date) -> List<Outlook> {
 
 // The claims' own words for the rules, which read the stored rows and nothing that the code found.
 
-spec fn is_ready(state: State, model: Name, terms: Terms, today: time.Date) -> Bool {
-  has_had_notice(state, model, terms, today) and has_low_run(state, model, terms, today)
-}
-
 spec fn can_play(state: State, plays: [Combination]) -> Bool {
   any combination in plays { not is_retired(state, combination) }
 }
@@ -128,7 +124,6 @@ spec fn describes(
   today: time.Date,
 ) -> Bool {
   outlook.readiness.model == model
-    and (outlook.readiness.ready_day() <= today.day_number())
-      == is_ready(state, model, terms, today)
+    and outlook.readiness.is_true_of(state, terms, today)
     and outlook.playable == plays.filter(combination => not is_retired(state, combination))
 }

@@ -20,9 +20,7 @@ pub fn Readiness.ready_day(self) -> Int { max(@notice_ends, @run_ends) }
 
 pub fn readiness_of(state: State, model: Name, terms: Terms, today: time.Date) -> Readiness {
   claim result.model == model
-  claim (result.warned_on is not none) == is_warned(state, model)
-  claim (result.notice_ends <= today.day_number()) == has_had_notice(state, model, terms, today)
-  claim (result.run_ends <= today.day_number()) == has_low_run(state, model, terms, today)
+  claim result.is_true_of(state, terms, today)
   claim if is_warned(state, model) {
     every day: time.Date {
       (result.notice_ends <= day.day_number()) == has_had_notice(state, model, terms, day)
@@ -84,4 +82,48 @@ pub spec fn has_low_run(state: State, model: Name, terms: Terms, today: time.Dat
   every week in week_of(today) - terms.low_weeks..week_of(today) {
     is_low(state, model, week, terms)
   }
+}
+
+pub spec fn is_ready(state: State, model: Name, terms: Terms, today: time.Date) -> Bool {
+  has_had_notice(state, model, terms, today) and has_low_run(state, model, terms, today)
+}
+
+// The forecast for `day`, which is today or later. It supposes that a missing warning goes out
+// today, and that every week from this one on is low.
+pub spec fn is_expected_ready(
+  state: State,
+  model: Name,
+  terms: Terms,
+  today: time.Date,
+  day: time.Date,
+) -> Bool {
+  expects_notice(state, model, terms, today, day)
+    and every week in week_of(day) - terms.low_weeks..week_of(day) {
+      week >= week_of(today) or is_low(state, model, week, terms)
+    }
+}
+
+pub spec fn expects_notice(
+  state: State,
+  model: Name,
+  terms: Terms,
+  today: time.Date,
+  day: time.Date,
+) -> Bool {
+  if is_warned(state, model) {
+    has_had_notice(state, model, terms, day)
+  } else {
+    time.days_between(today, day) >= terms.notice_days
+  }
+}
+
+pub spec fn Readiness.is_true_of(self, state: State, terms: Terms, today: time.Date) -> Bool {
+  (@warned_on is not none) == is_warned(state, @model)
+    and (@notice_ends <= today.day_number()) == has_had_notice(state, @model, terms, today)
+    and (@run_ends <= today.day_number()) == has_low_run(state, @model, terms, today)
+    and every day: time.Date {
+      if day.day_number() >= today.day_number() {
+        (@ready_day() <= day.day_number()) == is_expected_ready(state, @model, terms, today, day)
+      }
+    }
 }
