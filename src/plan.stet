@@ -1,6 +1,7 @@
 // Puts the stored records together, to judge the planned retirements.
 import error
 import time
+import ./order { planned_in_order }
 import ./playback { Combination, Name, Target, Targets }
 import ./readiness { is_ready, readiness_of }
 import ./schedule { judge, judge_all, outlasts_cleared, Outlook, Planned, Verdict }
@@ -68,17 +69,6 @@ pub fn check_not_completed(state: State, target: Target) {
   if state.is_completed(target) {
     fail error.conflict("that retirement is already completed", code: "completed")
   }
-}
-
-// Returns the retirements that are planned to go before this one.
-pub fn planned_before(state: State, target: Target) -> List<Target> {
-  order = planned_in_order(state).map(planned => planned.target)
-  copy order[..order.find(target) else panic("the retirement is planned")]
-}
-
-fn planned_in_order(state: State) -> List<Planned> {
-  pending = state.retirements_in_order().filter(((_, row)) => row.completed_on is none)
-  pending.map(((target, row)) => Planned { target, wanted_on: row.wanted_on })
 }
 
 fn outlooks_of(state: State, terms: Terms, today: time.Date) -> List<Outlook> {

@@ -9,6 +9,7 @@ import server/http { Request, SignedIn }
 import server/verbs { Verbs }
 import ./calendar { date_of, monday_of, week_of }
 import ./due { due_warnings }
+import ./order { planned_before }
 import ./plan
 import ./playback { Kind, Name, Target }
 import ./readiness { Readiness }
@@ -109,7 +110,7 @@ fn show_verdict(_: SignedIn<Text>, request: Request, kind: Kind, name: Name) -> 
   target = Target { kind, name }
   database.read(request, state => {
     verdict = error.found(plan.verdict_for(state, target, terms, today))
-    earlier = plan.planned_before(state, target)
+    earlier = planned_before(state, target)
     stranded = verdict.stranded.map(readiness => StrandedView {
       model: readiness.model,
       together_with: together_with(state, readiness.model, target, earlier),

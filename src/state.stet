@@ -31,14 +31,75 @@ pub const database = saved_state.Database<State>.new()
 
 pub fn key_of(target: Target) -> (Text, Name) { (target.kind.name, target.name) }
 
-// Returns the retirements in the order in which they're meant to happen. On the same day, that's
-// delivery methods and then formats, each by name.
+// The claims' own way to find a retirement's row.
+pub spec fn State.row_of(self, target: Target) -> Retirement? {
+  match target.kind {
+    :format => @retirements.row(("format", target.name))
+    :delivery => @retirements.row(("delivery", target.name))
+  }
+}
+
+// Returns the retirements in the order in which they're meant to happen.
 pub fn State.retirements_in_order(self) -> List<(Target, Retirement)> {
-  rows = @retirements.all().to_list().map((((kind, name), retirement)) => {
+  claim every (target, row) in result { @row_of(target) == row }
+  claim every target: Target {
+    if @row_of(target) is not none {
+      any (listed, _) in result { listed == target }
+    }
+  }
+
+  claim every later in 0..result.size {
+    every earlier in 0..later {
+      comes_first(
+        result[earlier].0,
+        result[earlier].1.wanted_on,
+        result[later].0,
+        result[later].1.wanted_on,
+      )
+    }
+  }
+
+  entries = @retirements.all().to_list()
+  rows = entries.map((((kind, name), retirement)) => {
     (Target { kind: Kind.from_name(kind) else panic("a key begins with a kind"), name }, retirement)
   })
 
-  rows.sorted_by(((_, retirement)) => retirement.wanted_on)
+  prove every at in 0..rows.size { key_of(rows[at].0) == entries[at].0 }
+  prove every target: Target {
+    if @row_of(target) is not none {
+      any (key, _) in entries { key == key_of(target) }
+    }
+  }
+
+  prove every target: Target {
+    if @row_of(target) is not none {
+      any (listed, _) in rows { listed == target }
+    }
+  }
+
+  prove every later in 0..rows.size {
+    every earlier in 0..later { rows[earlier].0 != rows[later].0 }
+  }
+
+  rows.sorted_by(
+    ((target, row)) => (row.wanted_on.day_number(), target.kind is :format, target.name[..])
+  )
+}
+
+// On the same day, delivery methods go before formats, and each of those by name.
+pub spec fn comes_first(
+  first: Target,
+  first_on: time.Date,
+  second: Target,
+  second_on: time.Date,
+) -> Bool {
+  if first_on != second_on {
+    first_on.day_number() < second_on.day_number()
+  } else if first.kind != second.kind {
+    first.kind is :delivery
+  } else {
+    first.name < second.name
+  }
 }
 
 pub fn State.all_targets(self) -> Targets {
