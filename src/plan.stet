@@ -4,8 +4,9 @@ import time
 import ./order { planned_in_order }
 import ./playback { Combination, Name, Target, Targets }
 import ./readiness { is_ready, readiness_of }
-import ./schedule { judge, judge_all, outlasts_cleared, Outlook, Planned, Verdict }
+import ./schedule { judge, judge_all, outlasts_cleared, Outlook, strands_in_turn, Verdict }
 import ./state { key_of, Retirement, State }
+import ./stranding { Gone, strands }
 import ./terms { Terms }
 
 // Judges every planned retirement, in the order in which they're meant to happen.
@@ -34,16 +35,32 @@ pub fn verdict_for(state: State, target: Target, terms: Terms, today: time.Date)
     }
   }
 
-  var earlier = Targets {}
-  for planned in planned_in_order(state) {
-    if planned.target == target {
-      return judge(planned, earlier, outlooks_of(state, terms, today), today)
-    }
-
-    earlier.add(planned.target)
+  plan = planned_in_order(state)
+  at = try plan.find_where(planned => planned.target == target)
+  outlooks = outlooks_of(state, terms, today)
+  spec nothing = Gone { formats: SpecSet<Text>(), deliveries: SpecSet<Text>() }
+  prove every outlook in outlooks {
+    if strands(target, nothing, outlook.playable) { strands_in_turn(plan, at, outlook.playable) }
   }
 
-  none
+  verdict = judge(plan, at, outlooks, today)
+  prove every outlook in outlooks {
+    if strands(target, nothing, outlook.playable) {
+      outlook.readiness.ready_day() <= verdict.earliest_day
+    }
+  }
+
+  verdict
+}
+
+// The plan, a retirement's own report and its completion all go by one verdict.
+pub proof fn verdicts_agree(state: State, target: Target, terms: Terms, today: time.Date) {
+  claim if verdicts(state, terms, today) returns all
+      and verdict_for(state, target, terms, today) returns one {
+    (every verdict in all {
+      if verdict.planned.target == target { one == verdict }
+    }) and if one is some(verdict) { verdict.planned.target == target and all.has(verdict) }
+  }
 }
 
 // Records that a retirement has been carried out. Fails unless it's cleared.

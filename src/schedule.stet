@@ -1,6 +1,6 @@
 // Each planned retirement's earliest date, given the models that it strands.
 import time
-import ./playback { Combination, Target, Targets }
+import ./playback { Combination, Kind, Target, Targets }
 import ./readiness { Readiness }
 import ./stranding { can_strand, Gone, strands }
 
@@ -14,24 +14,18 @@ pub data Verdict { planned: Planned, stranded: List<Readiness>, earliest_day: In
 
 pub fn Verdict.is_cleared(self, today: time.Date) -> Bool { @earliest_day == today.day_number() }
 
-// Judges one retirement, given those that are planned to go before it.
-pub fn judge(planned: Planned, earlier: Targets, outlooks: [Outlook], today: time.Date) -> Verdict {
-  claim result.planned == planned
-  claim result.stranded
-    == outlooks
-      .filter(outlook => can_strand(planned.target, earlier, outlook.playable))
-      .map(outlook => outlook.readiness)
+// Judges the retirement that's at this position in `plan`, which is in the order in which they're
+// meant to happen.
+pub fn judge(plan: [Planned], at: Size, outlooks: [Outlook], today: time.Date) -> Verdict {
+  require at < plan.size
 
-  // The date is late enough for everything, and no later.
-  claim result.earliest_day >= max(today.day_number(), planned.wanted_on.day_number())
-  claim every outlook in outlooks {
-    if can_strand(planned.target, earlier, outlook.playable) {
-      outlook.readiness.ready_day() <= result.earliest_day
-    }
+  claim result.is_judgment(plan, at, outlooks, today)
+
+  (planned, earlier) = (plan[at], targets_of(plan[..at]))
+  prove every outlook in outlooks {
+    can_strand(planned.target, earlier, outlook.playable)
+      == strands_in_turn(plan, at, outlook.playable)
   }
-
-  claim result.earliest_day == max(today.day_number(), planned.wanted_on.day_number())
-    or any readiness in result.stranded { readiness.ready_day() == result.earliest_day }
 
   var stranded = List<Readiness>()
   var earliest_day: Int = max(today.day_number(), planned.wanted_on.day_number())
@@ -45,9 +39,19 @@ pub fn judge(planned: Planned, earlier: Targets, outlooks: [Outlook], today: tim
   Verdict { planned, stranded, earliest_day }
 }
 
+fn targets_of(plan: [Planned]) -> Targets {
+  claim every name: Text { result.formats.has(name) == lists(plan, :format, name) }
+  claim every name: Text { result.deliveries.has(name) == lists(plan, :delivery, name) }
+
+  var targets = Targets {}
+  for planned in plan { targets.add(planned.target) }
+  targets
+}
+
 // Judges every retirement. `plan` is in the order in which they're meant to happen.
 pub fn judge_all(plan: [Planned], outlooks: [Outlook], today: time.Date) -> List<Verdict> {
   claim result.map(verdict => verdict.planned) == plan
+  claim every at, verdict in result { verdict.is_judgment(plan, at, outlooks, today) }
 
   // Engineers may carry out all that's cleared, in any order, and no model that isn't ready loses
   // playback.
@@ -57,10 +61,12 @@ pub fn judge_all(plan: [Planned], outlooks: [Outlook], today: time.Date) -> List
     }
   }
 
-  var verdicts = List<Verdict>(), earlier = Targets {}
+  var verdicts = List<Verdict>()
   spec var cleared = Gone { formats: SpecSet<Text>(), deliveries: SpecSet<Text>() }
-  for planned in plan {
-    invariant cleared.is_among(earlier)
+  for at, planned in plan {
+    invariant verdicts.size == at
+    invariant every done, verdict in verdicts { verdict.is_judgment(plan, done, outlooks, today) }
+    invariant is_part_of(cleared, plan[..at])
     invariant every combination: Combination {
       cleared.takes(combination) or outlasts_cleared(combination, verdicts, today)
     }
@@ -71,10 +77,10 @@ pub fn judge_all(plan: [Planned], outlooks: [Outlook], today: time.Date) -> List
       }
     }
 
-    verdict = judge(planned, earlier, outlooks, today)
+    verdict = judge(plan, at, outlooks, today)
     prove every outlook in outlooks {
       if strands(planned.target, cleared, outlook.playable) {
-        can_strand(planned.target, earlier, outlook.playable)
+        strands_in_turn(plan, at, outlook.playable)
       }
     }
 
@@ -85,10 +91,50 @@ pub fn judge_all(plan: [Planned], outlooks: [Outlook], today: time.Date) -> List
     }
 
     verdicts.push(verdict)
-    earlier.add(planned.target)
   }
 
   verdicts
+}
+
+// The claims' own words for the rules.
+
+// Only one verdict fits this.
+pub spec fn Verdict.is_judgment(
+  self,
+  plan: [Planned],
+  at: Int,
+  outlooks: [Outlook],
+  today: time.Date,
+) -> Bool {
+  if not (0 <= at < plan.size) { return false }
+  soonest = max(today.day_number(), plan[at].wanted_on.day_number())
+  @planned == plan[at]
+    and @stranded == outlooks
+      .filter(outlook => strands_in_turn(plan, at, outlook.playable))
+      .map(outlook => outlook.readiness)
+    // The date is late enough for everything, and no later.
+    and @earliest_day >= soonest
+    and (every readiness in @stranded { readiness.ready_day() <= @earliest_day })
+    and (@earliest_day == soonest
+      or any readiness in @stranded { readiness.ready_day() == @earliest_day })
+}
+
+// The retirement at this position takes the last combination, after some of those before it.
+pub spec fn strands_in_turn(plan: [Planned], at: Int, playable: [Combination]) -> Bool {
+  0 <= at < plan.size and any gone: Gone {
+    is_part_of(gone, plan[..at]) and strands(plan[at].target, gone, playable)
+  }
+}
+
+pub spec fn is_part_of(gone: Gone, plan: [Planned]) -> Bool {
+  every name: Text {
+    (if gone.formats.has(name) { lists(plan, :format, name) })
+      and (if gone.deliveries.has(name) { lists(plan, :delivery, name) })
+  }
+}
+
+pub spec fn lists(plan: [Planned], kind: Kind, name: Str) -> Bool {
+  any planned in plan { planned.target.kind == kind and planned.target.name == name }
 }
 
 pub spec fn outlasts_cleared(
