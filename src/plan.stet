@@ -1,16 +1,27 @@
 // Puts the stored records together, to judge the planned retirements.
+part proofs/plan
+
 import error
 import time
-import ./order { planned_in_order }
+import ./meaning {
+  all_go_before, can_play, is_cleared, is_expected_cleared, is_retired, is_true_verdict,
+  lists_the_stranded, may_strand, not_retired, one_goes_before,
+}
+import ./order { goes_before, is_the_plan, planned_in_order, wanted_on }
 import ./playback { Combination, Name, Target, Targets }
 import ./readiness { is_ready, readiness_of }
-import ./schedule { judge, judge_all, outlasts_cleared, Outlook, strands_in_turn, Verdict }
+import ./schedule {
+  is_part_of, lists, Planned, judge, judge_all, outlasts_cleared, Outlook, strands_in_turn, Verdict,
+}
 import ./state { key_of, Retirement, State }
 import ./stranding { Gone, strands }
 import ./terms { Terms }
 
 // Judges every planned retirement, in the order in which they're meant to happen.
 pub fn verdicts(state: State, terms: Terms, today: time.Date) -> List<Verdict> {
+  claim is_the_plan(result.map(verdict => verdict.planned), state)
+  claim every verdict in result { is_true_verdict(verdict, state, terms, today) }
+
   // If all that's cleared is carried out, a model that isn't ready can still play something.
   claim every (model, row) in state.models.entries() {
     if can_play(state, row.plays) and not is_ready(state, model, terms, today) {
@@ -20,11 +31,22 @@ pub fn verdicts(state: State, terms: Terms, today: time.Date) -> List<Verdict> {
     }
   }
 
-  judge_all(planned_in_order(state), outlooks_of(state, terms, today), today)
+  (plan, outlooks) = (planned_in_order(state), outlooks_of(state, terms, today))
+  judged = judge_all(plan, outlooks, today)
+  prove every at, verdict in judged { is_true_verdict(verdict, state, terms, today) } by {
+    judgment_is_true(verdict, plan, at, outlooks, state, terms, today)
+  }
+
+  judged
 }
 
 // Judges one retirement as `verdicts` does. Returns none if it isn't planned, or is completed.
 pub fn verdict_for(state: State, target: Target, terms: Terms, today: time.Date) -> Verdict? {
+  claim (result is not none) == (wanted_on(state, target) is not none)
+  claim if result is some(verdict) {
+    verdict.planned.target == target and is_true_verdict(verdict, state, terms, today)
+  }
+
   claim if result is some(verdict) and verdict.is_cleared(today) {
     every (model, row) in state.models.entries() {
       if can_play(state, row.plays) and not is_ready(state, model, terms, today) {
@@ -44,6 +66,7 @@ pub fn verdict_for(state: State, target: Target, terms: Terms, today: time.Date)
   }
 
   verdict = judge(plan, at, outlooks, today)
+  proof judgment_is_true(verdict, plan, at, outlooks, state, terms, today)
   prove every outlook in outlooks {
     if strands(target, nothing, outlook.playable) {
       outlook.readiness.ready_day() <= verdict.earliest_day
@@ -89,10 +112,7 @@ pub fn check_not_completed(state: State, target: Target) {
 }
 
 fn outlooks_of(state: State, terms: Terms, today: time.Date) -> List<Outlook> {
-  claim result.size == state.models.entries().size
-  claim every at, (model, row) in state.models.entries() {
-    describes(result[at], state, model, row.plays, terms, today)
-  }
+  claim describe_all(result, state, terms, today)
 
   var outlooks = List<Outlook>()
   rows = state.models.all().to_list()
@@ -109,17 +129,11 @@ fn outlooks_of(state: State, terms: Terms, today: time.Date) -> List<Outlook> {
   outlooks
 }
 
-// The claims' own words for the rules, which read the stored rows and nothing that the code found.
-
-spec fn can_play(state: State, plays: [Combination]) -> Bool {
-  any combination in plays { not is_retired(state, combination) }
-}
-
-spec fn is_retired(state: State, combination: Combination) -> Bool {
-  (state.retirements.row(("format", combination.format)) is some(format)
-      and format.completed_on is not none)
-    or (state.retirements.row(("delivery", combination.delivery)) is some(delivery)
-      and delivery.completed_on is not none)
+spec fn describe_all(outlooks: [Outlook], state: State, terms: Terms, today: time.Date) -> Bool {
+  outlooks.size == state.models.entries().size
+    and every at, (model, row) in state.models.entries() {
+      describes(outlooks[at], state, model, row.plays, terms, today)
+    }
 }
 
 spec fn describes(
@@ -132,5 +146,5 @@ spec fn describes(
 ) -> Bool {
   outlook.readiness.model == model
     and outlook.readiness.is_true_of(state, terms, today)
-    and outlook.playable == plays.filter(combination => not is_retired(state, combination))
+    and outlook.playable == not_retired(state, plays)
 }

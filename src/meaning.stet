@@ -1,0 +1,98 @@
+// What a verdict has to mean, in terms of the stored rows and nothing that the code found. Only
+// claims use this.
+import time
+import ./order { goes_before, wanted_on }
+import ./playback { Combination, Kind, Target }
+import ./readiness { is_expected_ready, is_ready }
+import ./schedule { Verdict }
+import ./state { State }
+import ./stranding { Gone, strands }
+import ./terms { Terms }
+
+pub spec fn is_retired(state: State, combination: Combination) -> Bool {
+  (state.retirements.row(("format", combination.format)) is some(format)
+      and format.completed_on is not none)
+    or (state.retirements.row(("delivery", combination.delivery)) is some(delivery)
+      and delivery.completed_on is not none)
+}
+
+pub spec fn can_play(state: State, plays: [Combination]) -> Bool {
+  any combination in plays { not is_retired(state, combination) }
+}
+
+pub spec fn not_retired(state: State, plays: [Combination]) -> [Combination] {
+  plays.filter(combination => not is_retired(state, combination))
+}
+
+// The retirement takes the last of `plays`, after some choice of those that go before it.
+pub spec fn may_strand(state: State, target: Target, plays: [Combination]) -> Bool {
+  any gone: Gone {
+    all_go_before(state, gone, target) and strands(target, gone, not_retired(state, plays))
+  }
+}
+
+pub spec fn all_go_before(state: State, gone: Gone, target: Target) -> Bool {
+  every name: Text {
+    (if gone.formats.has(name) { one_goes_before(state, :format, name, target) })
+      and (if gone.deliveries.has(name) { one_goes_before(state, :delivery, name, target) })
+  }
+}
+
+pub spec fn one_goes_before(state: State, kind: Kind, name: Str, target: Target) -> Bool {
+  any other: Target {
+    other.kind == kind and other.name == name and goes_before(state, other, target)
+  }
+}
+
+// The retirement is planned, its wanted date has come, and each model that it strands is ready.
+pub spec fn is_cleared(state: State, target: Target, terms: Terms, today: time.Date) -> Bool {
+  wanted_on(state, target) is some(wanted)
+    and wanted.day_number() <= today.day_number()
+    and every (model, row) in state.models.entries() {
+      if may_strand(state, target, row.plays) { is_ready(state, model, terms, today) }
+    }
+}
+
+// The same as a forecast for `day`.
+pub spec fn is_expected_cleared(
+  state: State,
+  target: Target,
+  terms: Terms,
+  today: time.Date,
+  day: time.Date,
+) -> Bool {
+  wanted_on(state, target) is some(wanted)
+    and max(wanted.day_number(), today.day_number()) <= day.day_number()
+    and every (model, row) in state.models.entries() {
+      if may_strand(state, target, row.plays) { is_expected_ready(state, model, terms, today, day) }
+    }
+}
+
+pub spec fn is_true_verdict(
+  verdict: Verdict,
+  state: State,
+  terms: Terms,
+  today: time.Date,
+) -> Bool {
+  target = verdict.planned.target
+  wanted_on(state, target) == verdict.planned.wanted_on
+    and lists_the_stranded(verdict, state)
+    and (every readiness in verdict.stranded { readiness.is_true_of(state, terms, today) })
+    and verdict.is_cleared(today) == is_cleared(state, target, terms, today)
+    and every day: time.Date {
+      (verdict.earliest_day <= day.day_number())
+        == is_expected_cleared(state, target, terms, today, day)
+    }
+}
+
+pub spec fn lists_the_stranded(verdict: Verdict, state: State) -> Bool {
+  (every (model, row) in state.models.entries() {
+    if may_strand(state, verdict.planned.target, row.plays) {
+      any readiness in verdict.stranded { readiness.model == model }
+    }
+  })
+    and every readiness in verdict.stranded {
+      state.models.row(readiness.model) is some(row)
+        and may_strand(state, verdict.planned.target, row.plays)
+    }
+}
