@@ -24,9 +24,11 @@ pub fn due_warnings(verdicts: [Verdict], terms: Terms, today: time.Date) -> List
 
   claim every due in result {
     any verdict in verdicts {
-      any stranded in verdict.stranded {
-        stranded.model == due.model and needs_warning(verdict, stranded, terms, today)
-      }
+      due.retirement == verdict.planned.target
+        and due.last_day == verdict.planned.wanted_on.day_number() - terms.notice_days
+        and any stranded in verdict.stranded {
+          stranded.model == due.model and needs_warning(verdict, stranded, terms, today)
+        }
     }
   }
 
@@ -45,7 +47,7 @@ pub fn due_warnings(verdicts: [Verdict], terms: Terms, today: time.Date) -> List
   due
 }
 
-spec fn needs_warning(
+pub spec fn needs_warning(
   verdict: Verdict,
   stranded: Readiness,
   terms: Terms,

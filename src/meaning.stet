@@ -1,9 +1,9 @@
-// What a verdict has to mean, in terms of the stored rows and nothing that the code found. Only
-// claims use this.
+// What a verdict and a due warning have to mean, in terms of the stored rows and nothing that the
+// code found. Only claims use this.
 import time
 import ./order { goes_before, wanted_on }
-import ./playback { Combination, Kind, Target }
-import ./readiness { is_expected_ready, is_ready }
+import ./playback { Combination, Kind, Name, Target }
+import ./readiness { is_expected_ready, is_ready, is_warned }
 import ./schedule { Verdict }
 import ./state { State }
 import ./stranding { Gone, strands }
@@ -95,4 +95,32 @@ pub spec fn lists_the_stranded(verdict: Verdict, state: State) -> Bool {
       state.models.row(readiness.model) is some(row)
         and may_strand(state, verdict.planned.target, row.plays)
     }
+}
+
+// A warning is due from 14 days before it would delay a retirement that strands its model.
+pub spec fn is_due_for(
+  state: State,
+  model: Name,
+  target: Target,
+  terms: Terms,
+  today: time.Date,
+) -> Bool {
+  not is_warned(state, model)
+    and state.models.row(model) is some(row)
+    and may_strand(state, target, row.plays)
+    and wanted_on(state, target) is some(wanted)
+    and time.days_between(today, wanted) <= terms.notice_days + 14
+}
+
+// The model can play something now, and couldn't if all that's wanted by this day went ahead. This
+// doesn't depend on the order of the retirements, or on which of them is said to strand it.
+pub spec fn is_stranded_by(state: State, plays: [Combination], day: Int) -> Bool {
+  can_play(state, plays) and every combination in not_retired(state, plays) {
+    is_wanted_by(state, Target { kind: :format, name: combination.format }, day)
+      or is_wanted_by(state, Target { kind: :delivery, name: combination.delivery }, day)
+  }
+}
+
+pub spec fn is_wanted_by(state: State, target: Target, day: Int) -> Bool {
+  wanted_on(state, target) is some(wanted) and wanted.day_number() <= day
 }

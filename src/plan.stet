@@ -4,8 +4,8 @@ part proofs/plan
 import error
 import time
 import ./meaning {
-  all_go_before, can_play, is_cleared, is_expected_cleared, is_retired, is_true_verdict,
-  lists_the_stranded, may_strand, not_retired, one_goes_before,
+  all_go_before, is_stranded_by, is_wanted_by, can_play, is_cleared, is_expected_cleared,
+  is_retired, is_true_verdict, lists_the_stranded, may_strand, not_retired, one_goes_before,
 }
 import ./order { goes_before, is_the_plan, planned_in_order, wanted_on }
 import ./playback { Combination, Name, Target, Targets }

@@ -9,10 +9,11 @@ import server/http { Request, SignedIn }
 import server/verbs { Verbs }
 import ./calendar { date_of, monday_of, week_of }
 import ./due { due_warnings }
-import ./order { planned_before }
+import ./meaning { is_due_for, is_stranded_by }
+import ./order { planned_before, wanted_on }
 import ./plan
 import ./playback { Kind, Name, Target }
-import ./readiness { Readiness }
+import ./readiness { is_warned, Readiness }
 import ./schedule { Verdict }
 import ./state { database, key_of, State, Viewers }
 import ./terms { Terms }
@@ -72,19 +73,70 @@ data PlanView is Json {
 
 fn show_plan(_: SignedIn<Text>, request: Request) -> PlanView {
   (terms, today) = (settings.Given<Terms>.get(), time.date(Clock.now()))
-  database.read(request, state => {
-    verdicts = plan.verdicts(state, terms, today)
-    warnings_due = due_warnings(verdicts, terms, today).map(due => {
-      DueView { model: due.model, retirement: due.retirement, send_by: date_of(due.last_day) }
-    })
+  database.read(request, state => plan_view(state, terms, today))
+}
 
-    PlanView {
-      today,
-      terms,
-      retirements: verdicts.map(verdict => view(verdict, today)),
-      warnings_due,
+fn plan_view(state: State, terms: Terms, today: time.Date) -> PlanView {
+  // The warnings due are just those whose time has come.
+  claim every (model, _) in state.models.entries() {
+    every target: Target {
+      if is_due_for(state, model, target, terms, today) {
+        any due in result.warnings_due { due.model == model }
+      }
     }
-  })
+  }
+
+  claim every due in result.warnings_due {
+    is_due_for(state, due.model, due.retirement, terms, today)
+      and wanted_on(state, due.retirement) is some(wanted)
+      and time.days_between(due.send_by, wanted) == terms.notice_days
+  }
+
+  // Nobody who is about to lose playback is overlooked, whichever retirements do it between them.
+  claim every (model, row) in state.models.entries() {
+    if is_stranded_by(state, row.plays, today.day_number() + terms.notice_days + 14) {
+      is_warned(state, model) or any due in result.warnings_due { due.model == model }
+    }
+  }
+
+  verdicts = plan.verdicts(state, terms, today)
+  due = due_warnings(verdicts, terms, today)
+  spec planned = verdicts.map(verdict => verdict.planned)
+  prove every target: Target {
+    if wanted_on(state, target) is not none {
+      any verdict in verdicts { verdict.planned.target == target }
+    }
+  }
+
+  prove every (model, _) in state.models.entries() {
+    every target: Target {
+      if is_due_for(state, model, target, terms, today) {
+        any one in due { one.model == model }
+      }
+    }
+  }
+
+  prove every (model, row) in state.models.entries() {
+    if is_stranded_by(state, row.plays, today.day_number() + terms.notice_days + 14)
+        and not is_warned(state, model) {
+      any verdict in verdicts {
+        is_due_for(state, model, verdict.planned.target, terms, today)
+      }
+    }
+  } by {
+    plan.one_is_held(state, planned, row.plays, today.day_number() + terms.notice_days + 14)
+  }
+
+  PlanView {
+    today,
+    terms,
+    retirements: verdicts.map(verdict => view(verdict, today)),
+    warnings_due: due.map(one => DueView {
+      model: one.model,
+      retirement: one.retirement,
+      send_by: date_of(one.last_day),
+    }),
+  }
 }
 
 // `viewers` is null if the week has no count.
