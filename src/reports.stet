@@ -9,7 +9,7 @@ import server/http { Request, SignedIn }
 import server/verbs { Verbs }
 import ./calendar { date_of, monday_of, week_of }
 import ./due { due_warnings }
-import ./meaning { is_due_for, is_stranded_by }
+import ./meaning { is_cleared, is_due_for, is_expected_cleared, is_stranded_by, may_strand }
 import ./order { planned_before, wanted_on }
 import ./plan
 import ./playback { Kind, Name, Target }
@@ -38,7 +38,19 @@ data VerdictView is Json {
   models_stranded: Int,
 }
 
+spec fn VerdictView.target(self) -> Target { Target { kind: @kind, name: @name } }
+
+spec fn VerdictView.is_true_of(self, state: State, terms: Terms, today: time.Date) -> Bool {
+  wanted_on(state, @target()) == @wanted_on
+    and @is_cleared == is_cleared(state, @target(), terms, today)
+    and every day: time.Date {
+      (@earliest_on.day_number() <= day.day_number())
+        == is_expected_cleared(state, @target(), terms, today, day)
+    }
+}
+
 fn view(verdict: Verdict, today: time.Date) -> VerdictView {
+  claim result.target() == verdict.planned.target and result.wanted_on == verdict.planned.wanted_on
   claim result.is_cleared == verdict.is_cleared(today)
   claim result.earliest_on.day_number() == verdict.earliest_day
 
@@ -77,6 +89,13 @@ fn show_plan(_: SignedIn<Text>, request: Request) -> PlanView {
 }
 
 fn plan_view(state: State, terms: Terms, today: time.Date) -> PlanView {
+  claim every shown in result.retirements { shown.is_true_of(state, terms, today) }
+  claim every target: Target {
+    if wanted_on(state, target) is not none {
+      any shown in result.retirements { shown.target() == target }
+    }
+  }
+
   // The warnings due are just those whose time has come.
   claim every (model, _) in state.models.entries() {
     every target: Target {
@@ -159,22 +178,34 @@ data VerdictDetail is Json { verdict: format.Flat<VerdictView>, stranded: List<S
 
 fn show_verdict(_: SignedIn<Text>, request: Request, kind: Kind, name: Name) -> VerdictDetail {
   (terms, today) = (settings.Given<Terms>.get(), time.date(Clock.now()))
-  target = Target { kind, name }
-  database.read(request, state => {
-    verdict = error.found(plan.verdict_for(state, target, terms, today))
-    earlier = planned_before(state, target)
-    stranded = verdict.stranded.map(readiness => StrandedView {
-      model: readiness.model,
-      together_with: together_with(state, readiness.model, target, earlier),
-      warned_on: readiness.warned_on,
-      notice_ends_on: date_of(readiness.notice_ends),
-      low_weeks: readiness.low_weeks,
-      run_broken_by: run_broken_by(state, readiness, terms, today),
-      ready_on: date_of(max(readiness.ready_day(), today.day_number())),
-    })
+  database.read(request, state => verdict_detail(state, Target { kind, name }, terms, today))
+}
 
-    VerdictDetail { verdict: format.Flat { value: view(verdict, today) }, stranded }
+fn verdict_detail(state: State, target: Target, terms: Terms, today: time.Date) -> VerdictDetail {
+  claim succeeds == (wanted_on(state, target) is not none)
+  claim if succeeds {
+    result.verdict.value.target() == target and result.verdict.value.is_true_of(state, terms, today)
+  }
+
+  claim if succeeds {
+    every (model, row) in state.models.entries() {
+      may_strand(state, target, row.plays) == any shown in result.stranded { shown.model == model }
+    }
+  }
+
+  verdict = error.found(plan.verdict_for(state, target, terms, today))
+  earlier = planned_before(state, target)
+  stranded = verdict.stranded.map(readiness => StrandedView {
+    model: readiness.model,
+    together_with: together_with(state, readiness.model, target, earlier),
+    warned_on: readiness.warned_on,
+    notice_ends_on: date_of(readiness.notice_ends),
+    low_weeks: readiness.low_weeks,
+    run_broken_by: run_broken_by(state, readiness, terms, today),
+    ready_on: date_of(max(readiness.ready_day(), today.day_number())),
   })
+
+  VerdictDetail { verdict: format.Flat { value: view(verdict, today) }, stranded }
 }
 
 // Returns those of the `earlier` retirements that take a combination which `target` leaves to the
