@@ -289,6 +289,17 @@ test "only a cleared retirement can be completed, and that is final" {
   })
 }
 
+test "a retirement that strands nobody still can't be completed before its wanted date" {
+  with_server(() => {
+    _ = put_model("oak", "mpeg2/hls h264/hls")
+    _ = plan_retirement("format/mpeg2", "2027-03-02")
+    wait(14h)  // to 23:00
+    expect complete("format/mpeg2").text_at("error") == "not_cleared"
+    wait(1h)
+    expect complete("format/mpeg2").text_at("completed_on") == "2027-03-02"
+  })
+}
+
 test "a completed retirement leaves the next one to strand the model, whatever its date" {
   with_server(() => {
     _ = put_model("oak", "mpeg2/hls vc1/smooth")

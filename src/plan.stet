@@ -88,7 +88,16 @@ pub proof fn verdicts_agree(state: State, target: Target, terms: Terms, today: t
 
 // Records that a retirement has been carried out. Fails unless it's cleared.
 pub fn complete(edit state: State, target: Target, terms: Terms, today: time.Date) {
+  claim succeeds == is_cleared(old state, target, terms, today)
   claim if succeeds { state.is_completed(target) }
+
+  // All that changes is the day on which this retirement was completed.
+  claim identical(state, State { ..old state, retirements: state.retirements })
+  claim state.retirements.differs_only_at((old state).retirements, key_of(target))
+  claim if (old state).row_of(target) is some(row) {
+    state.row_of(target) == if succeeds { Retirement { ..row, completed_on: today } } else { row }
+  }
+
   claim every (model, row) in (old state).models.entries() {
     if can_play(old state, row.plays) and not can_play(state, row.plays) {
       is_ready(old state, model, terms, today)

@@ -88,9 +88,9 @@ fn withdraw(engineer: Engineer, request: Request, kind: Kind, name: Name) -> Res
 
 // The check and the record are one change, so nothing can take the clearance away between them.
 fn complete(engineer: Engineer, request: Request, kind: Kind, name: Name) -> Response {
-  (target, terms) = (Target { kind, name }, settings.Given<Terms>.get())
+  target = Target { kind, name }
   database.write(request, engineer.caller, (state, tx) => {
-    plan.complete(edit state, target, terms, time.date(tx.now))
+    plan.complete(edit state, target, settings.Given<Terms>.get(), time.date(tx.now))
     http.json_of(200, view(target, error.found(state.retirements.get(key_of(target)))))
   })
 }

@@ -1,11 +1,15 @@
 // The stored data, and the rules that it follows. Rows are kept in memory, and each change is
 // synced to a log on disk before its response is sent.
+import settings
 import time
 import server/saved_state { Tx }
 import server/store
 import ./access { Team }
 import ./calendar { GivenDate, Week, week_of }
+import ./meaning { can_play, is_cleared }
 import ./playback { Combination, Kind, Name, Target, Targets }
+import ./readiness { is_ready }
+import ./terms { Terms }
 
 pub type Plays = List<Combination> where 1 <= it.size <= 64, "must list 1 to 64 combinations"
 
@@ -152,12 +156,47 @@ pub State is saved_state.Stored {
     is_final = tx.keeps_rule("a completed retirement is final", completed_are_kept)
     proved require is_final
 
+    today = time.date(tx.now)
+    completed_as_planned = retirements.all_changes(before.retirements, (_, was, row) => {
+      row?.completed_on is none
+        or (was is some(planned)
+          and planned.wanted_on <= today
+          and row == Retirement { ..planned, completed_on: today })
+    })
+
+    is_in_time = tx.keeps_rule(
+      "a retirement is completed as planned, once its date has come",
+      completed_as_planned,
+    )
+    proved require is_in_time
+
+    // These are proved for every route, and never run, since judging every model a second time
+    // would hold up other writers. A route has to read the terms inside its change for the proof to
+    // see them.
+    if not tx.skips_proof {
+      terms = settings.Given<Terms>.get()
+
+      // Only a cleared retirement is completed.
+      proved require every target: Target {
+        if after.is_completed(target) and not before.is_completed(target) {
+          is_cleared(before, target, terms, today)
+        }
+      }
+
+      // No model loses playback to a retirement without full notice and a full run.
+      proved require every (model, row) in before.models.entries() {
+        if can_play(before, row.plays) and not can_play(after, row.plays) {
+          is_ready(before, model, terms, today)
+        }
+      }
+    }
+
     tx.guard_rule(
       "only analysts change counts",
       counts.all_changes(before.counts, (_, _, _) => tx.role == Team.analysts.role),
     )
 
-    this_week = week_of(time.date(tx.now))
+    this_week = week_of(today)
     tx.guard_rule(
       "a count is for a listed model and a week that is over",
       counts.all_changes(before.counts, ((model, week), _, viewers) => {

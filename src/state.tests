@@ -106,3 +106,28 @@ test "a completed retirement is final" {
   expect not is_allowed(:engineers, before, state => add_retirements(edit state, 1))
   expect not is_allowed(:engineers, before, state => state.retirements.remove(("format", "f0")))
 }
+
+// Returns whether a retirement that was wanted on this day, or wasn't planned, may be saved as
+// `row`.
+fn may_become(wanted_on: Str?, row: Retirement) -> Bool {
+  var before = State {}
+  if wanted_on is some(day) {
+    before.retirements.put(("format", "f0"), Retirement { wanted_on: date(day) })
+  }
+
+  is_allowed(:engineers, before, state => state.retirements.put(("format", "f0"), row))
+}
+
+fn completed(wanted_on: Str, on: Str) -> Retirement {
+  Retirement { wanted_on: date(wanted_on), completed_on: date(on) }
+}
+
+test "a retirement is completed as planned, once its date has come" {
+  expect may_become("2027-03-01", completed("2027-03-01", on: "2027-03-01"))
+  expect may_become("2027-02-01", completed("2027-02-01", on: "2027-03-01"))
+
+  expect not may_become(none, completed("2027-03-01", on: "2027-03-01"))
+  expect not may_become("2027-03-02", completed("2027-03-02", on: "2027-03-01"))
+  expect not may_become("2027-03-02", completed("2027-03-01", on: "2027-03-01"))
+  expect not may_become("2027-02-01", completed("2027-02-01", on: each("2027-02-28", "2027-03-02")))
+}
