@@ -151,6 +151,7 @@ test "warnings are listed by date, once each, and can be taken back" {
     expect support().delete("/models/oak/warnings/2027-02-01").status() == 404
     expect warnings_of("oak")
       == `[{"sent_on":"2027-01-05","has_lapsed":false},{"sent_on":"2027-03-01","has_lapsed":false}]`
+    expect engineer().delete("/models/oak").status() == 409
   })
 }
 

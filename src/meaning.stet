@@ -1,4 +1,4 @@
-// What a verdict and a due warning have to mean, in terms of the stored rows and nothing that the
+// What verdicts and warnings have to mean, in terms of the stored rows and nothing that the
 // code found. Only claims use this.
 import time
 import ./order { goes_before, wanted_on }
@@ -124,3 +124,24 @@ pub spec fn is_stranded_by(state: State, plays: [Combination], day: Int) -> Bool
 pub spec fn is_wanted_by(state: State, target: Target, day: Int) -> Bool {
   wanted_on(state, target) is some(wanted) and wanted.day_number() <= day
 }
+
+// The planned and completed retirements leave nothing of `plays`.
+pub spec fn is_doomed(state: State, plays: [Combination]) -> Bool {
+  every combination in plays {
+    state.retirements.row(("format", combination.format)) is not none
+      or state.retirements.row(("delivery", combination.delivery)) is not none
+  }
+}
+
+// The model has no standing warning, unless the plan strands it.
+pub spec fn is_rightly_warned(state: State, model: Name) -> Bool {
+  if is_warned(state, model) and state.models.row(model) is some(row) {
+    is_doomed(state, row.plays)
+  }
+}
+
+pub spec fn all_are_rightly_warned(state: State) -> Bool {
+  every model: Name { is_rightly_warned(state, model) }
+}
+
+pub proof fn new_state_is_rightly_warned() { claim all_are_rightly_warned(State {}) }

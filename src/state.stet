@@ -6,9 +6,9 @@ import server/saved_state { Tx }
 import server/store
 import ./access { Team }
 import ./calendar { GivenDate, Week, week_of }
-import ./meaning { can_play, is_cleared }
+import ./meaning { all_are_rightly_warned, can_play, is_cleared, is_doomed, is_rightly_warned }
 import ./playback { Combination, Kind, Name, Target, Targets }
-import ./readiness { is_ready }
+import ./readiness { is_ready, is_warned }
 import ./terms { Terms }
 
 pub type Plays = List<Combination> where 1 <= it.size <= 64, "must list 1 to 64 combinations"
@@ -107,8 +107,37 @@ pub spec fn comes_first(
 }
 
 pub fn State.all_targets(self) -> Targets {
+  claim every name: Name {
+    result.formats.has(name) == (@retirements.row(("format", name)) is not none)
+  }
+
+  claim every name: Name {
+    result.deliveries.has(name) == (@retirements.row(("delivery", name)) is not none)
+  }
+
+  prove every name: Name {
+    @row_of(Target { kind: :format, name }) == @retirements.row(("format", name))
+  }
+
+  prove every name: Name {
+    @row_of(Target { kind: :delivery, name }) == @retirements.row(("delivery", name))
+  }
+
   var targets = Targets {}
-  for (target, _) in @retirements_in_order() { targets.add(target) }
+  rows = @retirements_in_order()
+  for done, (target, _) in rows {
+    invariant every name: Name {
+      targets.formats.has(name) == any i in 0..done { rows[i].0 == Target { kind: :format, name } }
+    }
+
+    invariant every name: Name {
+      targets.deliveries.has(name)
+        == any i in 0..done { rows[i].0 == Target { kind: :delivery, name } }
+    }
+
+    targets.add(target)
+  }
+
   targets
 }
 
@@ -127,15 +156,29 @@ pub fn State.is_completed(self, target: Target) -> Bool {
 pub fn State.warnings_of(self, model: Name) -> List<Warning> { @warnings.get(model) else [] }
 
 // Lapses the warnings of those of `models` that the plan no longer strands. Any change that may
-// spare a model has to call this.
+// spare a model has to call this, or the rules refuse it.
 pub fn State.lapse_warnings_if_spared(edit self, models: [Name]) {
+  claim identical(self, State { ..old self, warnings: @warnings })
+  claim every model in models { is_rightly_warned(self, model) }
+  claim every model: Name { is_kept_or_lapsed(old self, self, model) }
+
   targets = @all_targets()
-  for model in models {
+  for done, model in models {
+    invariant every i in 0..done { is_rightly_warned(self, models[i]) }
+    invariant every any_model: Name { is_kept_or_lapsed(old self, self, any_model) }
+
     row = @models.get(model) else panic("only a listed model is warned")
     if not targets.takes_all(row.plays) {
       _ = @warnings.update(model, sent => for edit warning in sent { warning.has_lapsed = true })
     }
   }
+}
+
+spec fn is_kept_or_lapsed(before: State, after: State, model: Name) -> Bool {
+  after.warnings.row(model) == before.warnings.row(model)
+    or (not is_warned(after, model)
+      and before.models.row(model) is some(row)
+      and not is_doomed(before, row.plays))
 }
 
 pub State is saved_state.Stored {
@@ -231,6 +274,11 @@ pub State is saved_state.Stored {
       message: "That model has viewer counts or warnings.",
     )
 
+    guard_standing_warnings(before, after, edit tx)
+    if not tx.skips_proof {
+      proved require if all_are_rightly_warned(before) { all_are_rightly_warned(after) }
+    }
+
     tx.guard_rule(
       "there are at most 5,000 models",
       models.size() <= 5_000,
@@ -243,4 +291,36 @@ pub State is saved_state.Stored {
       message: "There can be at most 200 retirements.",
     )
   }
+}
+
+// A warning stands for as long as the plan strands its model, and no longer.
+fn guard_standing_warnings(before: State, after: State, edit tx: Tx) {
+  // A withdrawal may spare any model.
+  none_is_withdrawn =
+    after.retirements.all_changes(before.retirements, (_, _, row) => row is not none)
+  targets = after.all_targets()
+  tx.guard_rule(
+    "a standing warning is for a model that the plan strands",
+    after.warnings.all_changes(before.warnings, (model, _, _) => after.may_stand(model, targets))
+      and after.models.all_changes(before.models, (model, _, _) => after.may_stand(model, targets))
+      and (none_is_withdrawn
+        or after.warnings.all().keys().all(model => after.may_stand(model, targets))),
+  )
+
+  tx.guard_rule(
+    "a warning lapses only when its model is spared",
+    after.warnings.all_changes(before.warnings, (model, _, _) => {
+      was = before.warnings_of(model)
+      after.warnings_of(model).all(warning => not warning.has_lapsed or was.has(warning))
+        or not after.is_all_taken(model, targets)
+    }),
+  )
+}
+
+fn State.may_stand(self, model: Name, targets: Targets) -> Bool {
+  @warnings_of(model).all(warning => warning.has_lapsed) or @is_all_taken(model, targets)
+}
+
+fn State.is_all_taken(self, model: Name, targets: Targets) -> Bool {
+  @models.read(model, row => targets.takes_all(row.plays)) else false
 }

@@ -40,10 +40,11 @@ test "there are at most 200 retirements" {
   expect not is_allowed(:engineers, State {}, state => add_retirements(edit state, 201))
 }
 
-// Returns a State that has the model tv0.
+// Returns a State that has the model tv0, and a retirement that strands it.
 fn with_model() -> State {
   var state = State {}
   add_models(edit state, 1)
+  state.retirements.put(("format", "mpeg2"), Retirement { wanted_on: date("2027-06-01") })
   state
 }
 
@@ -93,6 +94,41 @@ test "only support records warnings" {
   set_warnings(edit lapsed, 1, has_lapsed: true)
   expect is_allowed(team, lapsed, state => set_warnings(edit state, 1)) == (team is :support)
   expect is_allowed(team, lapsed, state => state.warnings.remove("tv0")) == (team is :support)
+}
+
+// Spares tv0, by either of the ways that there are.
+fn spare(edit state: State, by_withdrawal: Bool) {
+  if by_withdrawal {
+    state.retirements.remove(("format", "mpeg2"))
+  } else {
+    state.models.put("tv0", Model { plays: [Combination { format: "h264", delivery: "hls" }] })
+  }
+}
+
+test "a standing warning is for a model that the plan strands" {
+  by_withdrawal = each(true, false)
+  var spared = with_model()
+  spare(edit spared, by_withdrawal)
+  expect not is_allowed(:support, spared, state => set_warnings(edit state, 1))
+  expect not is_allowed(:support, State {}, state => set_warnings(edit state, 1))
+
+  var warned = with_model()
+  set_warnings(edit warned, 1)
+  expect not is_allowed(:engineers, warned, state => spare(edit state, by_withdrawal))
+  expect is_allowed(:engineers, warned, state => {
+    spare(edit state, by_withdrawal)
+    set_warnings(edit state, 1, has_lapsed: true)
+  })
+}
+
+test "a warning lapses only when its model is spared" {
+  var warned = with_model()
+  set_warnings(edit warned, 1)
+  expect not is_allowed(
+    each(Team.all),
+    warned,
+    state => set_warnings(edit state, 1, has_lapsed: true),
+  )
 }
 
 test "a model has at most 100 warnings" {
