@@ -5,10 +5,10 @@ import time
 import server/http { Request, Response, SignedIn }
 import server/verbs { Verbs }
 import ./access { Analyst }
-import ./calendar { date_of, GivenDate, monday_of, week_of }
+import ./calendar { date_of, GivenDate, monday_of, Week, week_of }
 import ./paging { PageQuery }
 import ./playback { Name }
-import ./state { database, Viewers }
+import ./state { database, State, Viewers }
 
 pub fn add_routes(edit router: http.Router<Text>) {
   router.read("GET /models/:model/counts", list)
@@ -32,20 +32,28 @@ fn add(analyst: Analyst, request: Request, body: WeekOfCounts) -> Response {
     seen.add(count.model)
   }
 
-  week = week_of(body.week)
   database.write(request, analyst.caller, (state, tx) => {
-    // Part of a week would have fewer viewers than the whole, and so could pass for a low one.
-    if week >= week_of(time.date(tx.now)) {
-      fail error.conflict("that week isn't over yet", code: "week_not_over")
-    }
-
-    for index, count in body.counts {
-      if not state.models.has(count.model) { fail bad_model(index, "isn't a listed model") }
-      state.counts.put((count.model, week), count.viewers)
-    }
-
+    record(edit state, week_of(body.week), body.counts, time.date(tx.now))
     http.json_of(200, Saved { saved: body.counts.size })
   })
+}
+
+fn record(edit state: State, week: Week, counts: [ModelCount], today: time.Date) {
+  claim if succeeds { week < week_of(today) }
+  claim every key: (Name, Week) {
+    state.counts.row(key) == (old state).counts.row(key)
+      or (key.1 == week and state.models.row(key.0) is not none)
+  }
+
+  // Part of a week would have fewer viewers than the whole, and so could pass for a low one.
+  if week >= week_of(today) {
+    fail error.conflict("that week isn't over yet", code: "week_not_over")
+  }
+
+  for index, count in counts {
+    if not state.models.has(count.model) { fail bad_model(index, "isn't a listed model") }
+    state.counts.put((count.model, week), count.viewers)
+  }
 }
 
 fn bad_model(index: Int, reason: error.Sentence) -> error.Error {

@@ -240,12 +240,13 @@ pub State is saved_state.Stored {
     )
 
     this_week = week_of(today)
-    tx.guard_rule(
-      "a count is for a listed model and a week that is over",
-      counts.all_changes(before.counts, ((model, week), _, viewers) => {
-        viewers is none or (models.has(model) and week < this_week)
-      }),
-    )
+    counts_are_whole = counts.all_changes(before.counts, ((model, week), _, viewers) => {
+      viewers is none or (models.has(model) and week < this_week)
+    })
+
+    is_whole =
+      tx.keeps_rule("a count is for a listed model and a week that is over", counts_are_whole)
+    proved require is_whole
 
     // An engineer's change may lapse a warning, but can't give a model any notice.
     tx.guard_rule(
@@ -256,6 +257,16 @@ pub State is saved_state.Stored {
             == before.warnings_of(model).map(warning => Warning { ..warning, has_lapsed: true })
       }),
     )
+
+    // One that's already stored is let be, since the clock may have been set back.
+    sent_by_today = warnings.all_changes(before.warnings, (model, _, _) => {
+      after.warnings_of(model).all(warning => {
+        warning.sent_on <= today or warning.has_lapsed or before.warnings_of(model).has(warning)
+      })
+    })
+
+    is_sent = tx.keeps_rule("a warning isn't dated in the future", sent_by_today)
+    proved require is_sent
 
     tx.guard_rule(
       "a model has at most 100 warnings",

@@ -131,6 +131,23 @@ test "a warning lapses only when its model is spared" {
   )
 }
 
+test "a warning isn't dated in the future" {
+  early = Warning { sent_on: date("2027-03-02") }
+  expect not is_allowed(:support, with_model(), state => state.warnings.put("tv0", [early]))
+
+  // If the clock is set back, a model that was warned "tomorrow" can still be reminded or spared.
+  var warned = with_model()
+  warned.warnings.put("tv0", [early])
+  expect is_allowed(:support, warned, state => state.warnings.put("tv0", [
+    early,
+    Warning { sent_on: today },
+  ]))
+  expect is_allowed(:engineers, warned, state => {
+    spare(edit state, by_withdrawal: true)
+    state.lapse_warnings_if_spared(["tv0"])
+  })
+}
+
 test "a model has at most 100 warnings" {
   expect is_allowed(:support, with_model(), state => set_warnings(edit state, 100))
   expect not is_allowed(:support, with_model(), state => set_warnings(edit state, 101))

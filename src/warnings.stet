@@ -23,36 +23,53 @@ data Saved is Json { saved: Int }
 // Records the warning for all of the models or none.
 fn add(support: Support, request: Request, mailing: Mailing) -> Response {
   database.write(request, support.caller, (state, tx) => {
-    if mailing.sent_on > time.date(tx.now) {
-      fail error.with_field(error.bad_request("can't be in the future"), "sent_on")
-    }
-
-    targets = state.all_targets()
-    var seen = Set<Text>()
-    for index, model in mailing.models {
-      field = "models[{index}]"
-      if seen.has(model) {
-        fail error.with_field(error.bad_request("is listed twice"), field)
-      }
-
-      seen.add(model)
-      row = state.models.get(model)
-        else fail error.with_field(error.bad_request("isn't a listed model"), field)
-
-      // Otherwise the clock would start before there's anything to warn of.
-      if not targets.takes_all(row.plays) {
-        fail error.with_field(
-          error.conflict("isn't stranded by the plan", code: "not_stranded"),
-          field,
-        )
-      }
-
-      remove_warning(edit state, model, mailing.sent_on)
-      state.warnings.put(model, state.warnings_of(model) + [Warning { sent_on: mailing.sent_on }])
-    }
-
+    record(edit state, mailing, time.date(tx.now))
     http.json_of(200, Saved { saved: mailing.models.size })
   })
+}
+
+fn record(edit state: State, mailing: Mailing, today: time.Date) {
+  claim if succeeds { mailing.sent_on <= today }
+  claim every model: Name { adds_only(old state, state, model, mailing.sent_on) }
+
+  if mailing.sent_on > today {
+    fail error.with_field(error.bad_request("can't be in the future"), "sent_on")
+  }
+
+  targets = state.all_targets()
+  var seen = Set<Text>()
+  for index, model in mailing.models {
+    invariant every warned: Name { adds_only(old state, state, warned, mailing.sent_on) }
+
+    field = "models[{index}]"
+    if seen.has(model) {
+      fail error.with_field(error.bad_request("is listed twice"), field)
+    }
+
+    seen.add(model)
+    row = state.models.get(model)
+      else fail error.with_field(error.bad_request("isn't a listed model"), field)
+
+    // Otherwise the clock would start before there's anything to warn of.
+    if not targets.takes_all(row.plays) {
+      fail error.with_field(
+        error.conflict("isn't stranded by the plan", code: "not_stranded"),
+        field,
+      )
+    }
+
+    remove_warning(edit state, model, mailing.sent_on)
+    state.warnings.put(model, state.warnings_of(model) + [Warning { sent_on: mailing.sent_on }])
+  }
+}
+
+// The model has no new warning, except for this day.
+spec fn adds_only(before: State, after: State, model: Name, sent_on: time.Date) -> Bool {
+  if after.warnings.row(model) is some(sent) {
+    every warning in sent {
+      warning.sent_on == sent_on or (before.warnings.row(model) is some(was) and was.has(warning))
+    }
+  }
 }
 
 data WarningView is Json { sent_on: time.Date, has_lapsed: Bool }
