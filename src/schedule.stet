@@ -22,11 +22,6 @@ pub fn judge(plan: [Planned], at: Size, outlooks: [Outlook], today: time.Date) -
   claim result.is_judgment(plan, at, outlooks, today)
 
   (planned, earlier) = (plan[at], targets_of(plan[..at]))
-  prove every outlook in outlooks {
-    can_strand(planned.target, earlier, outlook.playable)
-      == strands_in_turn(plan, at, outlook.playable)
-  }
-
   var stranded = List<Readiness>()
   var earliest_day: Int = max(today.day_number(), planned.wanted_on.day_number())
   for outlook in outlooks {
@@ -64,8 +59,6 @@ pub fn judge_all(plan: [Planned], outlooks: [Outlook], today: time.Date) -> List
   var verdicts = List<Verdict>()
   spec var cleared = Gone { formats: SpecSet<Text>(), deliveries: SpecSet<Text>() }
   for at, planned in plan {
-    invariant verdicts.size == at
-    invariant every done, verdict in verdicts { verdict.is_judgment(plan, done, outlooks, today) }
     invariant is_part_of(cleared, plan[..at])
     invariant every combination: Combination {
       cleared.takes(combination) or outlasts_cleared(combination, verdicts, today)
@@ -78,12 +71,6 @@ pub fn judge_all(plan: [Planned], outlooks: [Outlook], today: time.Date) -> List
     }
 
     verdict = judge(plan, at, outlooks, today)
-    prove every outlook in outlooks {
-      if strands(planned.target, cleared, outlook.playable) {
-        strands_in_turn(plan, at, outlook.playable)
-      }
-    }
-
     spec cleared = if verdict.is_cleared(today) {
       cleared.and_also(planned.target)
     } else {

@@ -68,13 +68,6 @@ pub fn State.retirements_in_order(self) -> List<(Target, Retirement)> {
     (Target { kind: Kind.from_name(kind) else panic("a key begins with a kind"), name }, retirement)
   })
 
-  prove every at in 0..rows.size { key_of(rows[at].0) == entries[at].0 }
-  prove every target: Target {
-    if @row_of(target) is not none {
-      any (key, _) in entries { key == key_of(target) }
-    }
-  }
-
   prove every target: Target {
     if @row_of(target) is not none {
       any (listed, _) in rows { listed == target }
@@ -165,7 +158,6 @@ pub fn State.lapse_warnings_if_spared(edit self, models: [Name]) {
   targets = @all_targets()
   for done, model in models {
     invariant every i in 0..done { is_rightly_warned(self, models[i]) }
-    invariant every any_model: Name { is_kept_or_lapsed(old self, self, any_model) }
 
     row = @models.get(model) else panic("only a listed model is warned")
     if not targets.takes_all(row.plays) {

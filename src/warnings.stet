@@ -39,8 +39,6 @@ fn record(edit state: State, mailing: Mailing, today: time.Date) {
   targets = state.all_targets()
   var seen = Set<Text>()
   for index, model in mailing.models {
-    invariant every warned: Name { adds_only(old state, state, warned, mailing.sent_on) }
-
     field = "models[{index}]"
     if seen.has(model) {
       fail error.with_field(error.bad_request("is listed twice"), field)

@@ -8,23 +8,12 @@ proof fn turn_follows_rows(state: State, plan: [Planned], at: Int, plays: [Combi
     == may_strand(state, plan[at].target, plays)
 
   spec target = plan[at].target
-  prove every i in 0..plan.size { goes_before(state, plan[i].target, target) == (i < at) }
-  prove every other: Target {
-    if goes_before(state, other, target) {
-      any i in 0..at { plan[i].target == other }
-    }
-  }
-
   prove every name: Text {
     lists(plan[..at], :format, name) == one_goes_before(state, :format, name, target)
   }
 
   prove every name: Text {
     lists(plan[..at], :delivery, name) == one_goes_before(state, :delivery, name, target)
-  }
-
-  prove every gone: Gone {
-    is_part_of(gone, plan[..at]) == all_go_before(state, gone, target)
   }
 }
 
@@ -82,13 +71,6 @@ pub proof fn one_is_held(state: State, plan: [Planned], plays: [Combination], da
 
   if not is_stranded_by(state, plays, day) { return }
   spec playable = not_retired(state, plays)
-  prove every combination in playable {
-    any planned in plan {
-      planned.wanted_on.day_number() <= day and planned.target.takes(combination)
-    }
-  }
-
-  prove every combination in playable { wanted_by(plan, day).takes(combination) }
   spec at = first_to_strand(plan, plan.size, playable, day)
   turn_follows_rows(state, plan, at, plays)
 }
