@@ -4,14 +4,14 @@ part proofs/plan
 import error
 import time
 import ./meaning {
-  all_go_before, is_stranded_by, is_wanted_by, can_play, is_cleared, is_expected_cleared,
-  is_retired, is_true_verdict, lists_the_stranded, may_strand, not_retired, one_goes_before,
+  can_play, is_cleared, is_expected_cleared, is_retired, is_stranded_by, is_true_verdict,
+  lists_the_stranded, may_strand, not_retired, one_goes_before,
 }
-import ./order { goes_before, is_the_plan, planned_in_order, wanted_on }
-import ./playback { Combination, Name, Target, Targets }
+import ./order { is_the_plan, planned_in_order, wanted_on }
+import ./playback { Combination, Name, Target }
 import ./readiness { is_ready, readiness_of }
 import ./schedule {
-  is_part_of, lists, Planned, judge, judge_all, outlasts_cleared, Outlook, strands_in_turn, Verdict,
+  is_part_of, judge, judge_all, lists, outlasts_cleared, Outlook, Planned, strands_in_turn, Verdict,
 }
 import ./state { key_of, Retirement, State }
 import ./stranding { Gone, strands }

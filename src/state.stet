@@ -143,6 +143,8 @@ pub fn State.still_playable(self, plays: [Combination]) -> List<Combination> {
 }
 
 pub fn State.is_completed(self, target: Target) -> Bool {
+  claim result == (@row_of(target)?.completed_on is not none)
+
   @retirements.get(key_of(target)) is some(row) and row.completed_on is not none
 }
 
