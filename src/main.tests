@@ -614,6 +614,28 @@ test "whatever fails, a batch is saved whole or not at all, and what's acknowled
   })
 }
 
+test "whatever fails, a completion is kept, and a withdrawal is saved along with its lapses" {
+  with_server(() => {
+    _ = put_model("ash", "vc1/smooth")
+    _ = put_model("oak", "mpeg2/hls")
+    for target in ["format/mpeg2", "format/vc1"] { _ = plan_retirement(target, "2027-03-01") }
+    for model in ["ash", "oak"] { make_ready(model) }
+    (completed, withdrawn) = simulate(
+      () => tasks.all(
+        () => complete("format/mpeg2"),
+        () => engineer().delete("/retirements/format/vc1"),
+      )
+    )
+
+    is_completed = support().get("/models/oak").int_at("still_playable.size") == 0
+    expect is_completed or completed.end is not :status(200)
+
+    is_withdrawn = retirement_names() == "mpeg2"
+    expect is_withdrawn or withdrawn.end is not :status(204)
+    expect warnings_of("ash") == "[\{\"sent_on\":\"2026-12-01\",\"has_lapsed\":{is_withdrawn}}]"
+  })
+}
+
 // Sends each kind of write once, for the next two tests to copy. All of the teams share the data.
 fn set_up_teams(name: Str) -> Customer {
   for model in [name, "{name}-spare"] {

@@ -58,6 +58,17 @@ test "only analysts change counts" {
     == (team is :analysts)
 }
 
+test "no team removes another's records" {
+  team = each(Team.all)
+  var counted = with_model()
+  add_count(edit counted, "tv0", "2027-02-22")
+  expect is_allowed(team, counted, state => state.counts.remove(("tv0", week_of(today) - 1)))
+    == (team is :analysts)
+  expect is_allowed(team, with_model(), state => state.models.remove("tv0")) == (team is :engineers)
+  expect is_allowed(team, with_model(), state => state.retirements.remove(("format", "mpeg2")))
+    == (team is :engineers)
+}
+
 test "a count is for a listed model and a week that is over" {
   expect not is_allowed(
     :analysts,

@@ -3,6 +3,7 @@
 # 200 retirements, with the longest names. The program's path is in PROGRAM, and a free port in PORT.
 import datetime
 import http.client
+import itertools
 import json
 import os
 import socket
@@ -55,9 +56,10 @@ def plays(model):
 
 
 def test_refuses_shared_token():
-    settings = {**SETTINGS, "SUPPORT_TOKENS": SETTINGS["ENGINEER_TOKENS"]}
-    ended = subprocess.run([os.environ["PROGRAM"]], env=settings, capture_output=True, timeout=60)
-    assert ended.returncode == 2 and b"SUPPORT_TOKENS" in ended.stderr, ended
+    for first, second in itertools.combinations(TEAMS, 2):
+        settings = {**SETTINGS, f"{second}_TOKENS": SETTINGS[f"{first}_TOKENS"]}
+        ended = subprocess.run([os.environ["PROGRAM"]], env=settings, capture_output=True, timeout=60)
+        assert ended.returncode == 2 and f"{second}_TOKENS".encode() in ended.stderr, ended
 
 
 def fill():
