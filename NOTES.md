@@ -25,6 +25,8 @@ SPEC.md leaves these open. Each has the answer that the program gives today.
 5. No model that is about to be stranded is left off the warnings due, until it has been warned.
 6. Only a cleared retirement can be recorded as completed, and that is final.
 7. Each team changes only its own records, and nothing that was acknowledged is lost.
+8. A warning counts as notice only until the plan stops stranding its model, and can't be recorded
+   before it has gone out.
 
 ## Other rules
 - Dates are in UTC, and in the years 2000 to 2999. A week runs from Monday to Sunday.

@@ -58,13 +58,33 @@ Any team may read. `:kind` is `format` or `delivery`. A refusal is `{"error", "m
 `waiting_for` lists any of `wanted_date`, `warnings`, `notice` and `low_usage`.
 
 ## What's proved, and what's tested
-Proved, for any stored records, and taking the store's word for its tables:
-- If every retirement that's cleared is carried out, each model that loses its last combination has had full notice and a full run of low weeks. The same holds for completing one (src/plan.stet).
-- Full notice takes a warning that hasn't lapsed. A full run takes a count within the limit for each of the latest weeks, so a missing week never counts (src/readiness.stet).
-- Given the earlier retirements, one is said to strand a model exactly when it could take the model's last combination after some of them (src/stranding.stet). Its earliest date is the first day, from today and its wanted date on, by which those models are expected to be ready (src/schedule.stet).
-- Given the models that each retirement strands, the warnings due name exactly the unwarned ones whose time has come (src/due.stet).
-- No route changes or removes a completed retirement (src/state.stet).
+The proofs take the store's word for its tables, and say nothing of a request that panics or runs out of time. src/meaning.stet, src/order.stet and src/readiness.stet define their terms from the stored rows.
 
-Checked on every change, and tested: each team changes only its own records, and a count is for a week that's over.
+Proved of the reports, for any stored records (src/reports.stet and src/plan.stet):
+- The plan has every planned retirement and no other. They're judged in the order of their wanted dates.
+- A retirement is said to strand a model exactly when it could take the model's last combination, after some of those that go before it.
+- It's cleared exactly when its wanted date has come, and each of those models has had full notice and a full run of low weeks. Full notice takes a warning that hasn't lapsed. A full run takes a count within the limit for each of the latest weeks, so a missing week never counts.
+- If every retirement that's cleared is carried out, each model that loses its last combination has had full notice and a full run.
+- `earliest_on` is the first day on which the retirement would be cleared, if missing warnings went out today and every week from this one on were low. So it's never before the end of a stranded model's notice.
+- The warnings due name exactly the unwarned models whose time has come. Each names a retirement that strands the model, and its `send_by` is a notice period before that one's wanted date.
+- No unwarned model is left off them if the retirements that are wanted within the notice period and 14 days would, between them, take all that it still plays.
+- The plan and a retirement's own report give the same verdict, and completing it succeeds exactly when that says it's cleared.
 
-Only tested, mostly against a plain reference: the order of retirements, and so that none is held up needlessly; the forecast of when a run will be complete; when warnings lapse; the reports' JSON, including `send_by`, `waiting_for` and `together_with`; sign-in; requests at the same time; and that what's acknowledged survives crashes and disk faults. test/largest.py runs the built server at its limits, where the plan takes about 2 seconds.
+These proofs stop at the records that the replies are written from. That the routes pass in the right terms and date, and send those records as JSON, is only tested.
+
+Proved of every route that writes, including any that's added later (src/state.stet):
+- A retirement is completed only if it was planned and is cleared. It's dated today, and is never changed or removed afterward.
+- No completion takes a model's last combination without full notice and a full run.
+- No change leaves a listed model with a standing warning unless the plan strands it. This supposes that none had one before the change, as is so of a new store.
+- A warning can't be recorded with a date in the future. A count can be saved only for a listed model, and a week that's over.
+
+Checked on every change, and tested, but not proved: each team changes only its own records; a warning lapses only when its model is spared; a model with counts or warnings isn't removed; and the quotas.
+
+Only tested:
+- `waiting_for` and `models_stranded`, a stranded model's fields other than its name, and that a model is due one warning, for the first retirement that strands it. Whole replies are compared with a plain reference, as records are added, corrected and taken back.
+- That the routes accept valid requests and save what was sent, and the other lists that they return.
+- Sign-in, requests at the same time, and that what's acknowledged survives crashes and disk faults.
+
+test/largest.py runs the built server at its limits, where the plan takes about 2 seconds.
+
+Nothing can check that what staff enter is true. A backdated warning, a wrong count or an edited list of combinations can clear a retirement.
