@@ -323,6 +323,26 @@ test "retirements that strand a model together can be completed in either order"
   })
 }
 
+test "a model that regains playback needs new notice before it's stranded again" {
+  with_server(() => {
+    _ = put_model("elm", "h264/hls av1/dash")
+    _ = put_model("oak", "mpeg2/hls")
+    for target in ["format/mpeg2", "format/h264"] { _ = plan_retirement(target, "2027-03-01") }
+    make_ready("oak")
+    expect complete("format/mpeg2").status() == 200
+
+    // An update brings oak back, with a format whose end its owners were never warned of.
+    expect put_model("oak", "mpeg2/hls h264/hls").int_at("still_playable.size") == 1
+    expect plan_lines() == ["h264 2027-05-30 [warnings,notice]"]
+    expect support().get("/plan").text_at("warnings_due.0.model") == "oak"
+    expect complete("format/h264").text_at("error") == "not_cleared"
+
+    // Support can vouch for the old warning, as when the list was only corrected.
+    _ = warn("2026-12-01", ["oak"])
+    expect complete("format/h264").status() == 200
+  })
+}
+
 test "a retirement's report says which models it strands, with what, and why they aren't ready" {
   with_server(() => {
     _ = put_model("ash", "vc1/smooth")
