@@ -387,12 +387,12 @@ type Actions = List<Action> where it.size <= 16
 
 // Takes the action on both the server and the reference, and expects them to agree on its outcome.
 fn act(edit reference: Reference, action: Action) {
+  before = copy reference
   match action {
     :list_model(tv, pairs) => {
       plays = pairs.map(pair => "{pair.format}/{pair.delivery}").join(" ")
       expect put_model(tv.name, plays).status() == if reference.plays.has(tv) { 200 } else { 201 }
       reference.plays[tv] = pairs
-      reference.lapse_warnings()
     }
     :remove_model(tv) => {
       has_records = not reference.warning_days(tv).is_empty()
@@ -425,7 +425,6 @@ fn act(edit reference: Reference, action: Action) {
 
       expect engineer().delete("/retirements/{one.kind}/{one}").status() == expected
       _ = reference.wanted.swap_remove(one)
-      reference.lapse_warnings()
     }
     :complete(one) => {
       is_cleared = reference.wanted.has(one) and reference.earliest(one) == reference.today
@@ -488,6 +487,8 @@ fn act(edit reference: Reference, action: Action) {
       start([])
     }
   }
+
+  reference.lapse_warnings(before)
 }
 
 fn texts_at(reply: Reply, list: Str, field: Str) -> List<Text> {
@@ -571,6 +572,16 @@ test "the server agrees with the reference as records are taken back" {
       :complete(:mpeg2),
     ],
   )
+}
+
+type Lists = List<Pairs> where it.size <= 4
+
+// They seldom get as far as stranding a model, either.
+test "the server agrees with the reference as a stranded model's list is edited" (lists: Lists) {
+  set_time_limit(5m)
+  stranding: List<Action> = [:warn(:ash, 8), :complete(:mpeg2)]
+  edits = lists.map(pairs => Action.list_model(:ash, pairs))
+  compare_with_reference([:mpeg2_dash], [:vc1_dash], stranding + edits)
 }
 
 test "two retirements that are completed at once can't strand an unwarned model" {

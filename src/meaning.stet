@@ -144,4 +144,12 @@ pub spec fn all_are_rightly_warned(state: State) -> Bool {
   every model: Name { is_rightly_warned(state, model) }
 }
 
+// The model was listed and could play nothing, and now it can play something.
+pub spec fn regains_playback(before: State, after: State, model: Name) -> Bool {
+  before.models.row(model) is some(was)
+    and not can_play(before, was.plays)
+    and after.models.row(model) is some(row)
+    and can_play(after, row.plays)
+}
+
 pub proof fn new_state_is_rightly_warned() { claim all_are_rightly_warned(State {}) }

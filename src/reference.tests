@@ -149,7 +149,12 @@ pub fn Reference.forget_warning(edit self, tv: Tv, sent: Int) {
   @lapsed.retain(warning => warning != (tv, sent))
 }
 
-pub fn Reference.lapse_warnings(edit self) {
-  @lapsed = @lapsed + @warnings.filter(((tv, _)) => not @is_doomed(tv))
-  @warnings = @warnings.filter(((tv, _)) => @is_doomed(tv))
+// A warning stands until the loss that it told of is called off, or has happened and been undone.
+fn Reference.keeps_warnings(self, tv: Tv, before: Reference) -> Bool {
+  @is_doomed(tv) and (before.can_play(tv, before.completed) or not @can_play(tv, @completed))
+}
+
+pub fn Reference.lapse_warnings(edit self, before: Reference) {
+  @lapsed = @lapsed + @warnings.filter(((tv, _)) => not @keeps_warnings(tv, before))
+  @warnings = @warnings.filter(((tv, _)) => @keeps_warnings(tv, before))
 }

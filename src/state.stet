@@ -6,7 +6,9 @@ import server/saved_state { Tx }
 import server/store
 import ./access { Team }
 import ./calendar { GivenDate, Week, week_of }
-import ./meaning { all_are_rightly_warned, can_play, is_cleared, is_doomed, is_rightly_warned }
+import ./meaning {
+  all_are_rightly_warned, can_play, is_cleared, is_doomed, is_rightly_warned, regains_playback,
+}
 import ./playback { Combination, Kind, Name, Target, Targets }
 import ./readiness { is_ready, is_warned }
 import ./terms { Terms }
@@ -282,6 +284,11 @@ pub State is saved_state.Stored {
     guard_standing_warnings(before, after, edit tx)
     if not tx.skips_proof {
       proved require if all_are_rightly_warned(before) { all_are_rightly_warned(after) }
+
+      // A warning of one loss of playback is never notice of the next.
+      proved require every model: Name {
+        if regains_playback(before, after, model) { not is_warned(after, model) }
+      }
     }
 
     tx.guard_rule(
