@@ -26,7 +26,7 @@ SPEC.md leaves these open. Each has the answer that the program gives today.
 6. Only a cleared retirement can be recorded as completed, and that is final.
 7. Each team changes only its own records, and nothing that was acknowledged is lost.
 8. A warning counts as notice only until the plan stops stranding its model, and can't be recorded
-   before it has gone out.
+   before it has gone out. A warning of one loss of playback is never notice of the next.
 
 ## Other rules
 - Dates are in UTC, and in the years 2000 to 2999. A week runs from Monday to Sunday.
@@ -47,7 +47,8 @@ SPEC.md leaves these open. Each has the answer that the program gives today.
   and completed retirements leave with nothing to play. Recording a lapsed one again makes it count
   again, as is needed after a retirement was withdrawn by mistake.
 - A model's list is taken as fact, even if completed retirements have already taken all of it. Such a
-  model holds nothing up, and is due no warning.
+  model holds nothing up, and is due no warning. If a new list gives it something to play, its
+  warnings lapse, even if that's due to be retired too.
 - Names have 1 to 64 lower-case letters, digits, dots, dashes or underscores, and begin with a letter
   or a digit.
 - There can be 5,000 models and 200 retirements, and a model can have 64 combinations and 100

@@ -75,10 +75,11 @@ These proofs stop at the records that the replies are written from. That the rou
 Proved of every route that writes, including any that's added later (src/state.stet):
 - A retirement is completed only if it was planned and is cleared. It's dated today, and is never changed or removed afterward.
 - No completion takes a model's last combination without full notice and a full run.
-- No change leaves a listed model with a standing warning unless the plan strands it. This supposes that none had one before the change, as is so of a new store.
+- No change leaves a listed model with a standing warning unless the planned and completed retirements take all that it plays. This supposes that none had one before the change, as is so of a new store.
+- No change gives playback back to a model that had lost it, and leaves it a standing warning.
 - A warning can't be recorded with a date in the future. A count can be saved only for a listed model, and a week that's over.
 
-Checked on every change, and tested, but not proved: each team changes only its own records; a warning lapses only when its model is spared; a model with counts or warnings isn't removed; and the quotas.
+Checked on every change, and tested, but not proved: each team changes only its own records; a warning lapses only when its model is spared or regains playback; a model with counts or warnings isn't removed; and the quotas.
 
 Only tested:
 - `waiting_for` and `models_stranded`, a stranded model's fields other than its name, and that a model is due one warning, for the first retirement that strands it. Whole replies are compared with a plain reference, as records are added, corrected and taken back.

@@ -41,7 +41,11 @@ fn show(_: SignedIn<Text>, request: Request, model: Name) -> ModelView {
 fn put(engineer: Engineer, request: Request, model: Name, body: ModelBody) -> Response {
   database.write(request, engineer.caller, (state, _) => {
     status: u16 = if state.models.has(model) { 200 } else { 201 }
+    had_lost_playback = state.has_lost_playback(model)
     state.models.put(model, Model { plays: body.plays })
+
+    // Its owners were warned of the loss that they've already had, and not of another.
+    if had_lost_playback and not state.has_lost_playback(model) { state.lapse_warnings(model) }
     state.lapse_warnings_if_spared([model])
     http.json_of(status, view(state, model, body.plays))
   })

@@ -21,7 +21,8 @@ pub type Viewers = Int where it >= 0
 
 pub data Retirement { wanted_on: GivenDate, completed_on: time.Date? = none }
 
-// A warning lapses, and no longer counts as notice, if the plan stops stranding its model.
+// A warning lapses, and no longer counts as notice, if the plan stops stranding its model, or if
+// the model regains playback after losing it.
 pub data Warning { sent_on: GivenDate, has_lapsed: Bool = false }
 
 pub type State {
@@ -144,6 +145,13 @@ pub fn State.still_playable(self, plays: [Combination]) -> List<Combination> {
   })
 }
 
+// Returns whether the model is listed, and completed retirements have taken all that it plays.
+pub fn State.has_lost_playback(self, model: Name) -> Bool {
+  claim result == (@models.row(model) is some(row) and not can_play(self, row.plays))
+
+  @models.get(model) is some(row) and @still_playable(row.plays).is_empty()
+}
+
 pub fn State.is_completed(self, target: Target) -> Bool {
   claim result == (@row_of(target)?.completed_on is not none)
 
@@ -151,6 +159,10 @@ pub fn State.is_completed(self, target: Target) -> Bool {
 }
 
 pub fn State.warnings_of(self, model: Name) -> List<Warning> { @warnings.get(model) else [] }
+
+pub fn State.lapse_warnings(edit self, model: Name) {
+  _ = @warnings.update(model, sent => for edit warning in sent { warning.has_lapsed = true })
+}
 
 // Lapses the warnings of those of `models` that the plan no longer strands. Any change that may
 // spare a model has to call this, or the rules refuse it.
@@ -164,9 +176,7 @@ pub fn State.lapse_warnings_if_spared(edit self, models: [Name]) {
     invariant every i in 0..done { is_rightly_warned(self, models[i]) }
 
     row = @models.get(model) else panic("only a listed model is warned")
-    if not targets.takes_all(row.plays) {
-      _ = @warnings.update(model, sent => for edit warning in sent { warning.has_lapsed = true })
-    }
+    if not targets.takes_all(row.plays) { @lapse_warnings(model) }
   }
 }
 
@@ -305,7 +315,7 @@ pub State is saved_state.Stored {
   }
 }
 
-// A warning stands for as long as the plan strands its model, and no longer.
+// A warning stands only while the plan strands its model, and doesn't lapse without a reason.
 fn guard_standing_warnings(before: State, after: State, edit tx: Tx) {
   // A withdrawal may spare any model.
   none_is_withdrawn =
@@ -320,11 +330,12 @@ fn guard_standing_warnings(before: State, after: State, edit tx: Tx) {
   )
 
   tx.guard_rule(
-    "a warning lapses only when its model is spared",
+    "a warning lapses only when its model is spared or regains playback",
     after.warnings.all_changes(before.warnings, (model, _, _) => {
       was = before.warnings_of(model)
       after.warnings_of(model).all(warning => not warning.has_lapsed or was.has(warning))
         or not after.is_all_taken(model, targets)
+        or (before.has_lost_playback(model) and not after.has_lost_playback(model))
     }),
   )
 }

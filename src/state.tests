@@ -1,6 +1,6 @@
 // Each test breaks a rule in `State.rules` on purpose. The routes never do, so nothing else would
 // notice if a rule were weakened or removed.
-import ./notation { date }
+import ./notation { combinations, date }
 
 const today = date("2027-03-01")
 
@@ -132,7 +132,7 @@ test "a standing warning is for a model that the plan strands" {
   })
 }
 
-test "a warning lapses only when its model is spared" {
+test "a warning doesn't lapse while its model is waiting to be stranded" {
   var warned = with_model()
   set_warnings(edit warned, 1)
   expect not is_allowed(
@@ -140,6 +140,21 @@ test "a warning lapses only when its model is spared" {
     warned,
     state => set_warnings(edit state, 1, has_lapsed: true),
   )
+}
+
+test "a stranded model's warning may lapse only if it regains playback" {
+  var stranded = with_model()
+  set_warnings(edit stranded, 1)
+  stranded.retirements.put(("format", "mpeg2"), completed("2027-02-01", on: "2027-02-01"))
+  add_retirements(edit stranded, 1)
+
+  (format, regains) = each(("f0", true), ("mpeg2", false))
+  is_lapse_allowed = is_allowed(:engineers, stranded, state => {
+    state.models.put("tv0", Model { plays: combinations("{format}/dash") })
+    state.lapse_warnings("tv0")
+  })
+
+  expect is_lapse_allowed == regains
 }
 
 test "a warning isn't dated in the future" {
