@@ -8,11 +8,24 @@ SPEC.md leaves these open. Each has the answer that the program gives today.
   model. A later one is held too if it would take the last combination should an earlier one slip.
 - **How long is the notice, and what is low usage?** They're settings of the whole service, so that
   nobody can shorten them for one retirement: by default 90 days, and 4 weeks in a row with at most
-  100 viewers.
+  100 viewers. They aren't saved, so a restart with a shorter notice, or with the setting left out,
+  also applies to warnings that have already gone out.
 - **Is usage judged for each model, or for all that a retirement strands?** For each model. So a
   retirement can strand many small models whose viewers add up to more than the limit.
 - **Is a warning about a model or about a retirement?** A model: it tells the owners that they'll
-  lose playback. It lapses if the plan stops stranding the model, so it can't be used years later.
+  lose playback. It lapses if the plan stops stranding the model, or the model regains playback.
+  Otherwise it never expires, and it doesn't record what date it announced. So it still counts if
+  the retirement is put off for years, or is brought forward from 2035 to today.
+- **How far back may a warning be dated?** To any day since 2000, even before the retirement was
+  planned, so that older mailings can be entered. So a mistyped year gives full notice at once, until
+  it's taken back, and sending an old batch again revives its lapsed warnings. The alternative is to
+  refuse a date from before the plan began to strand the model.
+- **May an engineer alone release a model that's holding a retirement?** Yes, by adding a combination
+  to its list, even one that no other model has, or by removing a model that has no counts or warnings
+  yet. The alternatives are a list of known formats and delivery methods, and a second team's consent.
+- **Should old records count toward the limits?** They do. Completed retirements are never removed, so
+  no more can be planned once 200 have been completed. One model with 100 warnings, lapsed or not,
+  has a whole batch refused until one is taken back.
 - **When is a warning due?** From 14 days before the last day on which it could go out without
   delaying the retirement.
 

@@ -77,7 +77,7 @@ Proved of every route that writes, including any that's added later (src/state.s
 - No completion takes a model's last combination without full notice and a full run.
 - No change leaves a listed model with a standing warning unless the planned and completed retirements take all that it plays. This supposes that none had one before the change, as is so of a new store.
 - No change gives playback back to a model that had lost it, and leaves it a standing warning.
-- A warning can't be recorded with a date in the future. A count can be saved only for a listed model, and a week that's over.
+- A warning that counts as notice can't be recorded with a date in the future. A count can be saved only for a listed model, and a week that's over.
 
 Checked on every change, and tested, but not proved: each team changes only its own records; a warning lapses only when its model is spared or regains playback; a model with counts or warnings isn't removed; and the quotas.
 
@@ -86,6 +86,6 @@ Only tested:
 - That the routes accept valid requests and save what was sent, and the other lists that they return.
 - Sign-in, requests at the same time, and that what's acknowledged survives crashes and disk faults.
 
-test/largest.py runs the built server at its limits, where the plan takes about 2 seconds.
+test/largest.py runs the built server at its limits, where the plan takes about 2 seconds. Other data within those limits can take it to about 4.
 
-Nothing can check that what staff enter is true. A backdated warning, a wrong count or an edited list of combinations can clear a retirement.
+The service takes what staff enter as true. A backdated warning, a wrong count, an edited list of combinations or a removed model can clear a retirement.
