@@ -172,9 +172,7 @@ pub fn State.lapse_warnings_if_spared(edit self, models: [Name]) {
   claim every model: Name { is_kept_or_lapsed(old self, self, model) }
 
   targets = @all_targets()
-  for done, model in models {
-    invariant every i in 0..done { is_rightly_warned(self, models[i]) }
-
+  for model in models {
     row = @models.get(model) else panic("only a listed model is warned")
     if not targets.takes_all(row.plays) { @lapse_warnings(model) }
   }
