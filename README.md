@@ -88,4 +88,7 @@ Only tested:
 
 test/largest.py runs the built server at its limits, where the plan takes about 2 seconds. Other data within those limits can take it to about 4.
 
-The service takes what staff enter as true. A backdated warning, a wrong count, an edited list of combinations or a removed model can clear a retirement.
+## What it takes on trust
+The service takes what staff enter as true. A backdated warning or a wrong count can clear a retirement.
+
+An engineer's list of combinations is a fact that needs nobody's consent, and its names aren't checked against any known ones. So an engineer alone can clear a retirement, by adding a combination to the model that's holding it, even a misspelled one, or by removing a model that has no counts or warnings.
