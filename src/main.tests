@@ -3,7 +3,9 @@
 import tasks
 import server/access_test { Customer }
 import server/request_search
-import server/scenarios { Reply, anonymous, day, kill, start, wait }
+import server/scenarios {
+  Reply, anonymous, day, kill, move_clock, run_command, send_sigterm, start, wait,
+}
 import ./clients {
   analyst, client, complete, engineer, plan_retirement, plays_body, post_counts, put_model, support,
   token_settings, warn,
@@ -236,6 +238,58 @@ test "the terms come from the settings" {
   scenarios.run(main, settings: token_settings + terms, () => {
     expect support().get("/plan").json_at("terms")
       == `{"notice_days":7,"low_weeks":2,"low_viewers":0}`
+  })
+}
+
+// Scenes that begin with this run on Wednesday 2027-01-06. oak plays only mpeg2, which is wanted
+// today, and has had a full run of low weeks.
+fn set_up_oak_in_january() {
+  move_clock(-54 * day)
+  expect put_model("oak", "mpeg2/hls").status() == 201
+  expect plan_retirement("format/mpeg2", "2027-01-06").status() == 201
+  for week in ["2026-12-07", "2026-12-14", "2026-12-21", "2026-12-28"] {
+    expect post_counts(week, [("oak", 5)]).status() == 200
+  }
+}
+
+// A scene's variables carry over to its later starts, so this first empties the terms' own.
+fn restart_with(terms: List<Text>) {
+  left_out: List<Text> = ["NOTICE_DAYS=", "LOW_WEEKS=", "LOW_VIEWERS="]
+  start(left_out + terms)
+}
+
+// Returns the days of notice, the low weeks and the low viewers.
+fn terms_in_use() -> List<Int> {
+  plan = support().get("/plan")
+  ["notice_days", "low_weeks", "low_viewers"].map(term => plan.int_at("terms.{term}"))
+}
+
+test "a restart that leaves out the notice doesn't shorten it" {
+  scenarios.run(main, settings: token_settings + ["NOTICE_DAYS=180"], () => {
+    set_up_oak_in_january()
+    expect warn("2026-09-28", ["oak"]).status() == 200
+    expect plan_lines() == ["mpeg2 2027-03-27 [notice]"]
+
+    restart_with([])
+    expect terms_in_use() == [180, 4, 100] and plan_lines() == ["mpeg2 2027-03-27 [notice]"]
+    expect complete("format/mpeg2").status() == 409
+
+    restart_with(["NOTICE_DAYS=95"])
+    expect plan_lines() == ["mpeg2 2027-01-06 []"]
+    restart_with([])
+    expect terms_in_use() == [95, 4, 100]
+  })
+}
+
+test "each term is remembered by itself, and a start that's refused changes none" {
+  scenarios.run(main, settings: token_settings + ["LOW_WEEKS=8", "LOW_VIEWERS=10"], () => {
+    restart_with(["LOW_VIEWERS=0"])
+    expect terms_in_use() == [90, 8, 0]
+
+    send_sigterm()
+    expect run_command("NOTICE_DAYS=30 LOW_WEEKS=0").exit_code == 2
+    restart_with([])
+    expect terms_in_use() == [90, 8, 0]
   })
 }
 
