@@ -4,7 +4,8 @@ import tasks
 import server/access_test { Customer }
 import server/request_search
 import server/scenarios {
-  Reply, anonymous, day, kill, move_clock, run_command, send_sigterm, start, wait,
+  Reply, anonymous, day, kill, listen_at, move_clock, power_loss, run_command, send_sigterm, start,
+  wait,
 }
 import ./clients {
   analyst, client, complete, engineer, plan_retirement, plays_body, post_counts, put_model, support,
@@ -290,6 +291,48 @@ test "each term is remembered by itself, and a start that's refused changes none
     expect run_command("NOTICE_DAYS=30 LOW_WEEKS=0").exit_code == 2
     restart_with([])
     expect terms_in_use() == [90, 8, 0]
+  })
+}
+
+type Term = Int where 1 <= it <= 104  // Any of the three can be this.
+
+// A setting that the server refuses, before or after it has opened its data.
+table Slip     | setting: Str                                | exit_code: Int {
+  bad_term     | "LOW_VIEWERS=-1"                            | 2
+  shared_token | "SUPPORT_TOKENS=sam:token-of-eve-for-tests" | 2
+  bad_hosts    | "HOSTS=https://example.com"                 | 2
+  port_in_use  | "PORT=8099"                                 | 1
+}
+
+data Start { notice_days: Term?, low_weeks: Term?, low_viewers: Term?, slip: Slip? }
+type Starts = List<Start> where it.size <= 5
+
+test "a term is the last one that a start was given, unless that was refused" (starts: Starts) {
+  set_time_limit(5m)
+  with_server(() => {
+    listen_at("another program", 8099)
+    var expected: List<Int> = [90, 4, 100]
+    for one in starts {
+      given = [one.notice_days, one.low_weeks, one.low_viewers]
+      var variables = List<Text>()
+      for at, name in ["NOTICE_DAYS", "LOW_WEEKS", "LOW_VIEWERS"] {
+        value = given[at] else continue
+        variables.push("{name}={value}")
+        if one.slip is none { expected[at] = value }
+      }
+
+      if one.slip is some(slip) {
+        kill()
+        expect run_command("{variables.join(" ")} {slip.setting}").exit_code == slip.exit_code
+      } else {
+        restart_with(variables)
+        expect terms_in_use() == expected
+        power_loss()
+      }
+
+      restart_with([])
+      expect terms_in_use() == expected
+    }
   })
 }
 
