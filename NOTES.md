@@ -1,8 +1,6 @@
 # Notes
 
 ## Open questions
-- **Should the terms be saved?** They aren't, so a restart with a setting left out goes back to its
-  default.
 - **How far back may a warning be dated?** To any day since 2000, even if it has lapsed before.
 - **Should a warning record the date that it announced?** It doesn't.
 
@@ -17,6 +15,7 @@
 7. Each team changes only its own records, and nothing that was acknowledged is lost.
 8. A warning counts as notice only until the plan stops stranding its model, and can't be recorded
    before it has gone out. A warning of one loss of playback is never notice of the next.
+9. No term changes unless someone sets it. A start that's refused changes none.
 
 ## Other rules
 - Dates are in UTC, and in the years 2000 to 2999. A week runs from Monday to Sunday.

@@ -17,6 +17,8 @@ Build it with `stet build`, and give each team a comma-separated list of `name:t
 | `HOST`, `PORT` | 127.0.0.1, 8080 | Where it listens. Once it's deployed, set `HOSTS` to the names that it's called by |
 | `DATA` | data | The folder for its data |
 
+The first three are the *terms*, and are saved with the data. One that's left out or empty keeps the value last used, and its default applies only if there's none. One that's given replaces it, and applies to earlier warnings too. Data from a release that didn't save the terms has none, so give yours at the first start on it.
+
 ## An example
 This television survives the end of MPEG-2, or of Smooth Streaming, but not of both:
 
@@ -73,6 +75,7 @@ Proved of the reports, for any stored records (src/reports.stet and src/plan.ste
 These proofs stop at the records that the replies are written from. That the routes pass in the right terms and date, and send those records as JSON, is only tested.
 
 Proved of every route that writes, including any that's added later (src/state.stet):
+- No change, by a route or by a start, alters a saved term, except to the value of its setting.
 - A retirement is completed only if it was planned and is cleared. It's dated today, and is never changed or removed afterward.
 - No completion takes a model's last combination without full notice and a full run.
 - No change leaves a listed model with a standing warning unless the planned and completed retirements take all that it plays. This supposes that none had one before the change, as is so of a new store.
@@ -84,6 +87,7 @@ Checked on every change, and tested, but not proved: each team changes only its 
 Only tested:
 - `waiting_for` and `models_stranded`, a stranded model's fields other than its name, and that a model is due one warning, for the first retirement that strands it. Whole replies are compared with a plain reference, as records are added, corrected and taken back.
 - That the routes accept valid requests and save what was sent, and the other lists that they return.
+- That the terms are read from the settings and outlast a restart, and that a start that's refused changes none.
 - Sign-in, requests at the same time, and that what's acknowledged survives crashes and disk faults.
 
 test/largest.py runs the built server at its limits, where the plan takes about 2 seconds. Other data within those limits can take it to about 4.

@@ -6,6 +6,7 @@ import settings
 import system
 import server/config
 import server/http
+import server/rules
 import server/saved_state
 import ./access
 import ./counts
@@ -13,7 +14,7 @@ import ./models
 import ./reports
 import ./retirements
 import ./state { database }
-import ./terms { terms_from_settings }
+import ./terms { terms_from_settings, TermSettings }
 import ./warnings
 
 fn add_routes(edit router: http.Router<Text>) {
@@ -25,12 +26,20 @@ fn add_routes(edit router: http.Router<Text>) {
   router.health("/healthz", () => true)
 }
 
+fn save_given_terms() {
+  database.change(rules.no_caller(), (state, tx) => {
+    tx.allow_when_full()
+    state.terms = state.terms.updated_by(settings.Given<TermSettings>.get())
+  })
+}
+
 fn main() {
   system.private_file_modes()  // so that this machine's other users can't read what it saves
   host = settings.host("HOST") else "127.0.0.1"
   port = settings.port("PORT") else 8080
   tokens = access.tokens_from_settings()
-  terms = terms_from_settings()
+  given_terms = terms_from_settings()
+  core_count = config.core_count(port)
   http_config = http.Config {
     max_body: 65_536,
     // so the log says who changed what
@@ -39,8 +48,11 @@ fn main() {
 
   // Check the settings first, since opening the data may upgrade it, and that can't be undone.
   http_config.validate(host)
-  with saved_state.Store = database.open(), settings.Given = settings.give(terms) {
-    cores.each(config.core_count(port), _ => {
+  with saved_state.Store = database.open(), settings.Given = settings.give(given_terms) {
+    // A start that's refused mustn't change a term, so whatever can refuse it goes before the save.
+    config.reserve_port(host, port)
+    save_given_terms()
+    cores.each(core_count, _ => {
       http.serve(
         host,
         port,

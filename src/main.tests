@@ -4,8 +4,8 @@ import tasks
 import server/access_test { Customer }
 import server/request_search
 import server/scenarios {
-  Reply, anonymous, day, kill, listen_at, move_clock, power_loss, run_command, send_sigterm, start,
-  wait,
+  Reply, anonymous, day, kill, listen_at, move_clock, power_loss, run_command, send_sigterm,
+  set_disk_fault, start, wait,
 }
 import ./clients {
   analyst, client, complete, engineer, plan_retirement, plays_body, post_counts, put_model, support,
@@ -291,6 +291,15 @@ test "each term is remembered by itself, and a start that's refused changes none
     expect run_command("NOTICE_DAYS=30 LOW_WEEKS=0").exit_code == 2
     restart_with([])
     expect terms_in_use() == [90, 8, 0]
+  })
+}
+
+test "a full disk doesn't stop a start that changes no term" {
+  scenarios.run(main, settings: token_settings + ["NOTICE_DAYS=180"], () => {
+    set_disk_fault(:full)
+    restart_with(each(["NOTICE_DAYS=180"], []))
+    expect terms_in_use() == [180, 4, 100]
+    expect put_model("oak", "mpeg2/hls").status() == 507
   })
 }
 

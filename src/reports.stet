@@ -3,7 +3,6 @@
 import error
 import format
 import json { Json }
-import settings
 import time
 import server/http { Request, SignedIn }
 import server/verbs { Verbs }
@@ -84,8 +83,8 @@ data PlanView is Json {
 }
 
 fn show_plan(_: SignedIn<Text>, request: Request) -> PlanView {
-  (terms, today) = (settings.Given<Terms>.get(), time.date(Clock.now()))
-  database.read(request, state => plan_view(state, terms, today))
+  today = time.date(Clock.now())
+  database.read(request, state => plan_view(state, state.terms, today))
 }
 
 fn plan_view(state: State, terms: Terms, today: time.Date) -> PlanView {
@@ -177,8 +176,8 @@ StrandedView is Json { writes_null = true }
 data VerdictDetail is Json { verdict: format.Flat<VerdictView>, stranded: List<StrandedView> }
 
 fn show_verdict(_: SignedIn<Text>, request: Request, kind: Kind, name: Name) -> VerdictDetail {
-  (terms, today) = (settings.Given<Terms>.get(), time.date(Clock.now()))
-  database.read(request, state => verdict_detail(state, Target { kind, name }, terms, today))
+  today = time.date(Clock.now())
+  database.read(request, state => verdict_detail(state, Target { kind, name }, state.terms, today))
 }
 
 fn verdict_detail(state: State, target: Target, terms: Terms, today: time.Date) -> VerdictDetail {

@@ -2,7 +2,6 @@
 // /retirements/format/mpeg2 or /retirements/delivery/smooth.
 import error
 import json { Json }
-import settings
 import time
 import server/http { Request, Response, SignedIn }
 import server/verbs { Verbs }
@@ -11,7 +10,6 @@ import ./calendar { GivenDate }
 import ./plan
 import ./playback { Kind, Name, Target }
 import ./state { database, key_of, Retirement, State }
-import ./terms { Terms }
 
 pub fn add_routes(edit router: http.Router<Text>) {
   router.read("GET /retirements", list)
@@ -90,7 +88,7 @@ fn withdraw(engineer: Engineer, request: Request, kind: Kind, name: Name) -> Res
 fn complete(engineer: Engineer, request: Request, kind: Kind, name: Name) -> Response {
   target = Target { kind, name }
   database.write(request, engineer.caller, (state, tx) => {
-    plan.complete(edit state, target, settings.Given<Terms>.get(), time.date(tx.now))
+    plan.complete(edit state, target, state.terms, time.date(tx.now))
     http.json_of(200, view(target, error.found(state.retirements.get(key_of(target)))))
   })
 }

@@ -11,7 +11,7 @@ import ./meaning {
 }
 import ./playback { Combination, Kind, Name, Target, Targets }
 import ./readiness { is_ready, is_warned }
-import ./terms { Terms }
+import ./terms { Terms, TermSettings }
 
 pub type Plays = List<Combination> where 1 <= it.size <= 64, "must list 1 to 64 combinations"
 
@@ -30,6 +30,7 @@ pub type State {
   pub retirements: store.Table<(Text, Name), Retirement> = store.Table(),  // by `key_of` its target
   pub counts: store.Table<(Name, Week), Viewers> = store.Table(),
   pub warnings: store.Table<Name, List<Warning>> = store.Table(),  // only for models that have some
+  pub terms: Terms = Terms { notice_days: 90, low_weeks: 4, low_viewers: 100 },
 }
 
 pub State is store.Tables
@@ -189,7 +190,17 @@ pub State is saved_state.Stored {
   // This runs after every change, whichever route made it. If a rule is broken, nothing is saved.
   fn rules(before: State, after: State, edit tx: Tx) {
     // A new table won't compile until it's listed here.
-    State { models, retirements, counts, warnings } = after
+    State { models, retirements, counts, warnings, terms } = after
+
+    // No term changes unless the operator set it.
+    if not tx.skips_proof {
+      given = settings.Given<TermSettings>.get()
+      proved require terms.notice_days == before.terms.notice_days
+        or given.notice_days == terms.notice_days
+      proved require terms.low_weeks == before.terms.low_weeks or given.low_weeks == terms.low_weeks
+      proved require terms.low_viewers == before.terms.low_viewers
+        or given.low_viewers == terms.low_viewers
+    }
 
     by_engineer = tx.role == Team.engineers.role
     tx.guard_rule(
@@ -218,22 +229,19 @@ pub State is saved_state.Stored {
     proved require is_in_time
 
     // These are proved for every route, and never run, since judging every model a second time
-    // would hold up other writers. A route has to read the terms inside its change for the proof to
-    // see them.
+    // would hold up other writers.
     if not tx.skips_proof {
-      terms = settings.Given<Terms>.get()
-
       // Only a cleared retirement is completed.
       proved require every target: Target {
         if after.is_completed(target) and not before.is_completed(target) {
-          is_cleared(before, target, terms, today)
+          is_cleared(before, target, before.terms, today)
         }
       }
 
       // No model loses playback to a retirement without full notice and a full run.
       proved require every (model, row) in before.models.entries() {
         if can_play(before, row.plays) and not can_play(after, row.plays) {
-          is_ready(before, model, terms, today)
+          is_ready(before, model, before.terms, today)
         }
       }
     }

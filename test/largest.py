@@ -62,6 +62,19 @@ def test_refuses_shared_token():
         assert ended.returncode == 2 and f"{second}_TOKENS".encode() in ended.stderr, ended
 
 
+def test_refused_start_changes_no_term():
+    """The scenes can't try this refusal, which comes from the runtime."""
+    settings = {**SETTINGS, "NOTICE_DAYS": "1", "STET_CORES": "none"}
+    ended = subprocess.run([os.environ["PROGRAM"]], env=settings, capture_output=True, timeout=60)
+    assert ended.returncode != 0 and b"STET_CORES" in ended.stderr, ended
+    server = start()
+    try:
+        assert call("SUPPORT", "GET", "/plan")["terms"]["notice_days"] == 90
+    finally:
+        server.kill()
+        server.wait()
+
+
 def fill():
     def put_model(number):
         call("ENGINEER", "PUT", f"/models/{MODELS[number]}", {"plays": plays(number)}, 201)
@@ -90,6 +103,7 @@ MODELS = [name("m", number) for number in range(5000)]
 LAST = f"delivery/{name('d', 99)}"
 
 test_refuses_shared_token()
+test_refused_start_changes_no_term()
 server = start()
 try:
     fill()
