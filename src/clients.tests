@@ -1,5 +1,5 @@
 // What the scenes share: a client for each team, and the requests that they often send.
-import json
+import json { Json }
 import server/scenarios { Reply, TestClient, as_user }
 
 pub const token_settings: List<Text> = [
@@ -42,8 +42,12 @@ pub fn post_counts(week: Str, counts: [(Str, Int)]) -> Reply {
   analyst().post("/counts", "\{\"week\":\"{week}\",\"counts\":[{items.join(",")}]}")
 }
 
-pub fn warn(sent_on: Str, models: List<Text>) -> Reply {
-  support().post("/warnings", json.object().put("sent_on", sent_on).put("models", models).finish())
+// The body leaves out what isn't given.
+pub fn warn(sent_on: Str, models: List<Text>, confirmed: Bool? = none) -> Reply {
+  body = Mailing { sent_on, models, confirmed }
+  support().post("/warnings", json.encode(body))
 }
+
+data Mailing is Json { sent_on: Text, models: List<Text>, confirmed: Bool? }
 
 pub fn complete(target: Str) -> Reply { engineer().post("/retirements/{target}/complete", "") }

@@ -473,6 +473,55 @@ test "a retirement's report says which models it strands, with what, and why the
   })
 }
 
+// Returns a refusal's status, error and field.
+fn refusal(reply: Reply) -> Text {
+  if reply.status() < 400 { return "{reply.status()}" }
+  "{reply.status()} {reply.text_at("error")} {reply.text_at("field")}"
+}
+
+fn oak_notice_ends_on() -> Text {
+  report = support().get("/plan/format/mpeg2")
+  at = texts_at(report, "stranded", "model").find("oak") else panic("mpeg2 strands oak")
+  report.text_at("stranded.{at}.notice_ends_on")
+}
+
+test "a warning from more than 30 days ago has to be confirmed" {
+  with_server(() => {
+    set_up_oak_in_january()
+    mistyped = warn("2026-01-05", ["oak"])
+    expect refusal(mistyped) == "409 unconfirmed sent_on"
+    expect mistyped.contains("more than 30 days") and mistyped.contains(`"confirmed": true`)
+    expect support().get("/plan").text_at("warnings_due.0.model") == "oak"
+    expect refusal(warn("2026-12-06", ["oak"], confirmed: false)) == "409 unconfirmed sent_on"
+
+    expect warn("2026-12-07", ["oak"]).status() == 200
+    expect oak_notice_ends_on() == "2027-03-07"
+    expect refusal(warn("2027-01-07", ["oak"], confirmed: true)) == "400 bad_request sent_on"
+    expect warn("2026-01-05", ["oak"], confirmed: true).status() == 200
+    expect plan_lines() == ["mpeg2 2027-01-06 []"]
+  })
+}
+
+test "a warning that's no later than a lapsed one has to be confirmed" {
+  with_server(() => {
+    set_up_oak_in_january()
+    _ = put_model("elm", "mpeg2/hls")
+    _ = warn("2027-01-01", ["oak"])
+    _ = engineer().delete("/retirements/format/mpeg2")
+    _ = plan_retirement("format/mpeg2", "2027-01-06")
+    for sent_on in ["2027-01-01", "2026-12-30"] {
+      repeated = warn(sent_on, ["elm", "oak"])
+      expect refusal(repeated) == "409 unconfirmed models[1]" and warnings_of("elm") == "[]"
+      expect repeated.contains("lapsed") and repeated.contains(`"confirmed": true`)
+    }
+
+    expect warn("2027-01-02", ["elm", "oak"]).status() == 200
+    expect oak_notice_ends_on() == "2027-04-02"
+    expect warn("2027-01-01", ["elm", "oak"], confirmed: true).status() == 200
+    expect oak_notice_ends_on() == "2027-04-01"
+  })
+}
+
 type Small = Int where 0 <= it <= 8
 type Pairs = List<Pair> where 1 <= it.size <= 3
 
