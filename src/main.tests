@@ -525,6 +525,11 @@ test "a warning that's no later than a lapsed one has to be confirmed" {
 type Small = Int where 0 <= it <= 8
 type Pairs = List<Pair> where 1 <= it.size <= 3
 
+type Tvs = List<Tv> where it.size <= 2
+
+// If it's a month old, it was sent 27 days earlier still, which is on either side of 30 days ago.
+data Batch { tvs: Tvs, days_ago: Small, is_month_old: Bool = false, confirmed: Bool }
+
 type Action =
   | list_model(Tv, Pairs)
   | remove_model(Tv)
@@ -533,7 +538,8 @@ type Action =
   | complete(Retirable)
   | count(Tv, is_last_week: Bool, is_low: Bool)
   | take_back_count(Tv, is_last_week: Bool)
-  | warn(Tv, days_ago: Small)
+  | warn(Tv, days_ago: Small)  // a confirmed batch of one
+  | send(Batch)
   | take_back_warning(Tv, is_first: Bool)
   | pass(days: Small)
   | crash
@@ -610,22 +616,9 @@ fn act(edit reference: Reference, action: Action) {
       expect analyst().delete("/models/{tv}/counts/{on(week * 7)}").status() == expected
       _ = reference.viewers.swap_remove((tv, week))
     }
-    :warn(tv, days_ago) => {
-      sent = reference.today - days_ago
-      expected = if not reference.plays.has(tv) {
-        400
-      } else if reference.is_doomed(tv) {
-        200
-      } else {
-        409
-      }
-
-      expect warn(on(sent), [tv.name]).status() == expected
-      if expected == 200 {
-        reference.forget_warning(tv, sent)
-        reference.warnings.push((tv, sent))
-      }
-    }
+    :warn(tv, days_ago) =>
+      send_batch(edit reference, Batch { tvs: [tv], days_ago, confirmed: true })
+    :send(batch) => send_batch(edit reference, batch)
     :take_back_warning(tv, is_first) => {
       days = reference.warning_days(tv)
       sent = (if is_first { days.min() } else { days.max() }) else reference.today
@@ -644,6 +637,18 @@ fn act(edit reference: Reference, action: Action) {
   }
 
   reference.lapse_warnings(before)
+}
+
+fn send_batch(edit reference: Reference, batch: Batch) {
+  sent = reference.today - batch.days_ago - if batch.is_month_old { 27 } else { 0 }
+  expected = reference.answer_to_batch(batch.tvs, sent, batch.confirmed)
+  models: List<Text> = batch.tvs.map(tv => "{tv}")
+  expect refusal(warn(on(sent), models, batch.confirmed)) == expected
+  if expected != "200" { return }
+  for tv in batch.tvs {
+    reference.forget_warning(tv, sent)
+    reference.warnings.push((tv, sent))
+  }
 }
 
 fn texts_at(reply: Reply, list: Str, field: Str) -> List<Text> {
@@ -737,6 +742,22 @@ test "the server agrees with the reference as a stranded model's list is edited"
   stranding: List<Action> = [:warn(:ash, 8), :complete(:mpeg2)]
   edits = lists.map(pairs => Action.list_model(:ash, pairs))
   compare_with_reference([:mpeg2_dash], [:vc1_dash], stranding + edits)
+}
+
+type Batches = List<Batch> where it.size <= 5
+
+// Nor do they often warn a model whose warnings have lapsed.
+test "the server agrees with the reference on batches after a lapse" (
+  before: Batches,
+  after: Batches,
+) {
+  set_time_limit(5m)
+  lapsing: List<Action> = [:warn(:oak, 4), :withdraw(:vc1), :plan(:vc1, 5)]
+  compare_with_reference(
+    [:mpeg2_dash],
+    [:vc1_dash],
+    before.map(batch => Action.send(batch)) + lapsing + after.map(batch => Action.send(batch)),
+  )
 }
 
 test "two retirements that are completed at once can't strand an unwarned model" {

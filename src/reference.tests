@@ -144,6 +144,24 @@ pub fn Reference.warning_days(self, tv: Tv) -> List<Int> {
   (@warnings + @lapsed).filter(((warned, _)) => warned == tv).map(((_, sent)) => sent).sorted()
 }
 
+// Returns the status that a batch of warnings gets, and a refusal's error and field.
+pub fn Reference.answer_to_batch(self, tvs: [Tv], sent: Int, confirmed: Bool) -> Text {
+  for at, tv in tvs {
+    if tvs[..at].has(tv) or not @plays.has(tv) { return "400 bad_request models[{at}]" }
+    if not @is_doomed(tv) { return "409 not_stranded models[{at}]" }
+  }
+
+  if confirmed { return "200" }
+  if sent < @today - 30 { return "409 unconfirmed sent_on" }
+  for at, tv in tvs {
+    if @lapsed.any(((warned, day)) => warned == tv and day >= sent) {
+      return "409 unconfirmed models[{at}]"
+    }
+  }
+
+  "200"
+}
+
 pub fn Reference.forget_warning(edit self, tv: Tv, sent: Int) {
   @warnings.retain(warning => warning != (tv, sent))
   @lapsed.retain(warning => warning != (tv, sent))

@@ -17,7 +17,7 @@ pub fn add_routes(edit router: http.Router<Text>) {
   router.with(http.Options { max_body: 1 << 20 }, group => group.write("POST /warnings", add))
 }
 
-data Mailing is Json { sent_on: GivenDate, models: List<Name> }
+data Mailing is Json { sent_on: GivenDate, models: List<Name>, confirmed: Bool = false }
 data Saved is Json { saved: Int }
 
 // Records the warning for all of the models or none.
@@ -31,6 +31,9 @@ fn add(support: Support, request: Request, mailing: Mailing) -> Response {
 fn record(edit state: State, mailing: Mailing, today: time.Date) {
   claim if succeeds { mailing.sent_on <= today }
   claim every model: Name { adds_only(old state, state, model, mailing.sent_on) }
+  claim if not mailing.confirmed {
+    every model: Name { adds_nothing_doubtful(old state, state, model, today) }
+  }
 
   if mailing.sent_on > today {
     fail error.with_field(error.bad_request("can't be in the future"), "sent_on")
@@ -67,6 +70,18 @@ spec fn adds_only(before: State, after: State, model: Name, sent_on: time.Date) 
     every warning in sent {
       warning.sent_on == sent_on or (before.warnings.row(model) is some(was) and was.has(warning))
     }
+  }
+}
+
+// Any warning that the model has gained is from the last 30 days, and is later than all of those
+// that had lapsed. So none of them counts again.
+spec fn adds_nothing_doubtful(before: State, after: State, model: Name, today: time.Date) -> Bool {
+  was = before.warnings.row(model) else []
+  every warning in (after.warnings.row(model) else []) {
+    was.has(warning)
+      or (time.days_between(warning.sent_on, today) <= 30 and every earlier in was {
+        if earlier.has_lapsed { earlier.sent_on < warning.sent_on }
+      })
   }
 }
 
