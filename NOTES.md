@@ -1,7 +1,6 @@
 # Notes
 
 ## Open questions
-- **How far back may a warning be dated?** To any day since 2000, even if it has lapsed before.
 - **Should a warning record the date that it announced?** It doesn't.
 
 ## Rules that must always hold
@@ -16,6 +15,8 @@
 8. A warning counts as notice only until the plan stops stranding its model, and can't be recorded
    before it has gone out. A warning of one loss of playback is never notice of the next.
 9. No term changes unless someone sets it. A start that's refused changes none.
+10. Without confirmation, no warning is recorded more than 30 days back, and no lapsed one counts
+    again.
 
 ## Other rules
 - Dates are in UTC, and in the years 2000 to 2999. A week runs from Monday to Sunday.
@@ -44,8 +45,8 @@
 - A week can be counted only once it's over. A batch of counts or warnings is saved whole or not at
   all, and can't name a model twice.
 - A warning may be dated in the past, but not in the future, and only for a model that the planned
-  and completed retirements leave with nothing to play. Recording a lapsed one again makes it count
-  again, as is needed after a retirement was withdrawn by mistake.
+  and completed retirements leave with nothing to play. Recording a lapsed one again, with
+  confirmation, makes it count again, as is needed after a retirement was withdrawn by mistake.
 - A model's list is taken as fact, and needs no other team's consent. So an engineer alone can release
   a model that's holding a retirement, by adding any combination to its list, or by removing a model
   that has no counts or warnings yet.

@@ -31,7 +31,7 @@ This television survives the end of MPEG-2, or of Smooth Streaming, but not of b
 
 The plan has `mpeg2` waiting only for its date, and a warning due for `oak-2012`. Record that warning and a week's count, and see what `smooth` still needs:
 
-    api support POST /warnings '{"sent_on": "2027-01-04", "models": ["oak-2012"]}'
+    api support POST /warnings '{"sent_on": "2027-01-04", "models": ["oak-2012"], "confirmed": true}'
     api analyst POST /counts '{"week": "2026-12-28", "counts": [{"model": "oak-2012", "viewers": 40}]}'
     api engineer GET /plan/delivery/smooth
 
@@ -59,6 +59,8 @@ Any team may read. `:kind` is `format` or `delivery`. A refusal is `{"error", "m
 
 `waiting_for` lists any of `wanted_date`, `warnings`, `notice` and `low_usage`.
 
+A batch of warnings that looks like a slip gets 409 `unconfirmed`, unless it has `"confirmed": true`. The field is `sent_on` if that's more than 30 days ago, or else `models[i]` for the first model that has a lapsed warning from that day or later. Any other refusal comes first, and confirming lifts none of those.
+
 ## What's proved, and what's tested
 The proofs take the store's word for its tables, and say nothing of a request that panics or runs out of time. src/meaning.stet, src/order.stet and src/readiness.stet define their terms from the stored rows.
 
@@ -82,17 +84,20 @@ Proved of every route that writes, including any that's added later (src/state.s
 - No change gives playback back to a model that had lost it, and leaves it a standing warning.
 - A warning that counts as notice can't be recorded with a date in the future. A count can be saved only for a listed model, and a week that's over.
 
+Proved of the function that records a batch of warnings (src/warnings.stet):
+- Unless the batch is confirmed, it adds no warning from more than 30 days ago, and makes no lapsed one count again.
+
 Checked on every change, and tested, but not proved: each team changes only its own records; a warning lapses only when its model is spared or regains playback; a model with counts or warnings isn't removed; and the quotas.
 
 Only tested:
 - `waiting_for` and `models_stranded`, a stranded model's fields other than its name, and that a model is due one warning, for the first retirement that strands it. Whole replies are compared with a plain reference, as records are added, corrected and taken back.
-- That the routes accept valid requests and save what was sent, and the other lists that they return.
+- That the routes accept valid requests and save what was sent, which refusal the others get, and the other lists that they return.
 - That the terms are read from the settings and outlast a restart, and that a start that's refused changes none.
 - Sign-in, requests at the same time, and that what's acknowledged survives crashes and disk faults.
 
 test/largest.py runs the built server at its limits, where the plan takes about 2 seconds. Other data within those limits can take it to about 4.
 
 ## What it takes on trust
-The service takes what staff enter as true. A backdated warning or a wrong count can clear a retirement.
+The service takes what staff enter as true. A wrong count can clear a retirement, and so can a backdated warning that's confirmed, or is from the last 30 days.
 
 An engineer's list of combinations is a fact that needs nobody's consent, and its names aren't checked against any known ones. So an engineer alone can clear a retirement, by adding a combination to the model that's holding it, even a misspelled one, or by removing a model that has no counts or warnings.

@@ -147,7 +147,7 @@ test "warnings are listed by date, once each, and can be taken back" {
     _ = put_model("oak", "mpeg2/hls")
     _ = plan_retirement("format/mpeg2", "2027-06-01")
     for sent_on in ["2027-03-01", "2027-01-05", "2027-02-01", "2027-03-01"] {
-      expect warn(sent_on, ["oak"]).status() == 200
+      expect warn(sent_on, ["oak"], confirmed: true).status() == 200
     }
 
     expect support().delete("/models/oak/warnings/2027-02-01").status() == 204
@@ -190,7 +190,7 @@ test "a warning lapses when its model is spared, and stays lapsed" {
     expect warnings_of("elm") == `[{"sent_on":"2027-03-01","has_lapsed":false}]`
 
     // Support can vouch for it again, as when the retirement was withdrawn by mistake.
-    _ = warn("2027-03-01", ["oak"])
+    _ = warn("2027-03-01", ["oak"], confirmed: true)
     expect warnings_of("oak") == `[{"sent_on":"2027-03-01","has_lapsed":false}]`
   })
 }
@@ -216,7 +216,7 @@ test "a retirement is cleared on the day that both the notice and the run are co
     expect plan_lines()
       == ["smooth 2027-03-01 []", "mpeg2 2027-05-30 [wanted_date,warnings,notice,low_usage]"]
 
-    _ = warn("2026-12-03", ["oak"])
+    _ = warn("2026-12-03", ["oak"], confirmed: true)
     expect plan_lines()[1] == "mpeg2 2027-03-29 [wanted_date,notice,low_usage]"
     for week in february_weeks { _ = post_counts(week, [("oak", 100)]) }
     wait(day)
@@ -268,7 +268,7 @@ fn terms_in_use() -> List<Int> {
 test "a restart that leaves out the notice doesn't shorten it" {
   scenarios.run(main, settings: token_settings + ["NOTICE_DAYS=180"], () => {
     set_up_oak_in_january()
-    expect warn("2026-09-28", ["oak"]).status() == 200
+    expect warn("2026-09-28", ["oak"], confirmed: true).status() == 200
     expect plan_lines() == ["mpeg2 2027-03-27 [notice]"]
 
     restart_with([])
@@ -376,7 +376,7 @@ test "a model that two retirements could strand is due one warning, for the firs
 
 // Gives a model that the plan strands full notice and a full run, as of March 1.
 fn make_ready(model: Str) {
-  expect warn("2026-12-01", [model]).status() == 200
+  expect warn("2026-12-01", [model], confirmed: true).status() == 200
   for week in february_weeks { expect post_counts(week, [(model, 0)]).status() == 200 }
 }
 
@@ -444,7 +444,7 @@ test "a model that regains playback needs new notice before it's stranded again"
     expect complete("format/h264").text_at("error") == "not_cleared"
 
     // Support can vouch for the old warning, as when the list was only corrected.
-    _ = warn("2026-12-01", ["oak"])
+    _ = warn("2026-12-01", ["oak"], confirmed: true)
     expect complete("format/h264").status() == 200
   })
 }
@@ -854,6 +854,7 @@ fn set_up_teams(name: Str) -> Customer {
     _ = plan_retirement(target, "2027-03-01")
   }
 
+  _ = warn("2027-03-01", [name], confirmed: false)
   make_ready(name)
   _ = complete("delivery/{name}")
   for target in ["format/h264", "delivery/dash"] {

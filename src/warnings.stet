@@ -6,6 +6,7 @@ import server/http { Request, Response, SignedIn }
 import server/verbs { Verbs }
 import ./access { Support }
 import ./calendar { GivenDate }
+import ./meaning { is_doomed }
 import ./playback { Name }
 import ./state { database, State, Warning }
 
@@ -39,9 +40,24 @@ fn record(edit state: State, mailing: Mailing, today: time.Date) {
     fail error.with_field(error.bad_request("can't be in the future"), "sent_on")
   }
 
+  check_models(state, mailing.models)
+  if not mailing.confirmed { check_not_doubtful(state, mailing, today) }
+  for model in mailing.models {
+    remove_warning(edit state, model, mailing.sent_on)
+    state.warnings.put(model, state.warnings_of(model) + [Warning { sent_on: mailing.sent_on }])
+  }
+}
+
+fn check_models(state: State, models: [Name]) {
+  claim if succeeds {
+    every model in models {
+      state.models.row(model) is some(row) and is_doomed(state, row.plays)
+    }
+  }
+
   targets = state.all_targets()
   var seen = Set<Text>()
-  for index, model in mailing.models {
+  for index, model in models {
     field = "models[{index}]"
     if seen.has(model) {
       fail error.with_field(error.bad_request("is listed twice"), field)
@@ -58,10 +74,37 @@ fn record(edit state: State, mailing: Mailing, today: time.Date) {
         field,
       )
     }
-
-    remove_warning(edit state, model, mailing.sent_on)
-    state.warnings.put(model, state.warnings_of(model) + [Warning { sent_on: mailing.sent_on }])
   }
+}
+
+const max_unconfirmed_days = 30
+
+// A mistyped date, or an old batch that's sent again, could give a model full notice at once.
+fn check_not_doubtful(state: State, mailing: Mailing, today: time.Date) {
+  claim succeeds
+    == (time.days_between(mailing.sent_on, today) <= 30
+      and every model in mailing.models { is_after_lapses(state, model, mailing.sent_on) })
+
+  if time.days_between(mailing.sent_on, today) > max_unconfirmed_days {
+    fail unconfirmed("sent_on", "is more than {max_unconfirmed_days} days ago")
+  }
+
+  for index, model in mailing.models {
+    if state.warnings_of(model)
+        .any(warning => warning.has_lapsed and warning.sent_on >= mailing.sent_on) {
+      fail unconfirmed("models[{index}]", "has a lapsed warning from that day or later")
+    }
+  }
+}
+
+fn unconfirmed(field: Str, doubt: error.Sentence) -> error.Error {
+  error.with_field(
+    error.conflict(
+      "{doubt}. If the mailing is right, send it again with \"confirmed\": true",
+      code: "unconfirmed",
+    ),
+    field,
+  )
 }
 
 // The model has no new warning, except for this day.
@@ -76,12 +119,20 @@ spec fn adds_only(before: State, after: State, model: Name, sent_on: time.Date) 
 // Any warning that the model has gained is from the last 30 days, and is later than all of those
 // that had lapsed. So none of them counts again.
 spec fn adds_nothing_doubtful(before: State, after: State, model: Name, today: time.Date) -> Bool {
-  was = before.warnings.row(model) else []
-  every warning in (after.warnings.row(model) else []) {
-    was.has(warning)
-      or (time.days_between(warning.sent_on, today) <= 30 and every earlier in was {
-        if earlier.has_lapsed { earlier.sent_on < warning.sent_on }
-      })
+  if after.warnings.row(model) is some(sent) {
+    every warning in sent {
+      (before.warnings.row(model) is some(was) and was.has(warning))
+        or (time.days_between(warning.sent_on, today) <= 30
+          and is_after_lapses(before, model, warning.sent_on))
+    }
+  }
+}
+
+spec fn is_after_lapses(state: State, model: Name, sent_on: time.Date) -> Bool {
+  if state.warnings.row(model) is some(sent) {
+    every warning in sent {
+      if warning.has_lapsed { warning.sent_on < sent_on }
+    }
   }
 }
 
