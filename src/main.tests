@@ -522,6 +522,25 @@ test "a warning that's no later than a lapsed one has to be confirmed" {
   })
 }
 
+// Gives these models a warning for each of the 100 days before 2027-01-06.
+fn fill_with_warnings(models: List<Text>) {
+  for days_ago in 1..=100 {
+    expect warn(on(-54 - days_ago), models, confirmed: true).status() == 200
+  }
+}
+
+test "a batch that would take a model past 100 warnings names it" {
+  with_server(() => {
+    set_up_oak_in_january()
+    _ = put_model("elm", "mpeg2/hls")
+    fill_with_warnings(["oak"])
+    refused = warn("2027-01-06", ["elm", "oak"])
+    expect refused.contains(`"field":"models[1]"`) and refused.status() == 409
+    expect warnings_of("elm") == "[]"
+    expect warn("2027-01-05", ["elm", "oak"]).status() == 200
+  })
+}
+
 type Small = Int where 0 <= it <= 8
 type Pairs = List<Pair> where 1 <= it.size <= 3
 
