@@ -541,6 +541,42 @@ test "a batch that would take a model past 100 warnings names it" {
   })
 }
 
+// Each names a model that has that fault. The lowest rank is refused first.
+table Fault       | rank: Int | answer: Str {
+  unlisted        | 0         | "400 bad_request"
+  spared          | 0         | "409 not_stranded"
+  full            | 1         | "409 conflict"
+  full_and_lapsed | 1         | "409 conflict"
+  lapsed          | 2         | "409 unconfirmed"
+}
+
+test "a batch is refused for the first of its models that has the most pressing fault" {
+  with_server(() => {
+    set_up_oak_in_january()
+    for model in ["spared", "full", "full_and_lapsed", "lapsed"] {
+      _ = put_model(model, "mpeg2/hls")
+    }
+
+    fill_with_warnings(["full", "full_and_lapsed"])
+    _ = warn("2027-01-06", ["lapsed"])
+    for model in ["spared", "full_and_lapsed", "lapsed"] { _ = put_model(model, "h264/hls") }
+    for model in ["full_and_lapsed", "lapsed"] { _ = put_model(model, "mpeg2/hls") }
+
+    for first in Fault.all {
+      for second in Fault.all.filter(fault => fault != first) {
+        models: List<Text> = ["oak", "{first}", "{second}"]
+        (fault, at) = if first.rank <= second.rank { (first, 1) } else { (second, 2) }
+        expected = "{fault.answer} models[{at}]"
+        expect refusal(warn("2027-01-06", models)) == expected
+        expect refusal(warn("2026-01-05", models)) == expected
+        expect refusal(warn("2026-01-05", models, confirmed: true)) == expected
+      }
+    }
+
+    expect warnings_of("oak") == "[]"
+  })
+}
+
 type Small = Int where 0 <= it <= 8
 type Pairs = List<Pair> where 1 <= it.size <= 3
 
