@@ -59,7 +59,7 @@ Any team may read. `:kind` is `format` or `delivery`. A refusal is `{"error", "m
 
 `waiting_for` lists any of `wanted_date`, `warnings`, `notice` and `low_usage`.
 
-A batch of warnings that looks like a slip gets 409 `unconfirmed`, unless it has `"confirmed": true`. The field is `sent_on` if that's more than 30 days ago, or else `models[i]` for the first model that has a lapsed warning from that day or later. Any other refusal comes first, and confirming lifts none of those.
+A batch of warnings that would take a model past 100 gets 409, with the field `models[i]` for the first such model. One that looks like a slip gets 409 `unconfirmed`, unless it has `"confirmed": true`. The field is `sent_on` if that's more than 30 days ago, or else `models[i]` for the first model that has a lapsed warning from that day or later. Any other refusal comes first, and confirming lifts none of those.
 
 ## What's proved, and what's tested
 The proofs take the store's word for its tables, and say nothing of a request that panics or runs out of time. src/meaning.stet, src/order.stet and src/readiness.stet define their terms from the stored rows.

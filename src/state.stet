@@ -25,6 +25,8 @@ pub data Retirement { wanted_on: GivenDate, completed_on: time.Date? = none }
 // the model regains playback after losing it.
 pub data Warning { sent_on: GivenDate, has_lapsed: Bool = false }
 
+pub const max_warnings = 100  // for each model
+
 pub type State {
   pub models: store.Table<Name, Model> = store.Table(),
   pub retirements: store.Table<(Text, Name), Retirement> = store.Table(),  // by `key_of` its target
@@ -282,7 +284,7 @@ pub State is saved_state.Stored {
 
     tx.guard_rule(
       "a model has at most 100 warnings",
-      warnings.all_new_values(before.warnings, sent => sent.size, size => size <= 100),
+      warnings.all_new_values(before.warnings, sent => sent.size, size => size <= max_warnings),
       message: "A model can have at most 100 warnings.",
     )
 

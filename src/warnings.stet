@@ -8,7 +8,7 @@ import ./access { Support }
 import ./calendar { GivenDate }
 import ./meaning { is_doomed }
 import ./playback { Name }
-import ./state { database, State, Warning }
+import ./state { database, max_warnings, State, Warning }
 
 pub fn add_routes(edit router: http.Router<Text>) {
   router.read("GET /models/:model/warnings", list)
@@ -41,6 +41,7 @@ fn record(edit state: State, mailing: Mailing, today: time.Date) {
   }
 
   check_models(state, mailing.models)
+  check_room(state, mailing)
   if not mailing.confirmed { check_not_doubtful(state, mailing, today) }
   for model in mailing.models {
     remove_warning(edit state, model, mailing.sent_on)
@@ -72,6 +73,19 @@ fn check_models(state: State, models: [Name]) {
       fail error.with_field(
         error.conflict("isn't stranded by the plan", code: "not_stranded"),
         field,
+      )
+    }
+  }
+}
+
+// `State.rules` has this limit too, but can't say which model is at fault.
+fn check_room(state: State, mailing: Mailing) {
+  for index, model in mailing.models {
+    others = state.warnings_of(model).count(warning => warning.sent_on != mailing.sent_on)
+    if others >= max_warnings {
+      fail error.with_field(
+        error.conflict("can have at most {max_warnings} warnings"),
+        "models[{index}]",
       )
     }
   }
