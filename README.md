@@ -53,13 +53,15 @@ Any team may read. `:kind` is `format` or `delivery`. A refusal is `{"error", "m
 | `GET /models/:model/counts` | | Lists a model's counts, in pages |
 | `DELETE /models/:model/counts/:week` | analysts | Takes a count back |
 | `POST /warnings` | support | Records that the owners of some `models` were warned, and the day it was `sent_on` |
-| `GET /models/:model/warnings` | | Lists a model's warnings |
+| `GET /models/:model/warnings` | | Lists a model's warnings, with whether each `has_lapsed`, and its `not_before` or null |
 | `DELETE /models/:model/warnings/:sent_on` | support | Takes a warning back |
 | `GET /healthz` | | Says that the server is up, and needs no token |
 
 `waiting_for` lists any of `wanted_date`, `warnings`, `notice` and `low_usage`.
 
-A batch of warnings that would take a model past 100 gets 409, with the field `models[i]` for the first such model. One that looks like a slip gets 409 `unconfirmed`, unless it has `"confirmed": true`. The field is `sent_on` if that's more than 30 days ago, or else `models[i]` for the first model that has a lapsed warning from that day or later. Any other refusal comes first, and confirming lifts none of those.
+A batch of warnings may give `not_before`, the first day on which the mailing said that playback may stop. It can't be earlier than `sent_on`. Recording the same model and day again replaces its `not_before` if one is given, and otherwise keeps it.
+
+A batch that would take a model past 100 gets 409, with the field `models[i]` for the first such model. One that looks like a slip gets 409 `unconfirmed`, unless it has `"confirmed": true`. The field is `sent_on` if that's more than 30 days ago, or else `models[i]` for the first model that has a lapsed warning from that day or later. Any other refusal comes first, and confirming lifts none of those.
 
 ## What's proved, and what's tested
 The proofs take the store's word for its tables, and say nothing of a request that panics or runs out of time. src/meaning.stet, src/order.stet and src/readiness.stet define their terms from the stored rows.

@@ -43,11 +43,16 @@ pub fn post_counts(week: Str, counts: [(Str, Int)]) -> Reply {
 }
 
 // The body leaves out what isn't given.
-pub fn warn(sent_on: Str, models: List<Text>, confirmed: Bool? = none) -> Reply {
-  body = Mailing { sent_on, models, confirmed }
+pub fn warn(
+  sent_on: Str,
+  models: List<Text>,
+  confirmed: Bool? = none,
+  not_before: Text? = none,
+) -> Reply {
+  body = Mailing { sent_on, models, confirmed, not_before }
   support().post("/warnings", json.encode(body))
 }
 
-data Mailing is Json { sent_on: Text, models: List<Text>, confirmed: Bool? }
+data Mailing is Json { sent_on: Text, models: List<Text>, confirmed: Bool?, not_before: Text? }
 
 pub fn complete(target: Str) -> Reply { engineer().post("/retirements/{target}/complete", "") }

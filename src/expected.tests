@@ -77,5 +77,9 @@ pub fn expected_warnings(reference: Reference, tv: Tv) -> Text {
   array(reference.warning_days(tv).map(sent => object([
     ("sent_on", day_json(sent)),
     ("has_lapsed", "{reference.lapsed.has((tv, sent))}"),
+    (
+      "not_before",
+      reference.promises.get((tv, sent)).map(promised => day_json(promised)) else "null",
+    ),
   ])))
 }

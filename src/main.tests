@@ -153,7 +153,8 @@ test "warnings are listed by date, once each, and can be taken back" {
     expect support().delete("/models/oak/warnings/2027-02-01").status() == 204
     expect support().delete("/models/oak/warnings/2027-02-01").status() == 404
     expect warnings_of("oak")
-      == `[{"sent_on":"2027-01-05","has_lapsed":false},{"sent_on":"2027-03-01","has_lapsed":false}]`
+      == `[{"sent_on":"2027-01-05","has_lapsed":false,"not_before":null},`
+        + `{"sent_on":"2027-03-01","has_lapsed":false,"not_before":null}]`
     expect engineer().delete("/models/oak").status() == 409
   })
 }
@@ -186,12 +187,12 @@ test "a warning lapses when its model is spared, and stays lapsed" {
       expect plan_retirement("format/mpeg2", "2027-06-01").status() == 201
     }
 
-    expect warnings_of("oak") == `[{"sent_on":"2027-03-01","has_lapsed":true}]`
-    expect warnings_of("elm") == `[{"sent_on":"2027-03-01","has_lapsed":false}]`
+    expect warnings_of("oak") == `[{"sent_on":"2027-03-01","has_lapsed":true,"not_before":null}]`
+    expect warnings_of("elm") == `[{"sent_on":"2027-03-01","has_lapsed":false,"not_before":null}]`
 
     // Support can vouch for it again, as when the retirement was withdrawn by mistake.
     _ = warn("2027-03-01", ["oak"], confirmed: true)
-    expect warnings_of("oak") == `[{"sent_on":"2027-03-01","has_lapsed":false}]`
+    expect warnings_of("oak") == `[{"sent_on":"2027-03-01","has_lapsed":false,"not_before":null}]`
   })
 }
 
@@ -522,6 +523,31 @@ test "a warning that's no later than a lapsed one has to be confirmed" {
   })
 }
 
+test "a warning keeps the date that it promised, until it's given another or is taken back" {
+  with_server(() => {
+    set_up_oak_in_january()
+    expect refusal(warn("2026-09-28", ["oak"], not_before: "2026-09-27"))
+      == "400 bad_request not_before"
+    expect refusal(warn("2027-01-06", ["oak"], not_before: "3000-01-01"))
+      == "400 bad_request not_before"
+    for not_before in ["2027-09-01", "2027-01-06"] {
+      _ = warn("2027-01-06", ["oak"], not_before: not_before)
+      _ = warn("2027-01-06", ["oak"])
+      expect support().get("/models/oak/warnings").text_at("warnings.0.not_before") == not_before
+    }
+
+    // It's still there when a lapsed warning is made to count again.
+    for plays in ["h264/hls", "mpeg2/hls"] { _ = put_model("oak", plays) }
+    _ = warn("2027-01-06", ["oak"], confirmed: true)
+    expect warnings_of("oak")
+      == `[{"sent_on":"2027-01-06","has_lapsed":false,"not_before":"2027-01-06"}]`
+
+    _ = support().delete("/models/oak/warnings/2027-01-06")
+    _ = warn("2027-01-06", ["oak"])
+    expect warnings_of("oak") == `[{"sent_on":"2027-01-06","has_lapsed":false,"not_before":null}]`
+  })
+}
+
 // Gives these models a warning for each of the 100 days before 2027-01-06.
 fn fill_with_warnings(models: List<Text>) {
   for days_ago in 1..=100 {
@@ -583,7 +609,14 @@ type Pairs = List<Pair> where 1 <= it.size <= 3
 type Tvs = List<Tv> where it.size <= 2
 
 // If it's a month old, it was sent 27 days earlier still, which is on either side of 30 days ago.
-data Batch { tvs: Tvs, days_ago: Small, is_month_old: Bool = false, confirmed: Bool }
+// `promise` counts in steps of two days, from two days before it was sent.
+data Batch {
+  tvs: Tvs,
+  days_ago: Small,
+  is_month_old: Bool = false,
+  confirmed: Bool,
+  promise: Small? = none,
+}
 
 type Action =
   | list_model(Tv, Pairs)
@@ -680,6 +713,7 @@ fn act(edit reference: Reference, action: Action) {
       expected = if days.is_empty() { 404 } else { 204 }
       expect support().delete("/models/{tv}/warnings/{on(sent)}").status() == expected
       reference.forget_warning(tv, sent)
+      _ = reference.promises.swap_remove((tv, sent))
     }
     :pass(days) => {
       wait(days * day)
@@ -696,13 +730,16 @@ fn act(edit reference: Reference, action: Action) {
 
 fn send_batch(edit reference: Reference, batch: Batch) {
   sent = reference.today - batch.days_ago - if batch.is_month_old { 27 } else { 0 }
-  expected = reference.answer_to_batch(batch.tvs, sent, batch.confirmed)
+  not_before = batch.promise.map(steps => sent - 2 + 2 * steps)
+  expected = reference.answer_to_batch(batch.tvs, sent, not_before, batch.confirmed)
   models: List<Text> = batch.tvs.map(tv => "{tv}")
-  expect refusal(warn(on(sent), models, batch.confirmed)) == expected
+  expect refusal(warn(on(sent), models, batch.confirmed, not_before.map(promised => on(promised))))
+    == expected
   if expected != "200" { return }
   for tv in batch.tvs {
     reference.forget_warning(tv, sent)
     reference.warnings.push((tv, sent))
+    if not_before is some(promised) { reference.promises[(tv, sent)] = promised }
   }
 }
 
@@ -851,7 +888,8 @@ test "a warning that races with a withdrawal is refused or lapses" {
     )
 
     expect (warned, warnings_of("oak")) == (409, "[]")
-      or (warned, warnings_of("oak")) == (200, `[{"sent_on":"2027-03-01","has_lapsed":true}]`)
+      or (warned, warnings_of("oak"))
+        == (200, `[{"sent_on":"2027-03-01","has_lapsed":true,"not_before":null}]`)
   })
 }
 
@@ -894,7 +932,8 @@ test "whatever fails, a completion is kept, and a withdrawal is saved along with
 
     is_withdrawn = retirement_names() == "mpeg2"
     expect is_withdrawn or withdrawn.end is not :status(204)
-    expect warnings_of("ash") == "[\{\"sent_on\":\"2026-12-01\",\"has_lapsed\":{is_withdrawn}}]"
+    expect warnings_of("ash")
+      == "[\{\"sent_on\":\"2026-12-01\",\"has_lapsed\":{is_withdrawn},\"not_before\":null}]"
   })
 }
 
@@ -909,7 +948,7 @@ fn set_up_teams(name: Str) -> Customer {
     _ = plan_retirement(target, "2027-03-01")
   }
 
-  _ = warn("2027-03-01", [name], confirmed: false)
+  _ = warn("2027-03-01", [name], confirmed: false, not_before: "2027-03-01")
   make_ready(name)
   _ = complete("delivery/{name}")
   for target in ["format/h264", "delivery/dash"] {

@@ -32,6 +32,7 @@ pub data Reference {
   viewers: Map<(Tv, Int), Int> = Map(),  // by week
   warnings: List<(Tv, Int)> = [],        // those that haven't lapsed, with their days
   lapsed: List<(Tv, Int)> = [],
+  promises: Map<(Tv, Int), Int> = Map(),  // each warning's `not_before`, if it has one
 }
 
 fn Reference.can_play(self, tv: Tv, gone: [Retirable]) -> Bool {
@@ -145,7 +146,14 @@ pub fn Reference.warning_days(self, tv: Tv) -> List<Int> {
 }
 
 // Returns the status that a batch of warnings gets, and a refusal's error and field.
-pub fn Reference.answer_to_batch(self, tvs: [Tv], sent: Int, confirmed: Bool) -> Text {
+pub fn Reference.answer_to_batch(
+  self,
+  tvs: [Tv],
+  sent: Int,
+  not_before: Int?,
+  confirmed: Bool,
+) -> Text {
+  if not_before is some(promised) and promised < sent { return "400 bad_request not_before" }
   for at, tv in tvs {
     if tvs[..at].has(tv) or not @plays.has(tv) { return "400 bad_request models[{at}]" }
     if not @is_doomed(tv) { return "409 not_stranded models[{at}]" }

@@ -23,7 +23,11 @@ pub data Retirement { wanted_on: GivenDate, completed_on: time.Date? = none }
 
 // A warning lapses, and no longer counts as notice, if the plan stops stranding its model, or if
 // the model regains playback after losing it.
-pub data Warning { sent_on: GivenDate, has_lapsed: Bool = false }
+pub data Warning {
+  sent_on: GivenDate,
+  has_lapsed: Bool = false,
+  not_before: GivenDate? = none,  // the first day on which it said that playback may stop
+}
 
 pub const max_warnings = 100  // for each model
 

@@ -18,7 +18,13 @@ pub fn add_routes(edit router: http.Router<Text>) {
   router.with(http.Options { max_body: 1 << 20 }, group => group.write("POST /warnings", add))
 }
 
-data Mailing is Json { sent_on: GivenDate, models: List<Name>, confirmed: Bool = false }
+data Mailing is Json {
+  sent_on: GivenDate,
+  models: List<Name>,
+  not_before: GivenDate? = none,
+  confirmed: Bool = false,
+}
+
 data Saved is Json { saved: Int }
 
 // Records the warning for all of the models or none.
@@ -40,13 +46,25 @@ fn record(edit state: State, mailing: Mailing, today: time.Date) {
     fail error.with_field(error.bad_request("can't be in the future"), "sent_on")
   }
 
+  if mailing.not_before is some(promised) and promised < mailing.sent_on {
+    fail error.with_field(error.bad_request("can't be before sent_on"), "not_before")
+  }
+
   check_models(state, mailing.models)
   check_room(state, mailing)
   if not mailing.confirmed { check_not_doubtful(state, mailing, today) }
   for model in mailing.models {
-    remove_warning(edit state, model, mailing.sent_on)
-    state.warnings.put(model, state.warnings_of(model) + [Warning { sent_on: mailing.sent_on }])
+    state.warnings.put(model, with_mailing(state.warnings_of(model), mailing))
   }
+}
+
+// A warning from the same day is replaced, but its promise is kept unless the mailing gives one.
+fn with_mailing(sent: [Warning], mailing: Mailing) -> List<Warning> {
+  same_day = sent.first_where(warning => warning.sent_on == mailing.sent_on)
+  others = sent.filter(warning => warning.sent_on != mailing.sent_on)
+  others + [
+    Warning { sent_on: mailing.sent_on, not_before: mailing.not_before else same_day?.not_before },
+  ]
 }
 
 fn check_models(state: State, models: [Name]) {
@@ -150,7 +168,9 @@ spec fn is_after_lapses(state: State, model: Name, sent_on: time.Date) -> Bool {
   }
 }
 
-data WarningView is Json { sent_on: time.Date, has_lapsed: Bool }
+data WarningView { sent_on: time.Date, has_lapsed: Bool, not_before: time.Date? }
+WarningView is Json { writes_null = true }
+
 data WarningList is Json { warnings: List<WarningView> }
 
 fn list(_: SignedIn<Text>, request: Request, model: Name) -> WarningList {
@@ -161,6 +181,7 @@ fn list(_: SignedIn<Text>, request: Request, model: Name) -> WarningList {
       warnings: by_date.map(warning => WarningView {
         sent_on: warning.sent_on,
         has_lapsed: warning.has_lapsed,
+        not_before: warning.not_before,
       }),
     }
   })
