@@ -548,6 +548,56 @@ test "a warning keeps the date that it promised, until it's given another or is 
   })
 }
 
+fn expect_held_until_2035() {
+  expect plan_lines() == ["mpeg2 2035-01-01 [notice]"] and warnings_due() == "[]"
+  expect complete("format/mpeg2").status() == 409
+}
+
+test "a retirement that's brought forward still waits for the date that owners were told" {
+  with_server(() => {
+    set_up_oak_in_january()
+    _ = plan_retirement("format/mpeg2", "2035-01-01")
+    expect warn("2026-09-28", ["oak"], confirmed: true, not_before: "2035-01-01").status() == 200
+    _ = plan_retirement("format/mpeg2", "2027-01-06")
+    expect_held_until_2035()
+    start([])
+    expect_held_until_2035()
+    expect warn("2026-09-28", ["oak"], confirmed: true).status() == 200
+    expect_held_until_2035()
+    expect warn("2027-01-06", ["oak"], not_before: "2027-06-01").status() == 200
+    expect_held_until_2035()
+
+    // The promise is to the model's owners, so it holds up any other retirement too.
+    _ = plan_retirement("delivery/hls", "2027-01-06")
+    expect plan_lines()[0] == "hls 2035-01-01 [notice]" and complete("delivery/hls").status() == 409
+    _ = engineer().delete("/retirements/delivery/hls")
+
+    // It lapses with its warning.
+    _ = engineer().delete("/retirements/format/mpeg2")
+    _ = plan_retirement("format/mpeg2", "2027-01-06")
+    expect support().get("/plan").text_at("warnings_due.0.model") == "oak"
+    expect plan_lines() == ["mpeg2 2027-04-06 [warnings,notice]"]
+  })
+}
+
+test "a notice ends on the later of its own last day and the day that was promised" {
+  with_server(() => {
+    set_up_oak_in_january()
+    expect warn("2027-01-06", ["oak"], not_before: "2027-02-01").status() == 200
+    expect oak_notice_ends_on() == "2027-04-06"
+    expect support().delete("/models/oak/warnings/2027-01-06").status() == 204
+
+    expect refusal(warn("2026-09-28", ["oak"], confirmed: true, not_before: "2026-09-27"))
+      == "400 bad_request not_before"
+    expect warn("2026-09-28", ["oak"], confirmed: true, not_before: "2027-01-07").status() == 200
+    expect plan_lines() == ["mpeg2 2027-01-07 [notice]"]
+    expect warn("2026-09-28", ["oak"], confirmed: true, not_before: "2027-01-06").status() == 200
+    expect warnings_of("oak")
+      == `[{"sent_on":"2026-09-28","has_lapsed":false,"not_before":"2027-01-06"}]`
+    expect plan_lines() == ["mpeg2 2027-01-06 []"]
+  })
+}
+
 // Gives these models a warning for each of the 100 days before 2027-01-06.
 fn fill_with_warnings(models: List<Text>) {
   for days_ago in 1..=100 {
