@@ -902,6 +902,19 @@ test "the server agrees with the reference on batches after a lapse" (
   )
 }
 
+// Or get as far as completing a retirement that a promise holds up.
+test "the server agrees with the reference as promised dates pass" (batches: Batches, days: Small) {
+  set_time_limit(5m)
+  sending = batches.map(batch => Action.send(Batch { ..batch, tvs: [:oak], confirmed: true }))
+  completing: List<Action> = [
+    :pass(days),
+    :count(:oak, true, true),
+    :complete(:hls),
+    :complete(:vc1),
+  ]
+  compare_with_reference([:mpeg2_dash], [:vc1_hls], sending + completing)
+}
+
 test "two retirements that are completed at once can't strand an unwarned model" {
   with_server(() => {
     _ = put_model("oak", "mpeg2/hls vc1/smooth")

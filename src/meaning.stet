@@ -152,4 +152,11 @@ pub spec fn regains_playback(before: State, after: State, model: Name) -> Bool {
     and can_play(after, row.plays)
 }
 
+// A standing warning told the model's owners that playback wouldn't stop as soon as `day`.
+pub spec fn was_promised_more(state: State, model: Name, day: time.Date) -> Bool {
+  state.warnings.row(model) is some(sent) and any warning in sent {
+    not warning.has_lapsed and warning.not_before is some(promised) and promised > day
+  }
+}
+
 pub proof fn new_state_is_rightly_warned() { claim all_are_rightly_warned(State {}) }

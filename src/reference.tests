@@ -77,7 +77,17 @@ pub fn Reference.warned_on(self, tv: Tv) -> Int? {
 }
 
 // Supposes that a missing warning goes out today.
-pub fn Reference.notice_ends(self, tv: Tv) -> Int { (@warned_on(tv) else @today) + 5 }
+pub fn Reference.notice_ends(self, tv: Tv) -> Int {
+  var day = (@warned_on(tv) else @today) + 5
+  while @breaks_promise(tv, day) { day += 1 }
+  day
+}
+
+fn Reference.breaks_promise(self, tv: Tv, day: Int) -> Bool {
+  @promises.any(
+    (warning, promised) => warning.0 == tv and @warnings.has(warning) and day < promised
+  )
+}
 
 fn Reference.is_low(self, tv: Tv, week: Int) -> Bool {
   @viewers.get((tv, week)) is some(viewers) and viewers <= 1
@@ -96,7 +106,9 @@ pub fn Reference.low_weeks(self, tv: Tv) -> Int {
 fn Reference.is_ready_on(self, tv: Tv, day: Int) -> Bool {
   has_had_notice =
     day >= @today + 5 or @warnings.any(((warned, sent)) => warned == tv and day >= sent + 5)
-  has_had_notice and [day / 7 - 1, day / 7 - 2].all(week => week >= @today / 7 or @is_low(tv, week))
+  has_had_notice
+    and not @breaks_promise(tv, day)
+    and [day / 7 - 1, day / 7 - 2].all(week => week >= @today / 7 or @is_low(tv, week))
 }
 
 pub fn Reference.ready_on(self, tv: Tv) -> Int {

@@ -8,6 +8,7 @@ import ./access { Team }
 import ./calendar { GivenDate, Week, week_of }
 import ./meaning {
   all_are_rightly_warned, can_play, is_cleared, is_doomed, is_rightly_warned, regains_playback,
+  was_promised_more,
 }
 import ./playback { Combination, Kind, Name, Target, Targets }
 import ./readiness { is_ready, is_warned }
@@ -248,6 +249,13 @@ pub State is saved_state.Stored {
       proved require every (model, row) in before.models.entries() {
         if can_play(before, row.plays) and not can_play(after, row.plays) {
           is_ready(before, model, before.terms, today)
+        }
+      }
+
+      // Nor does it lose playback before a date that its owners were promised.
+      proved require every (model, row) in before.models.entries() {
+        if can_play(before, row.plays) and was_promised_more(before, model, today) {
+          can_play(after, row.plays)
         }
       }
     }
