@@ -1,7 +1,7 @@
 # Notes
 
 ## Open questions
-- **Should a warning record the date that it announced?** It doesn't.
+There are none.
 
 ## Rules that must always hold
 1. A model is stranded only when its last playable combination goes.
@@ -17,6 +17,8 @@
 9. No term changes unless someone sets it. A start that's refused changes none.
 10. Without confirmation, no warning is recorded more than 30 days back, and no lapsed one counts
     again.
+11. No model loses playback to a retirement before a date that a standing warning promised its
+    owners.
 
 ## Other rules
 - Dates are in UTC, and in the years 2000 to 2999. A week runs from Monday to Sunday.
@@ -30,6 +32,9 @@
   retirement.
 - A notice of 90 days that's sent on 2027-01-01 is full on 2027-04-01. It runs from the first warning
   that hasn't lapsed, so a reminder doesn't start it again.
+- A notice doesn't end before the latest `not_before` among the model's warnings that haven't lapsed,
+  whichever retirement strands the model. That makes no difference to the warnings due. A lapsed
+  warning that's recorded again brings its `not_before` back with it.
 - The run has to end with last week. So each Monday, a retirement that strands a model stops being
   cleared until the new count is in. The run may be from before the warning.
 - An earliest date that's still ahead is a forecast. It supposes that missing warnings go out today,

@@ -59,7 +59,7 @@ Any team may read. `:kind` is `format` or `delivery`. A refusal is `{"error", "m
 
 `waiting_for` lists any of `wanted_date`, `warnings`, `notice` and `low_usage`.
 
-A batch of warnings may give `not_before`, the first day on which the mailing said that playback may stop. It can't be earlier than `sent_on`. Recording the same model and day again replaces its `not_before` if one is given, and otherwise keeps it.
+A batch of warnings may give `not_before`, the first day on which the mailing said that playback may stop. It can't be earlier than `sent_on`, and the models' notice lasts at least until then, even if the retirement is brought forward. Recording the same model and day again replaces its `not_before` if one is given, and otherwise keeps it.
 
 A batch that would take a model past 100 gets 409, with the field `models[i]` for the first such model. One that looks like a slip gets 409 `unconfirmed`, unless it has `"confirmed": true`. The field is `sent_on` if that's more than 30 days ago, or else `models[i]` for the first model that has a lapsed warning from that day or later. Any other refusal comes first, and confirming lifts none of those.
 
@@ -69,7 +69,7 @@ The proofs take the store's word for its tables, and say nothing of a request th
 Proved of the reports, for any stored records (src/reports.stet and src/plan.stet):
 - The plan has every planned retirement and no other. They're judged in the order of their wanted dates.
 - A retirement is said to strand a model exactly when it could take the model's last combination, after some of those that go before it.
-- It's cleared exactly when its wanted date has come, and each of those models has had full notice and a full run of low weeks. Full notice takes a warning that hasn't lapsed. A full run takes a count within the limit for each of the latest weeks, so a missing week never counts.
+- It's cleared exactly when its wanted date has come, and each of those models has had full notice and a full run of low weeks. Full notice takes a warning that hasn't lapsed, and lasts until every `not_before` among those has come. A full run takes a count within the limit for each of the latest weeks, so a missing week never counts.
 - If every retirement that's cleared is carried out, each model that loses its last combination has had full notice and a full run.
 - `earliest_on` is the first day on which the retirement would be cleared, if missing warnings went out today and every week from this one on were low. So it's never before the end of a stranded model's notice.
 - The warnings due name exactly the unwarned models whose time has come. Each names a retirement that strands the model, and its `send_by` is a notice period before that one's wanted date.
@@ -81,7 +81,7 @@ These proofs stop at the records that the replies are written from. That the rou
 Proved of every route that writes, including any that's added later (src/state.stet):
 - No change, by a route or by a start, alters a saved term, except to the value of its setting.
 - A retirement is completed only if it was planned and is cleared. It's dated today, and is never changed or removed afterward.
-- No completion takes a model's last combination without full notice and a full run.
+- No completion takes a model's last combination without full notice and a full run, by the saved terms, or before a date that a standing warning promised its owners.
 - No change leaves a listed model with a standing warning unless the planned and completed retirements take all that it plays. This supposes that none had one before the change, as is so of a new store.
 - No change gives playback back to a model that had lost it, and leaves it a standing warning.
 - A warning that counts as notice can't be recorded with a date in the future. A count can be saved only for a listed model, and a week that's over.
@@ -93,7 +93,7 @@ Checked on every change, and tested, but not proved: each team changes only its 
 
 Only tested:
 - `waiting_for` and `models_stranded`, a stranded model's fields other than its name, and that a model is due one warning, for the first retirement that strands it. Whole replies are compared with a plain reference, as records are added, corrected and taken back.
-- That the routes accept valid requests and save what was sent, which refusal the others get, and the other lists that they return.
+- That the routes accept valid requests and save what was sent, such as a `not_before` that's replaced or kept, which refusal the others get, and the other lists that they return.
 - That the terms are read from the settings and outlast a restart, and that a start that's refused changes none.
 - Sign-in, requests at the same time, and that what's acknowledged survives crashes and disk faults.
 

@@ -29,21 +29,21 @@ pub fn readiness_of(state: State, model: Name, terms: Terms, today: time.Date) -
     result.notice_ends == today.day_number() + terms.notice_days
   }
 
-  warned_on = first_warning(state, model)
+  // Notice runs from the first warning, so a reminder doesn't start it again. But any of them may
+  // have promised a later day.
+  standing = state.warnings_of(model).filter(warning => not warning.has_lapsed)
+  warned_on = standing.min_by(warning => warning.sent_on.day_number())?.sent_on
+  period_ends = (warned_on else today).day_number() + terms.notice_days
+  promised = standing.filter_map(warning => warning.not_before?.day_number()).max()
+
   low_weeks = count_low_weeks(state, model, terms, today)
   Readiness {
     model,
     warned_on,
-    notice_ends: (warned_on else today).day_number() + terms.notice_days,
+    notice_ends: if promised is some(day) { max(period_ends, day) } else { period_ends },
     low_weeks,
     run_ends: monday_of(week_of(today) + terms.low_weeks - low_weeks),
   }
-}
-
-// Notice runs from the first warning, so a reminder doesn't start it again.
-fn first_warning(state: State, model: Name) -> time.Date? {
-  standing = state.warnings_of(model).filter(warning => not warning.has_lapsed)
-  standing.min_by(warning => warning.sent_on.day_number())?.sent_on
 }
 
 // Counts back from last week, and stops at one that's busy or missing.
@@ -67,10 +67,17 @@ pub spec fn is_warned(state: State, model: Name) -> Bool {
   state.warnings.row(model) is some(sent) and any warning in sent { not warning.has_lapsed }
 }
 
+// The notice period has passed since one standing warning, and none of them promised a later day.
 pub spec fn has_had_notice(state: State, model: Name, terms: Terms, today: time.Date) -> Bool {
-  state.warnings.row(model) is some(sent) and any warning in sent {
-    not warning.has_lapsed and time.days_between(warning.sent_on, today) >= terms.notice_days
-  }
+  state.warnings.row(model) is some(sent)
+    and (any warning in sent {
+      not warning.has_lapsed and time.days_between(warning.sent_on, today) >= terms.notice_days
+    })
+    and every warning in sent {
+      if not warning.has_lapsed and warning.not_before is some(promised) {
+        promised.day_number() <= today.day_number()
+      }
+    }
 }
 
 // A week with no count is never a low one.

@@ -20,6 +20,17 @@ test "notice runs from the first warning that hasn't lapsed, or else from today"
   expect notice_end([]) == "2027-04-02"
 }
 
+fn promising(on: Str, not_before: Str) -> Warning {
+  Warning { ..sent(on), not_before: date(not_before) }
+}
+
+test "notice lasts until the latest day that a standing warning promised" {
+  (first, reminder) = (promising("2027-01-01", "2027-05-01"), promising("2027-02-01", "2999-12-31"))
+  expect notice_end([reminder, first, sent("2027-03-01")]) == "2999-12-31"
+  expect notice_end([first, Warning { ..reminder, has_lapsed: true }]) == "2027-05-01"
+  expect notice_end([promising("2027-02-01", "2027-02-01")]) == "2027-03-03"
+}
+
 // The last of `weeks` is last week.
 fn run_end(weeks: [Viewers?], today: time.Date = wednesday) -> Text {
   var state = State {}

@@ -238,6 +238,13 @@ pub State is saved_state.Stored {
     // These are proved for every route, and never run, since judging every model a second time
     // would hold up other writers.
     if not tx.skips_proof {
+      // No model loses playback to a retirement before a date that its owners were promised.
+      proved require every (model, row) in before.models.entries() {
+        if can_play(before, row.plays) and was_promised_more(before, model, today) {
+          can_play(after, row.plays)
+        }
+      }
+
       // Only a cleared retirement is completed.
       proved require every target: Target {
         if after.is_completed(target) and not before.is_completed(target) {
@@ -249,13 +256,6 @@ pub State is saved_state.Stored {
       proved require every (model, row) in before.models.entries() {
         if can_play(before, row.plays) and not can_play(after, row.plays) {
           is_ready(before, model, before.terms, today)
-        }
-      }
-
-      // Nor does it lose playback before a date that its owners were promised.
-      proved require every (model, row) in before.models.entries() {
-        if can_play(before, row.plays) and was_promised_more(before, model, today) {
-          can_play(after, row.plays)
         }
       }
     }
