@@ -32,7 +32,22 @@ test "a model needs a combination, and names in lower case" {
   with_server(() => {
     expect put_model("oak", "").status() == 400
     expect put_model("oak", "H264/hls").text_at("field") == "plays[0].format"
-    expect put_model("Oak", "h264/hls").status() == 404
+    expect put_model("Oak", "h264/hls").status() == 400
+  })
+}
+
+const name_rule_words = "1 to 64 lower-case letters, digits, dots, dashes or underscores"
+
+test "a name that breaks the rule is refused with the rule, where it would be saved" {
+  with_server(() => {
+    for model in ["UN55ES8000", "a".repeat(65)] {
+      refused = put_model(model, "mpeg2/hls")
+      expect refusal(refused) == "400 bad_request model" and refused.contains(name_rule_words)
+    }
+
+    refused = plan_retirement("format/MPEG2", "2027-06-01")
+    expect refusal(refused) == "400 bad_request name" and refused.contains(name_rule_words)
+    expect engineer().get("/models/UN55ES8000").status() == 404
   })
 }
 
