@@ -51,6 +51,58 @@ test "a name that breaks the rule is refused with the rule, where it would be sa
   })
 }
 
+// Each is as it's written in a path.
+table Piece      | escaped: Str                       | is_allowed: Bool {
+  letter         | "a"                                | true
+  digit          | "7"                                | true
+  dash           | "-"                                | true
+  half_the_limit | "abcdefghijklmnopqrstuvwxyz0.2_45" | true
+  capital        | "Q"                                | false
+  space          | "%20"                              | false
+  slash          | "%2F"                              | false
+  accent         | "%C3%A9"                           | false
+}
+
+type Pieces = List<Piece> where 1 <= it.size <= 4
+
+test "any bad name is a 400 where it would be saved, whatever the body, and a 404 elsewhere" (
+  pieces: Pieces,
+) {
+  name = pieces.map(piece => "{piece.escaped}").join("")
+  is_good = pieces.all(piece => piece.is_allowed) and pieces[0] is not :dash and name.size <= 64
+  with_server(() => {
+    if is_good {
+      expect put_model(name, "{name}/hls").status() == 201
+      expect plan_retirement("format/{name}", "2027-06-01").status() == 201
+      return
+    }
+
+    for (field, refused) in [
+      ("model", put_model(name, "mpeg2/hls")),
+      ("model", put_model(name, "")),
+      ("name", plan_retirement("format/{name}", "2027-06-01")),
+      ("name", plan_retirement("delivery/{name}", "never")),
+    ] {
+      expect refusal(refused) == "400 bad_request {field}" and refused.contains(name_rule_words)
+    }
+
+    expect analyst().put("/models/{name}", plays_body("mpeg2/hls")).status() == 403
+    expect plan_retirement("codec/{name}", "2027-06-01").status() == 404
+
+    // The library takes an encoded slash for an ambiguous path.
+    elsewhere = if pieces.has(:slash) { 400 } else { 404 }
+    for path in ["/models/{name}", "/models/{name}/warnings", "/plan/format/{name}"] {
+      expect engineer().get(path).status() == elsewhere
+    }
+
+    for path in ["/models/{name}", "/retirements/format/{name}"] {
+      expect engineer().delete(path).status() == elsewhere
+    }
+
+    expect complete("format/{name}").status() == elsewhere
+  })
+}
+
 test "only engineers list models" {
   with_server(() => {
     body = plays_body("h264/hls")
