@@ -59,7 +59,9 @@ There are none.
   model holds nothing up, and is due no warning. If a new list gives it something to play, its
   warnings lapse, even if that's due to be retired too.
 - Names have 1 to 64 lower-case letters, digits, dots, dashes or underscores, and begin with a letter
-  or a digit.
+  or a digit. The two PUT routes answer a bad one with 400 and that rule, ahead of any fault in the
+  body, and other routes with 404. A path that's ambiguous, as with `..` or a control character for
+  a name, gets the server's own 400, with no field.
 - There can be 5,000 models and 200 retirements, and a model can have 64 combinations and 100
   warnings. Completed retirements and lapsed warnings count toward those limits.
 - A token belongs to one team. The server won't start if two teams share one.

@@ -48,6 +48,10 @@ test "a name that breaks the rule is refused with the rule, where it would be sa
     refused = plan_retirement("format/MPEG2", "2027-06-01")
     expect refusal(refused) == "400 bad_request name" and refused.contains(name_rule_words)
     expect engineer().get("/models/UN55ES8000").status() == 404
+
+    // The words are those for a name in a body.
+    in_body = put_model("oak", "MPEG2/hls").text_at("message")
+    expect refused.text_at("message") == in_body.replace("plays[0].format", "name")
   })
 }
 

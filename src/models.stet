@@ -5,13 +5,13 @@ import server/http { Request, Response, SignedIn }
 import server/verbs { Verbs }
 import ./access { Engineer }
 import ./paging { PageQuery }
-import ./playback { Combination, Name }
+import ./playback { check_name, Combination, Name }
 import ./state { database, Model, Plays, State }
 
 pub fn add_routes(edit router: http.Router<Text>) {
   router.read("GET /models", list)
   router.read("GET /models/:model", show)
-  router.write("PUT /models/:model", put)
+  router.write("PUT /models/:model*", put)
   router.write("DELETE /models/:model", remove)
 }
 
@@ -38,16 +38,23 @@ fn show(_: SignedIn<Text>, request: Request, model: Name) -> ModelView {
   database.read(request, state => view(state, model, error.found(state.models.get(model)).plays))
 }
 
-fn put(engineer: Engineer, request: Request, model: Name, body: ModelBody) -> Response {
+fn put(
+  engineer: Engineer,
+  request: Request,
+  model: http.WithSlashes,
+  body: http.Later<ModelBody>,
+) -> Response {
+  name = check_name("model", model.text)
+  plays = body.read().plays
   database.write(request, engineer.caller, (state, _) => {
-    status: u16 = if state.models.has(model) { 200 } else { 201 }
-    had_lost_playback = state.has_lost_playback(model)
-    state.models.put(model, Model { plays: body.plays })
+    status: u16 = if state.models.has(name) { 200 } else { 201 }
+    had_lost_playback = state.has_lost_playback(name)
+    state.models.put(name, Model { plays })
 
     // Its owners were warned of the loss that they've already had, and not of another.
-    if had_lost_playback and not state.has_lost_playback(model) { state.lapse_warnings(model) }
-    state.lapse_warnings_if_spared([model])
-    http.json_of(status, view(state, model, body.plays))
+    if had_lost_playback and not state.has_lost_playback(name) { state.lapse_warnings(name) }
+    state.lapse_warnings_if_spared([name])
+    http.json_of(status, view(state, name, plays))
   })
 }
 

@@ -1,4 +1,5 @@
 // What a television can play.
+import error
 import json { Json }
 
 // The name of a model, a format or a delivery method. Capitals are refused, so that a retirement of
@@ -6,6 +7,16 @@ import json { Json }
 pub type Name = Text
   where is_name(it),
     "must be 1 to 64 lower-case letters, digits, dots, dashes or underscores, starting with a letter or digit"
+
+// Reads a name from the path of a route that would save it. A bad one gets the 400 that it would in
+// a body, where a route that just takes a Name answers 404.
+pub fn check_name(field: Str, text: Str) -> Name {
+  error.check_field(
+    field,
+    Name.of(text),
+    "must be 1 to 64 lower-case letters, digits, dots, dashes or underscores, starting with a letter or digit",
+  )
+}
 
 fn is_name(text: Str) -> Bool {
   1 <= text.size <= 64

@@ -8,12 +8,12 @@ import server/verbs { Verbs }
 import ./access { Engineer }
 import ./calendar { GivenDate }
 import ./plan
-import ./playback { Kind, Name, Target }
+import ./playback { check_name, Kind, Name, Target }
 import ./state { database, key_of, Retirement, State }
 
 pub fn add_routes(edit router: http.Router<Text>) {
   router.read("GET /retirements", list)
-  router.write("PUT /retirements/:kind/:name", put)
+  router.write("PUT /retirements/:kind/:name*", put)
   router.write("DELETE /retirements/:kind/:name", withdraw)
   router.write("POST /retirements/:kind/:name/complete", complete)
 }
@@ -46,10 +46,11 @@ fn put(
   engineer: Engineer,
   request: Request,
   kind: Kind,
-  name: Name,
-  body: RetirementBody,
+  name: http.WithSlashes,
+  body: http.Later<RetirementBody>,
 ) -> Response {
-  target = Target { kind, name }
+  target = Target { kind, name: check_name("name", name.text) }
+  wanted_on = body.read().wanted_on
   database.write(request, engineer.caller, (state, _) => {
     plan.check_not_completed(state, target)
     is_new = not state.retirements.has(key_of(target))
@@ -59,7 +60,7 @@ fn put(
       fail error.conflict("no model plays that {kind}", code: "not_played")
     }
 
-    retirement = Retirement { wanted_on: body.wanted_on }
+    retirement = Retirement { wanted_on }
     state.retirements.put(key_of(target), retirement)
     http.json_of(if is_new { 201 } else { 200 }, view(target, retirement))
   })
