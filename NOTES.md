@@ -51,13 +51,14 @@ There are none.
   all, and can't name a model twice.
 - A warning may be dated in the past, but not in the future, and only for a model that the planned
   and completed retirements leave with nothing to play. Recording a lapsed one again, with
-  confirmation, makes it count again, as is needed after a retirement was withdrawn by mistake.
+  confirmation, makes it count again, as is needed after a retirement was withdrawn by mistake. A
+  lapsed warning that has been taken back no longer calls for confirmation.
 - A model's list is taken as fact, and needs no other team's consent. So an engineer alone can release
   a model that's holding a retirement, by adding any combination to its list, or by removing a model
   that has no counts or warnings yet.
-- A list is accepted even if completed retirements have already taken all of it. Such a
-  model holds nothing up, and is due no warning. If a new list gives it something to play, its
-  warnings lapse, even if that's due to be retired too.
+- A list is accepted even if completed retirements have already taken all of it. Such a model holds
+  nothing up, and is due no warning. If a new list gives it something to play, its warnings lapse,
+  even if that's due to be retired too.
 - Names have 1 to 64 lower-case letters, digits, dots, dashes or underscores, and begin with a letter
   or a digit. The two PUT routes answer a bad one with 400 and that rule, ahead of any fault in the
   body, and other routes with 404. A path that's ambiguous, as with `..` or a control character for

@@ -17,7 +17,7 @@ Build it with `stet build`, and give each team a comma-separated list of `name:t
 | `HOST`, `PORT` | 127.0.0.1, 8080 | Where it listens. Once it's deployed, set `HOSTS` to the names that it's called by |
 | `DATA` | data | The folder for its data |
 
-The first three are the *terms*, and are saved with the data. One that's left out or empty keeps the value last used, and its default applies only if there's none. One that's given replaces it, and applies to earlier warnings too. Data from a release that didn't save the terms has none, so give yours at the first start on it.
+The first three are the *terms*, and are saved with the data. One that's left out or empty keeps the value last used, and its default applies only if there's none. One that's given replaces it, and applies to earlier warnings too. Data from a release that didn't save the terms has none, so give yours at the first start on it. If the disk fails just as they're saved, the start fails but may have saved them.
 
 ## An example
 This television survives the end of MPEG-2, or of Smooth Streaming, but not of both:
@@ -100,6 +100,6 @@ Only tested:
 test/largest.py runs the built server at its limits, where the plan takes about 2 seconds. Other data within those limits can take it to about 4.
 
 ## What it takes on trust
-The service takes what staff enter as true. A wrong count can clear a retirement, and so can a backdated warning that's confirmed, or is from the last 30 days.
+The service takes what staff enter as true. A wrong count can clear a retirement, and so can a backdated warning that's confirmed, or is from the last 30 days. A promised date stops counting if support corrects it or takes its warning back, and if the warning lapses, as when its retirement is withdrawn.
 
 An engineer's list of combinations is a fact that needs nobody's consent, and its names aren't checked against any known ones. So an engineer alone can clear a retirement, by adding a combination to the model that's holding it, even a misspelled one, or by removing a model that has no counts or warnings.

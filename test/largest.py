@@ -96,7 +96,7 @@ def make_ready():
     for weeks_ago in range(1, LOW_WEEKS + 1):
         week = monday - datetime.timedelta(weeks=weeks_ago)
         call("ANALYST", "POST", "/counts", {"week": str(week), "counts": counts})
-    call("SUPPORT", "POST", "/warnings", {"sent_on": str(today), "models": MODELS})
+    call("SUPPORT", "POST", "/warnings", {"sent_on": str(today), "models": MODELS, "not_before": str(today)})
     call("SUPPORT", "POST", "/warnings", {"sent_on": "2019-01-01", "models": MODELS, "confirmed": True})
 
 
