@@ -17,7 +17,9 @@ Build it with `stet build`, and give each team a comma-separated list of `name:t
 | `HOST`, `PORT` | 127.0.0.1, 8080 | Where it listens. Once it's deployed, set `HOSTS` to the names that it's called by |
 | `DATA` | data | The folder for its data |
 
-The first three are the *terms*, and are saved with the data. One that's left out or empty keeps the value last used, and its default applies only if there's none. One that's given replaces it, and applies to earlier warnings too. Data from a release that didn't save the terms has none, so give yours at the first start on it. If the disk fails just as they're saved, the start fails but may have saved them.
+The first three are the *terms*, and are saved with the data. One that's left out or empty keeps the value last used, and its default applies only if there's none. One that's given replaces it, and applies to earlier warnings too. Data from a release that didn't save the terms has none, so give yours at the first start on it.
+
+A start that's refused for a setting, its data or its port changes no term. They're saved just before it serves, so they may be kept if it dies from then on, as when the disk fails or it runs out of file descriptors.
 
 ## An example
 This television survives the end of MPEG-2, or of Smooth Streaming, but not of both:
