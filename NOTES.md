@@ -19,6 +19,10 @@ There are none.
     again.
 11. No model loses playback to a retirement before a date that a standing warning promised its
     owners.
+12. A trial changes nothing, and answers just as an engineer's confirmed save would at that moment,
+    refusals included.
+13. A set of changes is saved whole or not at all, and nobody ever sees part of one.
+14. No set lapses a warning without confirmation, or without saying so in `affected`.
 
 ## Other rules
 - Dates are in UTC, and in the years 2000 to 2999. A week runs from Monday to Sunday.
@@ -46,7 +50,8 @@ There are none.
   by name. Any that are cleared may be completed in any order.
 - A wanted date in the past means as soon as possible.
 - A retirement can be planned only for something that a listed model plays, since a misspelled name
-  would strand nobody and be cleared at once.
+  would strand nobody and be cleared at once. In a set, that's judged by the resulting lists. One
+  that's already planned can be moved even if no model plays it any more.
 - A week can be counted only once it's over. A batch of counts or warnings is saved whole or not at
   all, and can't name a model twice.
 - A warning may be dated in the past, but not in the future, and only for a model that the planned
@@ -59,6 +64,13 @@ There are none.
 - A list is accepted even if completed retirements have already taken all of it. Such a model holds
   nothing up, and is due no warning. If a new list gives it something to play, its warnings lapse,
   even if that's due to be retired too.
+- A set is one step, and only its result is judged, against the limits too. A model that's stranded
+  both before and after keeps its warnings and promised dates, whichever retirements do it. So does
+  one whose new list leaves it lost. One that's spared, or regains playback, has them lapse.
+- A save isn't tied to an earlier trial. It's judged by the records as they are then, so confirming
+  it also covers a warning that was recorded since the trial.
+- A model's viewers count toward every retirement that strands it, so the retirements' totals can't
+  be added up. A total stops at the largest count that's accepted, and doesn't affect clearing.
 - Names have 1 to 64 lower-case letters, digits, dots, dashes or underscores, and begin with a letter
   or a digit. The two PUT routes answer a bad one with 400 and that rule, ahead of any fault in the
   body, and other routes with 404. A path that's ambiguous, as with `..` or a control character for
