@@ -22,12 +22,15 @@ fn target_members(one: Retirable) -> List<(Text, Text)> {
 }
 
 fn verdict_members(reference: Reference, one: Retirable) -> List<(Text, Text)> {
+  counts = reference.stranded_by(one).map(tv => reference.viewers_last_week(tv))
   members: List<(Text, Text)> = [
     ("wanted_on", day_json(reference.wanted[one])),
     ("earliest_on", day_json(reference.earliest(one))),
     ("is_cleared", "{reference.earliest(one) == reference.today}"),
     ("waiting_for", json.encode(reference.waiting_for(one))),
     ("models_stranded", "{reference.stranded_by(one).size}"),
+    ("viewers_stranded", "{counts.sum(count => count else 0)}"),
+    ("models_uncounted", "{counts.count(count => count is none)}"),
   ]
 
   target_members(one) + members

@@ -724,6 +724,64 @@ test "a batch is refused for the first of its models that has the most pressing 
   })
 }
 
+// Adds three models to `set_up_oak_in_january`, and warns oak, which clears mpeg2. fir has no
+// counts.
+fn set_up_four_models() {
+  set_up_oak_in_january()
+  expect put_model("ash", "h264/dash").status() == 201
+  expect put_model("elm", "mpeg2/hls h264/smooth").status() == 201
+  expect put_model("fir", "h264/smooth").status() == 201
+  for week in ["2026-12-07", "2026-12-14", "2026-12-21", "2026-12-28"] {
+    expect post_counts(week, [("ash", 9_000), ("elm", 40)]).status() == 200
+  }
+
+  expect warn("2026-09-28", ["oak"], confirmed: true).status() == 200
+}
+
+// Returns the models, viewers and uncounted models of the retirement whose path begins with `at`.
+fn stakes(reply: Reply, at: Str) -> List<Int> {
+  ["models_stranded", "viewers_stranded", "models_uncounted"].map(
+    field => reply.int_at("{at}{field}")
+  )
+}
+
+fn stakes_of(target: Str) -> List<Int> {
+  plan = support().get("/plan")
+  at = texts_at(plan, "retirements", "name").find(target.cut('/').1 else "")
+    else panic("it's planned")
+  in_report = stakes(support().get("/plan/{target}"), "")
+  expect stakes(plan, "retirements.{at}.") == in_report
+  in_report
+}
+
+test "a retirement shows last week's viewers of the models that it strands" {
+  with_server(() => {
+    set_up_four_models()
+    expect stakes_of("format/mpeg2") == [1, 5, 0] and plan_lines() == ["mpeg2 2027-01-06 []"]
+    _ = plan_retirement("format/h264", "2027-02-01")
+    _ = plan_retirement("delivery/smooth", "2027-03-01")
+    expect stakes_of("format/h264") == [3, 9_040, 1] and stakes_of("delivery/smooth") == [2, 40, 1]
+
+    // An older count doesn't stand in for last week's, and a count of 0 isn't a missing one.
+    wait(5 * day)
+    expect stakes_of("format/h264") == [3, 0, 3]
+    _ = post_counts("2027-01-04", [("ash", 7), ("fir", 0)])
+    expect stakes_of("format/h264") == [3, 7, 1]
+  })
+}
+
+test "a total of viewers stops at the largest count" {
+  with_server(() => {
+    set_up_four_models()
+    _ = plan_retirement("format/h264", "2027-02-01")
+    most = Int.max_value()
+    for (ash, elm, total) in [(most - 41, 40, most - 1), (most, 40, most), (most, most, most)] {
+      expect post_counts("2026-12-28", [("ash", ash), ("elm", elm)]).status() == 200
+      expect stakes_of("format/h264") == [3, total, 1]
+    }
+  })
+}
+
 type Small = Int where 0 <= it <= 8
 type Pairs = List<Pair> where 1 <= it.size <= 3
 

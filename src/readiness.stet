@@ -3,7 +3,7 @@
 import time
 import ./calendar { monday_of, week_of }
 import ./playback { Name }
-import ./state { State }
+import ./state { State, Viewers }
 import ./terms { Terms }
 
 // The days are day numbers. One that's still ahead supposes that a missing warning goes out today,
@@ -14,6 +14,7 @@ pub data Readiness {
   notice_ends: Int,
   low_weeks: Int,  // how many in a row there have just been, up to the number that's needed
   run_ends: Int,
+  viewers: Viewers?,  // last week's count
 }
 
 pub fn Readiness.ready_day(self) -> Int { max(@notice_ends, @run_ends) }
@@ -43,6 +44,7 @@ pub fn readiness_of(state: State, model: Name, terms: Terms, today: time.Date) -
     notice_ends: if promised is some(day) { max(period_ends, day) } else { period_ends },
     low_weeks,
     run_ends: monday_of(week_of(today) + terms.low_weeks - low_weeks),
+    viewers: state.viewers_last_week(model, today),
   }
 }
 

@@ -89,6 +89,8 @@ fn Reference.breaks_promise(self, tv: Tv, day: Int) -> Bool {
   )
 }
 
+pub fn Reference.viewers_last_week(self, tv: Tv) -> Int? { @viewers.get((tv, @today / 7 - 1)) }
+
 fn Reference.is_low(self, tv: Tv, week: Int) -> Bool {
   @viewers.get((tv, week)) is some(viewers) and viewers <= 1
 }

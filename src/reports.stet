@@ -35,6 +35,8 @@ data VerdictView is Json {
   is_cleared: Bool,
   waiting_for: List<Wait>,
   models_stranded: Int,
+  viewers_stranded: Viewers,
+  models_uncounted: Int,
 }
 
 spec fn VerdictView.target(self) -> Target { Target { kind: @kind, name: @name } }
@@ -61,7 +63,19 @@ fn view(verdict: Verdict, today: time.Date) -> VerdictView {
     is_cleared: verdict.is_cleared(today),
     waiting_for: Wait.all.filter(wait => is_waiting_for(verdict, wait, today)),
     models_stranded: verdict.stranded.size,
+    viewers_stranded: total_viewers(verdict.stranded),
+    models_uncounted: verdict.stranded.count(model => model.viewers is none),
   }
+}
+
+// A total beyond the largest count that's accepted is shown as that count.
+fn total_viewers(models: [Readiness]) -> Viewers {
+  var total: Viewers = 0
+  for model in models {
+    if model.viewers is some(viewers) { total = total.saturating_add(viewers) }
+  }
+
+  total
 }
 
 fn is_waiting_for(verdict: Verdict, wait: Wait, today: time.Date) -> Bool {

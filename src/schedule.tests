@@ -11,6 +11,7 @@ fn model(plays: Str, ready_on: Str) -> Outlook {
     notice_ends: day,
     low_weeks: 0,
     run_ends: 0,
+    viewers: none,
   }
 
   Outlook { playable: combinations(plays), readiness }

@@ -166,6 +166,10 @@ pub fn State.is_completed(self, target: Target) -> Bool {
   @retirements.get(key_of(target)) is some(row) and row.completed_on is not none
 }
 
+pub fn State.viewers_last_week(self, model: Name, today: time.Date) -> Viewers? {
+  @counts.get((model, week_of(today) - 1))
+}
+
 pub fn State.warnings_of(self, model: Name) -> List<Warning> { @warnings.get(model) else [] }
 
 pub fn State.lapse_warnings(edit self, model: Name) {
