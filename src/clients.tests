@@ -17,13 +17,15 @@ pub fn analyst() -> TestClient { client("ana") }
 pub fn support() -> TestClient { client("sam") }
 
 // Turns "mpeg2/hls h264/dash" into the body that lists those combinations.
-pub fn plays_body(plays: Str) -> Text {
+pub fn plays_body(plays: Str) -> Text { "\{\"plays\":{plays_json(plays)}}" }
+
+fn plays_json(plays: Str) -> Text {
   combinations = plays.words().map(word => {
     (format, delivery) = word.cut('/')
     json.object().put("format", format).put("delivery", delivery else "").finish()
   })
 
-  "\{\"plays\":[{combinations.join(",")}]}"
+  "[{combinations.join(",")}]"
 }
 
 pub fn put_model(model: Str, plays: Str) -> Reply {
@@ -56,3 +58,39 @@ pub fn warn(
 data Mailing is Json { sent_on: Text, models: List<Text>, confirmed: Bool?, not_before: Text? }
 
 pub fn complete(target: Str) -> Reply { engineer().post("/retirements/{target}/complete", "") }
+
+// Returns the body of a set of changes, leaving out what isn't given. Its entries are written as in
+// "oak mpeg2/hls h264/dash", "format/mpeg2" and "format/mpeg2 2027-06-01".
+pub fn set_body(
+  models: List<Text> = [],
+  withdraw: List<Text> = [],
+  retire: List<Text> = [],
+  confirmed: Bool = false,
+) -> Text {
+  listings = models.map(entry => {
+    (model, plays) = entry.cut(' ')
+    "\{\"model\":{json.quote(model)},\"plays\":{plays_json(plays else "")}}"
+  })
+
+  var members = List<Text>()
+  for (name, entries) in [
+    ("models", listings),
+    ("withdraw", withdraw.map(entry => retirement_json(entry))),
+    ("retire", retire.map(entry => retirement_json(entry))),
+  ] {
+    if not entries.is_empty() { members.push("{json.quote(name)}:[{entries.join(",")}]") }
+  }
+
+  if confirmed { members.push(`"confirmed":true`) }
+  "\{{members.join(",")}}"
+}
+
+data RetirementEntry is Json { kind: Text, name: Text, wanted_on: Text? }
+
+fn retirement_json(entry: Str) -> Text {
+  (target, wanted_on) = entry.cut(' ')
+  (kind, name) = target.cut('/')
+  json.encode(RetirementEntry { kind, name: name else "", wanted_on })
+}
+
+pub fn try_set(body: Str) -> Reply { support().post("/changes/try", body) }

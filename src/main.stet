@@ -9,6 +9,7 @@ import server/http
 import server/rules
 import server/saved_state
 import ./access
+import ./changes
 import ./counts
 import ./models
 import ./reports
@@ -20,6 +21,7 @@ import ./warnings
 fn add_routes(edit router: http.Router<Text>) {
   models.add_routes(edit router)
   retirements.add_routes(edit router)
+  changes.add_routes(edit router)
   counts.add_routes(edit router)
   warnings.add_routes(edit router)
   reports.add_routes(edit router)

@@ -8,8 +8,8 @@ import server/scenarios {
   set_disk_fault, start, wait,
 }
 import ./clients {
-  analyst, client, complete, engineer, plan_retirement, plays_body, post_counts, put_model, support,
-  token_settings, warn,
+  analyst, client, complete, engineer, plan_retirement, plays_body, post_counts, put_model,
+  set_body, support, token_settings, try_set, warn,
 }
 import ./expected { expected_plan, expected_report, expected_warnings, on }
 import ./reference { Pair, Reference, reference_settings, Retirable, Tv }
@@ -782,6 +782,75 @@ test "a total of viewers stops at the largest count" {
   })
 }
 
+// Returns a line for each affected model, with its fates, its viewers and whether its warnings
+// lapse.
+fn affected_lines(reply: Reply) -> List<Text> {
+  List.filled_by(reply.int_at("affected.size"), i => {
+    fields = ["model", "before", "after", "viewers", "warnings_lapse"]
+    fields.map(field => reply.json_at("affected.{i}.{field}").replace(`"`, "")).join(" ")
+  })
+}
+
+// Returns all that a set could change in `set_up_four_models`.
+fn records() -> List<Text> {
+  ["/plan", "/retirements", "/models", "/models/oak/warnings"].map(path => support().get(path).body)
+}
+
+test "a trial says what a retirement would cost, and changes nothing" {
+  with_server(() => {
+    set_up_four_models()
+    before = records()
+    tried = try_set(set_body(retire: ["delivery/smooth 2027-03-01"]))
+    expect tried.json_at("affected")
+      == `[{"model":"elm","before":"safe","after":"stranded","viewers":40,"warnings_lapse":false},`
+        + `{"model":"fir","before":"safe","after":"stranded","viewers":null,"warnings_lapse":false}]`
+    expect stakes(tried, "plan.retirements.1.") == [2, 40, 1]
+    expect tried.text_at("plan.retirements.1.earliest_on") == "2027-04-06"
+    expect texts_at(tried, "plan.warnings_due", "model") == ["elm", "fir"]
+    expect texts_at(tried, "plan.warnings_due", "send_by") == ["2026-12-01", "2026-12-01"]
+
+    expect records() == before
+    start([])
+    expect records() == before
+  })
+}
+
+test "a trial of a withdrawal says whose warnings would lapse, and leaves them standing" {
+  with_server(() => {
+    set_up_four_models()
+    expect affected_lines(try_set(set_body(withdraw: ["format/mpeg2"])))
+      == ["oak stranded safe 5 true"]
+    expect plan_lines() == ["mpeg2 2027-01-06 []"]
+  })
+}
+
+test "a new list can lose a model its playback, or give it back" {
+  with_server(() => {
+    set_up_four_models()
+    expect complete("format/mpeg2").status() == 200
+    expect affected_lines(try_set(set_body(["fir mpeg2/hls"]))) == ["fir safe lost null false"]
+
+    tried = try_set(set_body(["oak h264/smooth"], retire: ["delivery/smooth 2027-03-01"]))
+    expect affected_lines(tried)
+      == ["elm safe stranded 40 false", "fir safe stranded null false", "oak lost stranded 5 true"]
+    expect stakes(tried, "plan.retirements.0.") == [3, 45, 1]
+    expect texts_at(tried, "plan.warnings_due", "model") == ["elm", "fir", "oak"]
+    expect refusal(try_set(set_body(withdraw: ["format/mpeg2"]))) == "409 completed withdraw[0]"
+  })
+}
+
+test "any team may try a set, and an empty one gives the present plan" {
+  with_server(() => {
+    set_up_four_models()
+    for team in [engineer(), analyst(), support()] {
+      expect team.post("/changes/try", `{}`).body
+        == "\{\"plan\":{support().get("/plan").body},\"affected\":[]}"
+    }
+
+    expect anonymous().post("/changes/try", `{}`).status() == 401
+  })
+}
+
 type Small = Int where 0 <= it <= 8
 type Pairs = List<Pair> where 1 <= it.size <= 3
 
@@ -1148,12 +1217,13 @@ fn set_up_teams(name: Str) -> Customer {
     _ = engineer().delete("/retirements/{target}")
   }
 
+  _ = try_set(set_body(["{name}-new av1/dash"], ["format/{name}-old"], ["format/av1 2027-06-01"]))
   Customer {
     people: [engineer(), analyst(), support()],
     refused: [
-      (engineer(), "POST DELETE /* except /models/:model /retirements/*"),
-      (analyst(), "POST PUT DELETE /* except /counts /models/:model/counts/*"),
-      (support(), "POST PUT DELETE /* except /warnings /models/:model/warnings/*"),
+      (engineer(), "POST DELETE /* except /models/:model /retirements/* /changes/try"),
+      (analyst(), "POST PUT DELETE /* except /counts /models/:model/counts/* /changes/try"),
+      (support(), "POST PUT DELETE /* except /warnings /models/:model/warnings/* /changes/try"),
     ],
   }
 }

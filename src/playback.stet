@@ -53,6 +53,13 @@ pub fn Targets.add(edit self, target: Target) {
   }
 }
 
+pub fn Targets.has(self, target: Target) -> Bool {
+  match target.kind {
+    :format => @formats.has(target.name)
+    :delivery => @deliveries.has(target.name)
+  }
+}
+
 pub fn Targets.takes(self, combination: Combination) -> Bool {
   @formats.has(combination.format) or @deliveries.has(combination.delivery)
 }

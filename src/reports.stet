@@ -89,7 +89,7 @@ fn is_waiting_for(verdict: Verdict, wait: Wait, today: time.Date) -> Bool {
 
 data DueView is Json { model: Name, retirement: Target, send_by: time.Date }
 
-data PlanView is Json {
+pub data PlanView is Json {
   today: time.Date,
   terms: Terms,
   retirements: List<VerdictView>,
@@ -101,7 +101,7 @@ fn show_plan(_: SignedIn<Text>, request: Request) -> PlanView {
   database.read(request, state => plan_view(state, state.terms, today))
 }
 
-fn plan_view(state: State, terms: Terms, today: time.Date) -> PlanView {
+pub fn plan_view(state: State, terms: Terms, today: time.Date) -> PlanView {
   claim every shown in result.retirements { shown.is_true_of(state, terms, today) }
   claim every target: Target {
     if wanted_on(state, target) is not none {

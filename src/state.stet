@@ -30,6 +30,8 @@ pub data Warning {
   not_before: GivenDate? = none,  // the first day on which it said that playback may stop
 }
 
+pub const max_models = 5_000
+pub const max_retirements = 200
 pub const max_warnings = 100  // for each model
 
 pub type State {
@@ -327,13 +329,13 @@ pub State is saved_state.Stored {
 
     tx.guard_rule(
       "there are at most 5,000 models",
-      models.size() <= 5_000,
+      models.size() <= max_models,
       message: "There can be at most 5,000 models.",
     )
 
     tx.guard_rule(
       "there are at most 200 retirements",
-      retirements.size() <= 200,
+      retirements.size() <= max_retirements,
       message: "There can be at most 200 retirements.",
     )
   }
