@@ -29,11 +29,23 @@ pub fn apply(edit state: State, set: ChangeSet, today: time.Date) -> List<Affect
 
   // Only the result is judged, so no warning lapses on the way to it.
   affected = affected_models(before, state, today)
-  for one in affected {
-    if one.warnings_lapse { state.lapse_warnings(one.model) }
+  lapsing = affected.filter(one => one.warnings_lapse).map(one => one.model)
+  if not lapsing.is_empty() and not set.confirmed { fail unconfirmed(lapsing.size) }
+  for model in lapsing { state.lapse_warnings(model) }
+  affected
+}
+
+fn unconfirmed(count: Int) -> error.Error {
+  loss: error.Sentence = if count == 1 {
+    "1 model would lose its notice"
+  } else {
+    "{count} models would lose their notice"
   }
 
-  affected
+  error.conflict(
+    "{loss}. If the set is right, send it again with \"confirmed\": true",
+    code: "unconfirmed",
+  )
 }
 
 fn list_models(edit state: State, listings: [Listing]) {

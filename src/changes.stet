@@ -1,8 +1,9 @@
 // The routes by which a set of changes is tried, and then saved.
 import json { Json }
 import time
-import server/http { Request, SignedIn }
+import server/http { Request, Response, SignedIn }
 import server/verbs { Verbs }
+import ./access { Engineer }
 import ./change_set { apply, ChangeSet }
 import ./fates { Affected }
 import ./reports { plan_view, PlanView }
@@ -16,6 +17,8 @@ pub fn add_routes(edit router: http.Router<Text>) {
     http.Options { max_body, slow: :cut },
     group => group.read("POST /changes/try", try_out),
   )
+
+  router.with(http.Options { max_body }, group => group.write("POST /changes", save))
 }
 
 data Outcome is Json { plan: PlanView, affected: List<Affected> }
@@ -26,11 +29,18 @@ fn carry_out(edit state: State, set: ChangeSet, today: time.Date) -> Outcome {
 }
 
 fn try_out(_: SignedIn<Text>, request: Request, set: ChangeSet) -> Outcome {
-  today = time.date(Clock.now())
+  (confirmed, today) = (ChangeSet { ..set, confirmed: true }, time.date(Clock.now()))
   database.read(request, state => {
     var scratch = copy state
 
     // allow(lost-edit): a trial saves nothing
-    carry_out(edit scratch, set, today)
+    carry_out(edit scratch, confirmed, today)
+  })
+}
+
+// The reply is worked out in the same change, so that it shows this set and no later one.
+fn save(engineer: Engineer, request: Request, set: ChangeSet) -> Response {
+  database.write(request, engineer.caller, (state, tx) => {
+    http.json_of(200, carry_out(edit state, set, time.date(tx.now)))
   })
 }

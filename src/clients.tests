@@ -94,3 +94,4 @@ fn retirement_json(entry: Str) -> Text {
 }
 
 pub fn try_set(body: Str) -> Reply { support().post("/changes/try", body) }
+pub fn save_set(body: Str) -> Reply { engineer().post("/changes", body) }

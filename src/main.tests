@@ -9,7 +9,7 @@ import server/scenarios {
 }
 import ./clients {
   analyst, client, complete, engineer, plan_retirement, plays_body, post_counts, put_model,
-  set_body, support, token_settings, try_set, warn,
+  save_set, set_body, support, token_settings, try_set, warn,
 }
 import ./expected { expected_plan, expected_report, expected_warnings, on }
 import ./reference { Pair, Reference, reference_settings, Retirable, Tv }
@@ -851,6 +851,94 @@ test "any team may try a set, and an empty one gives the present plan" {
   })
 }
 
+// Tries a set and then saves it, and expects the same answer from both. A refusal changes nothing.
+fn try_and_save(body: Str) -> Reply {
+  before = records()
+  tried = try_set(body)
+  saved = save_set(body)
+  expect saved.status() == tried.status() and saved.body == tried.body
+  if saved.status() == 200 {
+    expect support().get("/plan").body == saved.json_at("plan")
+  } else {
+    expect records() == before
+  }
+
+  saved
+}
+
+test "only an engineer saves a set, and it's answered just as its trial was" {
+  with_server(() => {
+    set_up_four_models()
+    body = set_body(retire: ["delivery/smooth 2027-03-01"])
+    for team in [analyst(), support()] { expect team.post("/changes", body).status() == 403 }
+    expect retirement_names() == "mpeg2"
+    expect try_and_save(body).status() == 200 and retirement_names() == "mpeg2 smooth"
+    expect try_and_save(`{}`).json_at("affected") == "[]" and retirement_names() == "mpeg2 smooth"
+  })
+}
+
+test "a set that would lapse a warning has to be confirmed" {
+  with_server(() => {
+    set_up_four_models()
+    before = records()
+    refused = save_set(set_body(withdraw: ["format/mpeg2"]))
+    expect refused.status() == 409 and refused.text_at("error") == "unconfirmed"
+    expect refused.contains("1 model would lose") and refused.contains(`"confirmed": true`)
+    expect records() == before
+
+    expect try_and_save(set_body(withdraw: ["format/mpeg2"], confirmed: true)).status() == 200
+    expect warnings_of("oak") == `[{"sent_on":"2026-09-28","has_lapsed":true,"not_before":null}]`
+
+    // It counts models and not warnings, and only those that have a standing one.
+    _ = plan_retirement("delivery/hls", "2027-06-01")
+    _ = plan_retirement("format/h264", "2027-06-01")
+    for sent_on in ["2027-01-04", "2027-01-05"] { _ = warn(sent_on, ["elm", "fir"]) }
+    expect save_set(set_body(withdraw: ["delivery/hls", "format/h264"]))
+      .contains("2 models would lose")
+  })
+}
+
+test "a model that's stranded before and after a set keeps its warnings and promised dates" {
+  with_server(() => {
+    set_up_four_models()
+    _ = warn("2026-09-28", ["oak"], confirmed: true, not_before: "2027-06-01")
+    saved = try_and_save(set_body(withdraw: ["format/mpeg2"], retire: ["delivery/hls 2027-01-06"]))
+    expect saved.json_at("affected") == "[]"
+    expect plan_lines() == ["hls 2027-06-01 [notice]"] and warnings_due() == "[]"
+
+    // Nor does it matter that its new list would spare it, but for the rest of the set.
+    saved_too = try_and_save(set_body(["oak vp9/cmaf"], retire: ["format/vp9 2027-01-06"]))
+    expect saved_too.json_at("affected") == "[]"
+    expect plan_lines() == ["hls 2027-01-06 []", "vp9 2027-06-01 [notice]"]
+  })
+}
+
+test "whether a model plays a new retirement is judged by the resulting lists" {
+  with_server(() => {
+    set_up_four_models()
+    expect refusal(try_and_save(set_body(["ash h264/hls"], retire: ["delivery/dash 2028-01-01"])))
+      == "409 not_played retire[0]"
+    expect affected_lines(try_and_save(set_body(["yew vp9/dash"], retire: [
+      "format/vp9 2028-01-01",
+    ]))) == ["yew null stranded null false"]
+
+    // One that's already planned can still be moved.
+    expect affected_lines(try_and_save(set_body(["yew av1/dash"], retire: [
+      "format/vp9 2027-01-01",
+    ]))) == ["yew stranded safe null false"]
+    expect retirement_names() == "vp9 mpeg2"
+  })
+}
+
+test "a model that two of a set's retirements strand is affected once, and counts for both" {
+  with_server(() => {
+    set_up_four_models()
+    saved = try_and_save(set_body(retire: ["format/h264 2027-02-01", "delivery/smooth 2027-03-01"]))
+    expect texts_at(saved, "affected", "model") == ["ash", "elm", "fir"]
+    expect stakes_of("format/h264") == [3, 9_040, 1] and stakes_of("delivery/smooth") == [2, 40, 1]
+  })
+}
+
 type Small = Int where 0 <= it <= 8
 type Pairs = List<Pair> where 1 <= it.size <= 3
 
@@ -1218,10 +1306,15 @@ fn set_up_teams(name: Str) -> Customer {
   }
 
   _ = try_set(set_body(["{name}-new av1/dash"], ["format/{name}-old"], ["format/av1 2027-06-01"]))
+  for target in ["format/av1", "delivery/cmaf"] {
+    _ = save_set(set_body(["{name}-new av1/cmaf"], retire: ["{target} 2027-06-01"]))
+    _ = save_set(set_body(["{name}-new h264/dash"], ["{target}"], confirmed: true))
+  }
+
   Customer {
     people: [engineer(), analyst(), support()],
     refused: [
-      (engineer(), "POST DELETE /* except /models/:model /retirements/* /changes/try"),
+      (engineer(), "POST DELETE /* except /models/:model /retirements/* /changes /changes/try"),
       (analyst(), "POST PUT DELETE /* except /counts /models/:model/counts/* /changes/try"),
       (support(), "POST PUT DELETE /* except /warnings /models/:model/warnings/* /changes/try"),
     ],
