@@ -939,6 +939,74 @@ test "a model that two of a set's retirements strand is affected once, and count
   })
 }
 
+test "a malformed set is refused with the field at fault, ahead of any faulty entry" {
+  with_server(() => {
+    set_up_four_models()
+    twice: List<Text> = ["yew vp9/dash", "yew vp9/dash"]
+    for (body, field) in [
+      (set_body(["yew vp9/dash", "UN55 vp9/dash"]), "models[1].model"),
+      (set_body(twice + ["ivy"]), "models[2].plays"),
+      (set_body(twice + ["ivy{" vp9/dash".repeat(65)}"]), "models[2].plays"),
+      (set_body(twice + ["ivy vp9/DASH"]), "models[2].plays[0].delivery"),
+      (set_body(twice, ["codec/mpeg2"]), "withdraw[0].kind"),
+      (set_body(twice, ["format/MPEG2"]), "withdraw[0].name"),
+      (set_body(twice, retire: ["format/h264"]), "retire[0].wanted_on"),
+      (set_body(twice, retire: ["format/h264 2027-02-30"]), "retire[0].wanted_on"),
+      (set_body(twice, retire: ["format/h264 3000-01-01"]), "retire[0].wanted_on"),
+      (`{"confirmed":"yes"}`, "confirmed"),
+    ] {
+      expect refusal(try_and_save(body)) == "400 bad_request {field}"
+    }
+
+    expect refusal(try_and_save(`{"complete":[{"kind":"format","name":"mpeg2"}]}`))
+      == "400 unknown_name complete"
+  })
+}
+
+test "a set is refused for the first of its entries that's faulty" {
+  with_server(() => {
+    set_up_four_models()
+    yew: List<Text> = ["yew vp9/dash"]
+    (vp8, vp9) = ("format/vp8 2028-01-01", "format/vp9 2028-01-01")
+    for (body, expected) in [
+      (set_body(yew + yew), "400 bad_request models[1]"),
+      (set_body(yew + yew, ["delivery/smooth"], [vp8]), "400 bad_request models[1]"),
+      (set_body(yew, ["delivery/smooth"], [vp8]), "400 bad_request withdraw[0]"),
+      (set_body([], ["format/mpeg2", "format/mpeg2"]), "400 bad_request withdraw[1]"),
+      (set_body([], ["format/mpeg2"], ["format/mpeg2 2028-01-01"]), "400 bad_request retire[0]"),
+      (set_body(yew, [], [vp9, vp9, vp8]), "400 bad_request retire[1]"),
+      (set_body(yew, ["format/mpeg2"], [vp9, vp8, vp9]), "409 not_played retire[1]"),
+      (set_body(yew, [], [vp9, "delivery/vp9 2028-01-01"]), "409 not_played retire[1]"),
+    ] {
+      expect refusal(try_and_save(body)) == expected
+    }
+
+    _ = complete("format/mpeg2")
+    expect refusal(try_and_save(set_body([], ["format/mpeg2"]))) == "409 completed withdraw[0]"
+    expect refusal(try_and_save(set_body(yew, [], [vp9, "format/mpeg2 2028-01-01", vp8])))
+      == "409 completed retire[1]"
+  })
+}
+
+test "the limit on retirements applies to a set's result, ahead of confirmation" {
+  with_server(() => {
+    set_up_four_models()
+    models: List<Text> = List.filled_by(199, i => "tv{i} f{i}/cmaf")
+    retire: List<Text> = List.filled_by(199, i => "format/f{i} 2028-01-01")
+    expect save_set(set_body(models, [], retire)).int_at("plan.retirements.size") == 200
+
+    dash: List<Text> = ["delivery/dash 2028-01-01"]
+    as_ever = plan_retirement("delivery/dash", "2028-01-01")
+    for body in [set_body(retire: dash), set_body(["oak h264/hls"], [], dash)] {
+      refused = try_and_save(body)
+      expect refused.status() == 409 and refused.body == as_ever.body
+    }
+
+    expect refusal(try_and_save(set_body(retire: dash + dash))) == "400 bad_request retire[1]"
+    expect try_and_save(set_body([], ["format/f7"], dash)).int_at("plan.retirements.size") == 200
+  })
+}
+
 type Small = Int where 0 <= it <= 8
 type Pairs = List<Pair> where 1 <= it.size <= 3
 
