@@ -86,3 +86,15 @@ pub fn expected_warnings(reference: Reference, tv: Tv) -> Text {
     ),
   ])))
 }
+
+pub fn expected_outcome(before: Reference, after: Reference) -> Text {
+  affected = Tv.all.filter(tv => before.fate(tv) != after.fate(tv)).map(tv => object([
+    ("model", json.quote(tv.name)),
+    ("before", before.fate(tv).map(fate => json.quote(fate)) else "null"),
+    ("after", json.quote(after.fate(tv) else panic("a set removes no model"))),
+    ("viewers", before.viewers_last_week(tv).map(viewers => "{viewers}") else "null"),
+    ("warnings_lapse", "{before.loses_notice(tv, after)}"),
+  ]))
+
+  object([("plan", expected_plan(after)), ("affected", array(affected))])
+}

@@ -11,8 +11,8 @@ import ./clients {
   analyst, client, complete, engineer, plan_retirement, plays_body, post_counts, put_model,
   save_set, set_body, support, token_settings, try_set, warn,
 }
-import ./expected { expected_plan, expected_report, expected_warnings, on }
-import ./reference { Pair, Reference, reference_settings, Retirable, Tv }
+import ./expected { expected_outcome, expected_plan, expected_report, expected_warnings, on }
+import ./reference { Pair, Proposal, Reference, reference_settings, Retirable, Tv }
 
 with scenarios
 
@@ -1022,12 +1022,24 @@ data Batch {
   promise: Small? = none,
 }
 
+type Listings = List<(Tv, Pairs)> where it.size <= 2
+type Withdrawals = List<Retirable> where it.size <= 2
+type Plannings = List<(Retirable, Small)> where it.size <= 2
+
+data Changes {
+  models: Listings = [],
+  withdraw: Withdrawals = [],
+  retire: Plannings = [],
+  confirmed: Bool = false,
+}
+
 type Action =
   | list_model(Tv, Pairs)
   | remove_model(Tv)
   | plan(Retirable, Small)
   | withdraw(Retirable)
   | complete(Retirable)
+  | change(Changes)  // a trial, and then a save
   | count(Tv, is_last_week: Bool, is_low: Bool)
   | take_back_count(Tv, is_last_week: Bool)
   | warn(Tv, days_ago: Small)  // a confirmed batch of one
@@ -1043,8 +1055,8 @@ fn act(edit reference: Reference, action: Action) {
   before = copy reference
   match action {
     :list_model(tv, pairs) => {
-      plays = pairs.map(pair => "{pair.format}/{pair.delivery}").join(" ")
-      expect put_model(tv.name, plays).status() == if reference.plays.has(tv) { 200 } else { 201 }
+      expect put_model(tv.name, plays_text(pairs)).status()
+        == if reference.plays.has(tv) { 200 } else { 201 }
       reference.plays[tv] = pairs
     }
     :remove_model(tv) => {
@@ -1055,7 +1067,7 @@ fn act(edit reference: Reference, action: Action) {
       if not has_records { _ = reference.plays.swap_remove(tv) }
     }
     :plan(one, when) => {
-      wanted = if when < 6 { when - 5 } else { when * 3 }
+      wanted = wanted_day(when)
       expected = if reference.wanted.has(one) {
         200
       } else if reference.is_played(one) and not reference.completed.has(one) {
@@ -1095,6 +1107,7 @@ fn act(edit reference: Reference, action: Action) {
         reference.completed.push(one)
       }
     }
+    :change(changes) => send_changes(edit reference, changes)
     :count(tv, is_last_week, is_low) => {
       week = reference.today / 7 - if is_last_week { 1 } else { 2 }
       viewers = if is_low { 1 } else { 2 }
@@ -1130,6 +1143,46 @@ fn act(edit reference: Reference, action: Action) {
   }
 
   reference.lapse_warnings(before)
+}
+
+fn plays_text(pairs: [Pair]) -> Text {
+  pairs.map(pair => "{pair.format}/{pair.delivery}").join(" ")
+}
+
+fn wanted_day(when: Small) -> Int {
+  if when < 6 { when - 5 } else { when * 3 }
+}
+
+fn send_changes(edit reference: Reference, changes: Changes) {
+  proposal = Proposal {
+    models: changes.models.map(((tv, pairs)) => (tv, List.filled_by(pairs.size, i => pairs[i]))),
+    withdraw: changes.withdraw,
+    retire: changes.retire.map(((one, when)) => (one, wanted_day(when))),
+  }
+
+  body = set_body(
+    proposal.models.map(((tv, pairs)) => "{tv} {plays_text(pairs)}"),
+    proposal.withdraw.map(one => "{one.kind}/{one}"),
+    proposal.retire.map(((one, wanted)) => "{one.kind}/{one} {on(wanted)}"),
+    changes.confirmed,
+  )
+
+  tried = try_set(body)
+  expect refusal(tried) == reference.answer_to_trial(proposal)
+  expect_same_replies(reference)
+
+  (saved, after) = (save_set(body), reference.after(proposal))
+  if tried.status() == 200 {
+    expect tried.body == expected_outcome(reference, after)
+    if not changes.confirmed and Tv.all.any(tv => reference.loses_notice(tv, after)) {
+      expect saved.status() == 409 and saved.text_at("error") == "unconfirmed"
+      return
+    }
+
+    reference = after
+  }
+
+  expect saved.status() == tried.status() and saved.body == tried.body
 }
 
 fn send_batch(edit reference: Reference, batch: Batch) {
@@ -1267,6 +1320,35 @@ test "the server agrees with the reference as promised dates pass" (batches: Bat
     :complete(:vc1),
   ]
   compare_with_reference([:mpeg2_dash], [:vc1_hls], sending + completing)
+}
+
+type Sets = List<Changes> where it.size <= 6
+
+// Or send a set while models have notice to lose, or have lost playback.
+test "the server agrees with the reference on sets that meet warned models" (
+  is_ash_lost: Bool,
+  sets: Sets,
+) {
+  set_time_limit(5m)
+  promise = Batch { tvs: [:oak], days_ago: 2, confirmed: true, promise: 8 }
+  var actions: List<Action> = [:warn(:ash, 8), :send(promise)]
+  if is_ash_lost { actions.push(:complete(:mpeg2)) }
+  compare_with_reference([:mpeg2_dash], [:vc1_dash], actions + sets.map(set => Action.change(set)))
+}
+
+test "the server agrees with the reference as a set takes a warned model from any fate to any other" {
+  // ash plays mpeg2 and is lost, and oak plays vc1 and is stranded.
+  changes = Changes {
+    models: [(each(Tv.all), [each(Pair.mpeg2_hls, :vc1_dash)])],
+    withdraw: each([], [Retirable.vc1]),
+    confirmed: each(true, false),
+  }
+
+  compare_with_reference(
+    [:mpeg2_dash],
+    [:vc1_dash],
+    [:warn(:ash, 8), :warn(:oak, 1), :complete(:mpeg2), :change(changes)],
+  )
 }
 
 test "two retirements that are completed at once can't strand an unwarned model" {

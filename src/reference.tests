@@ -198,3 +198,51 @@ pub fn Reference.lapse_warnings(edit self, before: Reference) {
   @lapsed = @lapsed + @warnings.filter(((tv, _)) => not @keeps_warnings(tv, before))
   @warnings = @warnings.filter(((tv, _)) => @keeps_warnings(tv, before))
 }
+
+// A set of changes. Each retirement comes with its wanted day.
+pub data Proposal {
+  models: List<(Tv, List<Pair>)>,
+  withdraw: List<Retirable>,
+  retire: List<(Retirable, Int)>,
+}
+
+// Returns how things would stand after the set, supposing that it's accepted.
+pub fn Reference.after(self, proposal: Proposal) -> Reference {
+  var after = copy self
+  for (tv, pairs) in proposal.models { after.plays[tv] = pairs }
+  for one in proposal.withdraw { _ = after.wanted.swap_remove(one) }
+  for (one, wanted) in proposal.retire { after.wanted[one] = wanted }
+  after.lapse_warnings(self)
+  after
+}
+
+// Returns the status that a trial gets, and a refusal's error and field.
+pub fn Reference.answer_to_trial(self, proposal: Proposal) -> Text {
+  tvs = proposal.models.map(((tv, _)) => tv)
+  for at, tv in tvs {
+    if tvs[..at].has(tv) { return "400 bad_request models[{at}]" }
+  }
+
+  named = proposal.withdraw + proposal.retire.map(((one, _)) => one)
+  withdrawals = proposal.withdraw.size
+  for at, one in named {
+    field = if at < withdrawals { "withdraw[{at}]" } else { "retire[{at - withdrawals}]" }
+    if named[..at].has(one) { return "400 bad_request {field}" }
+    if @completed.has(one) { return "409 completed {field}" }
+    if @wanted.has(one) { continue }
+    if at < withdrawals { return "400 bad_request {field}" }
+    if not @after(proposal).is_played(one) { return "409 not_played {field}" }
+  }
+
+  "200"
+}
+
+pub fn Reference.fate(self, tv: Tv) -> Text? {
+  if not @plays.has(tv) { return none }
+  if not @can_play(tv, @completed) { return "lost" }
+  if @is_doomed(tv) { "stranded" } else { "safe" }
+}
+
+pub fn Reference.loses_notice(self, tv: Tv, after: Reference) -> Bool {
+  @warned_on(tv) is not none and after.warned_on(tv) is none
+}
