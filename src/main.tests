@@ -1392,6 +1392,69 @@ test "a warning that races with a withdrawal is refused or lapses" {
   })
 }
 
+test "a warning that races with an unconfirmed set never lapses" {
+  with_server(() => {
+    _ = put_model("oak", "mpeg2/hls")
+    _ = plan_retirement("format/mpeg2", "2027-06-01")
+    statuses = simulate(
+      only: [],
+      () => tasks.all(
+        () => warn("2027-03-01", ["oak"]).status(),
+        () => save_set(set_body(withdraw: ["format/mpeg2"])).status(),
+      ),
+    )
+
+    standing = `[{"sent_on":"2027-03-01","has_lapsed":false,"not_before":null}]`
+    expect (statuses, warnings_of("oak")) == ((409, 200), "[]")
+      or (statuses, warnings_of("oak")) == ((200, 409), standing)
+  })
+}
+
+// Returns a set that edits all three tables of `set_up_four_models`.
+fn wide_set() -> Text {
+  set_body(["yew vp9/dash"], ["format/mpeg2"], ["format/vp9 2027-02-01"], confirmed: true)
+}
+
+test "nobody sees part of a set or any of a trial, and a save's reply shows no later change" {
+  with_server(() => {
+    set_up_four_models()
+    (before, expected) = (support().get("/plan").body, try_set(wide_set()))
+    (saved, seen, _) = simulate(
+      only: [],
+      () => tasks.all(
+        () => save_set(wide_set()),
+        () => List.filled_by(3, _ => support().get("/plan").body),
+        () => try_set(set_body(retire: ["format/h264 2027-02-01"])),
+      ),
+    )
+
+    expect saved.body == expected.body
+    expect seen.all(plan => plan == before or plan == expected.json_at("plan"))
+
+    // Of two sets at once, just one sees the other.
+    (first, second) = simulate(
+      only: [],
+      () => tasks.all(
+        () => save_set(set_body(retire: ["format/h264 2027-02-01"]))
+          .int_at("plan.retirements.size"),
+        () => save_set(set_body(retire: ["delivery/hls 2027-02-01"]))
+          .int_at("plan.retirements.size"),
+      ),
+    )
+
+    expect (first, second) is (2, 3) | (3, 2)
+  })
+}
+
+test "a save that's repeated with its idempotency key gets the first reply" {
+  with_server(() => {
+    set_up_four_models()
+    retrying = engineer().with_header("idempotency-key", "one-set")
+    first = retrying.post("/changes", wide_set())
+    expect first.status() == 200 and retrying.post("/changes", wide_set()).body == first.body
+  })
+}
+
 // This runs many times, with a crash, a power loss, a full disk or a failed sync at each write.
 test "whatever fails, a batch is saved whole or not at all, and what's acknowledged is kept" {
   with_server(() => {
@@ -1433,6 +1496,21 @@ test "whatever fails, a completion is kept, and a withdrawal is saved along with
     expect is_withdrawn or withdrawn.end is not :status(204)
     expect warnings_of("ash")
       == "[\{\"sent_on\":\"2026-12-01\",\"has_lapsed\":{is_withdrawn},\"not_before\":null}]"
+  })
+}
+
+test "whatever fails, a set is saved whole or not at all" {
+  with_server(() => {
+    set_up_four_models()
+    (before, tried) = (records(), try_set(wide_set()))
+    saved = simulate(() => save_set(wide_set()))
+    if records() == before {
+      expect saved.end is not :status(200)
+    } else {
+      expect support().get("/plan").body == tried.json_at("plan")
+      expect support().get("/models/yew").status() == 200
+      expect warnings_of("oak") == `[{"sent_on":"2026-09-28","has_lapsed":true,"not_before":null}]`
+    }
   })
 }
 
