@@ -11,14 +11,15 @@ import ./state { database, State }
 
 const max_body = 4 << 20
 
+// Both work out the whole plan, which takes a few seconds at the limits.
 pub fn add_routes(edit router: http.Router<Text>) {
-  // It works out the whole plan, as `GET /plan` does.
-  router.with(
-    http.Options { max_body, slow: :cut },
-    group => group.read("POST /changes/try", try_out),
-  )
+  // `cpu` is for reading the body, which doesn't share the core.
+  trying = http.Options { max_body, cpu: 2s, slow: :cut }
+  router.with(trying, group => group.read("POST /changes/try", try_out))
 
-  router.with(http.Options { max_body }, group => group.write("POST /changes", save))
+  // A change gets only 1 s unless `cpu` is more. Reads go on while it runs, but other writes wait.
+  saving = http.Options { max_body, cpu: 30s }
+  router.with(saving, group => group.write("POST /changes", save))
 }
 
 data Outcome is Json { plan: PlanView, affected: List<Affected> }

@@ -30,12 +30,12 @@ def start():
     raise AssertionError("the server didn't start")
 
 
-def call(team, method, path, body=None, status=200):
-    """Returns the response's JSON body, and prints how long a slow request took."""
+def call(team, method, path, body=None, status=200, size=0):
+    """Returns the response's JSON body, and prints how long a slow request took. Spaces pad the body to `size`."""
     headers = {"Content-Type": "application/json", "Authorization": f"Bearer test-token-of-{team}"}
     connection = http.client.HTTPConnection("127.0.0.1", PORT, timeout=60)
     began = time.monotonic()
-    connection.request(method, path, None if body is None else json.dumps(body), headers)
+    connection.request(method, path, None if body is None else json.dumps(body).ljust(size), headers)
     response = connection.getresponse()
     text = response.read()
     connection.close()
@@ -100,6 +100,36 @@ def make_ready():
     call("SUPPORT", "POST", "/warnings", {"sent_on": "2019-01-01", "models": MODELS, "confirmed": True})
 
 
+def try_and_save(changes, status=200, size=0):
+    tried = call("SUPPORT", "POST", "/changes/try", changes, status, size)
+    assert call("ENGINEER", "POST", "/changes", changes, status, size) == tried
+    return tried
+
+
+def test_sets_beyond_the_limits():
+    models = [{"model": f"m{n}", "plays": [{"format": f"f{n}", "delivery": "d"}]} for n in range(55_000)]
+    assert "5,000 models" in try_and_save({"models": models}, 409)["message"]
+    models = [{"model": f"m{n}", "plays": [{"format": f"f{n}-{i}", "delivery": "d"} for i in range(64)]} for n in range(550)]
+    retire = [{"kind": "format", "name": one["format"], "wanted_on": "2020-01-01"} for model in models for one in model["plays"]]
+    assert "200 retirements" in try_and_save({"models": models, "retire": retire}, 409)["message"]
+
+
+def test_largest_set():
+    """It replaces as many lists as will fit in 4 MiB, and spares the models that play one combination."""
+    changes = {
+        "models": [{"model": MODELS[number], "plays": plays(number + 1)} for number in range(400)],
+        "withdraw": [{"kind": kind, "name": name(kind[0], 50)} for kind in ["format", "delivery"]],
+    }
+    refused = call("ENGINEER", "POST", "/changes", changes, 409)
+    affected = try_and_save({**changes, "confirmed": True}, size=4 << 20)["affected"]
+    assert len(affected) > 1000 and all(model["warnings_lapse"] for model in affected)
+    assert f"{len(affected)} models would lose" in refused["message"]
+
+    # The limit is the same as on PUT /models/:model.
+    one_more = try_and_save({"models": [{"model": "one-more", "plays": plays(0)}]}, 409)
+    assert one_more == call("ENGINEER", "PUT", "/models/one-more", {"plays": plays(0)}, 409)
+
+
 MODELS = [name("m", number) for number in range(5000)]
 LAST = f"delivery/{name('d', 99)}"
 
@@ -107,8 +137,10 @@ test_refuses_shared_token()
 test_refused_start_changes_no_term()
 server = start()
 try:
+    test_sets_beyond_the_limits()
     fill()
     plan = call("SUPPORT", "GET", "/plan")
+    assert try_and_save({}) == {"plan": plan, "affected": []}
     assert len(plan["warnings_due"]) == 5000
     assert sum(retirement["is_cleared"] for retirement in plan["retirements"]) == 63
     assert len(call("SUPPORT", "GET", f"/plan/{LAST}")["stranded"]) == 3200
@@ -128,6 +160,7 @@ try:
     for kind in ["format", "delivery"]:
         call("ENGINEER", "DELETE", f"/retirements/{kind}/{name(kind[0], 0)}", status=204)
     assert call("SUPPORT", "GET", f"/models/{MODELS[0]}/warnings")["warnings"][0]["has_lapsed"]
+    test_largest_set()
 
     server.terminate()
     assert server.wait(30) == 0
