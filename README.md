@@ -37,6 +37,26 @@ The plan has `mpeg2` waiting only for its date, and a warning due for `oak-2012`
     api analyst POST /counts '{"week": "2026-12-28", "counts": [{"model": "oak-2012", "viewers": 40}]}'
     api engineer GET /plan/delivery/smooth
 
+## Trying a set of changes
+Suppose that engineers would rather keep MPEG-2 and retire HLS. Anyone can ask what that would cost, which saves nothing:
+
+    set='{"withdraw": [{"kind": "format", "name": "mpeg2"}], "retire": [{"kind": "delivery", "name": "hls", "wanted_on": "2027-06-01"}]}'
+    api support POST /changes/try "$set"
+
+The reply has the `plan` as it would then be, and the models that are `affected`. There are none, since `oak-2012` is stranded either way, and so keeps its warning. An engineer saves the same body, and gets the same reply:
+
+    api engineer POST /changes "$set"
+
+A set has any of `models`, as in `[{"model": "oak", "plays": […]}]`, `withdraw`, `retire` and `confirmed`, in up to 4 MiB. `affected` lists each model whose fate it changes, in order of name:
+
+    {"model": "elm", "before": "safe", "after": "stranded", "viewers": 40, "warnings_lapse": false}
+
+A model is `lost` if completed retirements have taken all that it plays, `stranded` if planned ones would take the rest, and otherwise `safe`. `before` is null for a new model, and `viewers` is last week's count or null. Refusals come in this order:
+1. A malformed body gets 400, with a field such as `models[1].model`.
+2. The first faulty entry is named, as in `retire[0]`, going through `models`, `withdraw` and `retire`. Naming a model or a retirement again is a 400. Otherwise a completed retirement gets 409 `completed`, withdrawing one that isn't planned 400, and planning a new one that no model plays 409 `not_played`.
+3. A result with too many models or retirements gets 409.
+4. A save that would lapse a standing warning gets 409 `unconfirmed`, unless it has `"confirmed": true`. A trial needs no confirmation.
+
 ## Routes
 Any team may read. `:kind` is `format` or `delivery`. A refusal is `{"error", "message"}`, with a `field` if one is at fault. A list in pages takes `limit`, and `from`, which is the last page's `next`.
 
@@ -51,6 +71,8 @@ Any team may read. `:kind` is `format` or `delivery`. A refusal is `{"error", "m
 | `DELETE /retirements/:kind/:name` | engineers | Withdraws it |
 | `POST /retirements/:kind/:name/complete` | engineers | Records it as carried out, or answers 409 if it isn't cleared. Call this before switching anything off |
 | `GET /retirements` | | Lists them, planned and completed |
+| `POST /changes/try` | | Shows what a set of changes would do, and saves nothing |
+| `POST /changes` | engineers | Saves all of a set, or none of it |
 | `POST /counts` | analysts | Saves or corrects the `counts` of one `week`, which is named by its Monday |
 | `GET /models/:model/counts` | | Lists a model's counts, in pages |
 | `DELETE /models/:model/counts/:week` | analysts | Takes a count back |
@@ -59,7 +81,7 @@ Any team may read. `:kind` is `format` or `delivery`. A refusal is `{"error", "m
 | `DELETE /models/:model/warnings/:sent_on` | support | Takes a warning back |
 | `GET /healthz` | | Says that the server is up, and needs no token |
 
-`waiting_for` lists any of `wanted_date`, `warnings`, `notice` and `low_usage`.
+`waiting_for` lists any of `wanted_date`, `warnings`, `notice` and `low_usage`. Beside a retirement's `models_stranded`, `viewers_stranded` adds up last week's counts of those models, and `models_uncounted` is how many of them have none.
 
 A batch of warnings may give `not_before`, the first day on which the mailing said that playback may stop. It can't be earlier than `sent_on`, and the models' notice lasts at least until then, even if the retirement is brought forward. Recording the same model and day again replaces its `not_before` if one is given, and otherwise keeps it.
 
@@ -99,7 +121,7 @@ Only tested:
 - That the terms are read from the settings and outlast a restart, and that a start that's refused changes none.
 - Sign-in, requests at the same time, and that what's acknowledged survives crashes and disk faults.
 
-test/largest.py runs the built server at its limits, where the plan takes about 2 seconds. Other data within those limits can take it to about 4.
+test/largest.py runs the built server at its limits, where the plan takes about 2 seconds. Other data within those limits can take it to about 4. A trial or a save takes up to a second more than the plan. Reads go on during a save, but other writes wait for it.
 
 ## What it takes on trust
 The service takes what staff enter as true. A wrong count can clear a retirement, and so can a backdated warning that's confirmed, or is from the last 30 days. A promised date stops counting if support corrects it or takes its warning back, and if the warning lapses, as when its retirement is withdrawn.
