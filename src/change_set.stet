@@ -4,7 +4,9 @@ import json { Json }
 import time
 import ./calendar { GivenDate }
 import ./fates { Affected, affected_models }
+import ./meaning { fate_in, has_same_completions, is_affected, is_true_entry, must_lapse }
 import ./playback { Kind, Name, Target, Targets }
+import ./readiness { is_warned }
 import ./state { key_of, max_models, max_retirements, Model, Plays, Retirement, State }
 
 pub data Listing is Json { model: Name, plays: Plays }
@@ -22,6 +24,43 @@ fn Planning.target(self) -> Target { Target { kind: @kind, name: @name } }
 // Makes the changes, and returns the models whose fate they change. A refusal may leave some of
 // them made, so `state` has to be thrown away then.
 pub fn apply(edit state: State, set: ChangeSet, today: time.Date) -> List<Affected> {
+  claim identical(state.counts, (old state).counts) and state.terms == (old state).terms
+  claim has_same_completions(old state, state)
+
+  // The models that it lists are just those that are affected.
+  claim if succeeds {
+    every one in result { is_true_entry(one, old state, state, today) }
+  }
+
+  claim if succeeds {
+    every model: Name {
+      if is_affected(old state, state, model) {
+        any one in result { one.model == model }
+      }
+    }
+  }
+
+  // Warnings lapse if the result spares their model or gives it back playback, and are otherwise
+  // untouched.
+  claim if succeeds {
+    every model: Name {
+      if must_lapse(old state, state, model) {
+        not is_warned(state, model)
+      } else {
+        state.warnings.row(model) == (old state).warnings.row(model)
+      }
+    }
+  }
+
+  // Nobody's notice is altered by surprise.
+  claim if succeeds {
+    every model: Name {
+      if state.warnings.row(model) != (old state).warnings.row(model) {
+        set.confirmed and any one in result { one.model == model and one.warnings_lapse }
+      }
+    }
+  }
+
   before = copy state
   list_models(edit state, set.models)
   change_plan(edit state, set.withdraw, set.retire)
@@ -31,8 +70,25 @@ pub fn apply(edit state: State, set: ChangeSet, today: time.Date) -> List<Affect
   affected = affected_models(before, state, today)
   lapsing = affected.filter(one => one.warnings_lapse).map(one => one.model)
   if not lapsing.is_empty() and not set.confirmed { fail unconfirmed(lapsing.size) }
-  for model in lapsing { state.lapse_warnings(model) }
+  spec judged = state
+  prove every model: Name { lapsing.has(model) == must_lapse(before, judged, model) }
+  lapse_all(edit state, lapsing)
+  prove every model: Name {
+    fate_in(state, model) == fate_in(judged, model)
+      and must_lapse(before, state, model) == must_lapse(before, judged, model)
+  }
+
   affected
+}
+
+fn lapse_all(edit state: State, models: [Name]) {
+  claim identical(state, State { ..old state, warnings: state.warnings })
+  claim every model in models { not is_warned(state, model) }
+  claim every model: Name {
+    models.has(model) or state.warnings.row(model) == (old state).warnings.row(model)
+  }
+
+  for model in models { state.lapse_warnings(model) }
 }
 
 fn unconfirmed(count: Int) -> error.Error {
@@ -49,6 +105,8 @@ fn unconfirmed(count: Int) -> error.Error {
 }
 
 fn list_models(edit state: State, listings: [Listing]) {
+  claim identical(state, State { ..old state, models: state.models })
+
   var seen = Set<Text>()
   for index, listing in listings {
     if seen.has(listing.model) {
@@ -61,8 +119,13 @@ fn list_models(edit state: State, listings: [Listing]) {
 }
 
 fn change_plan(edit state: State, withdraw: [Target], retire: [Planning]) {
+  claim identical(state, State { ..old state, retirements: state.retirements })
+  claim has_same_completions(old state, state)
+
   var named = Targets {}
   for index, target in withdraw {
+    invariant has_same_completions(old state, state)
+
     field = "withdraw[{index}]"
     check_may_change(state, target, named, field)
     if not state.retirements.has(key_of(target)) {
@@ -75,6 +138,8 @@ fn change_plan(edit state: State, withdraw: [Target], retire: [Planning]) {
 
   played = all_played(state)
   for index, planning in retire {
+    invariant has_same_completions(old state, state)
+
     (target, field) = (planning.target(), "retire[{index}]")
     check_may_change(state, target, named, field)
 
@@ -90,6 +155,8 @@ fn change_plan(edit state: State, withdraw: [Target], retire: [Planning]) {
 
 // `named` has the retirements that the set's earlier entries named.
 fn check_may_change(state: State, target: Target, named: Targets, field: Str) {
+  claim if succeeds { state.retirements.row(key_of(target))?.completed_on is none }
+
   if named.has(target) {
     fail error.with_field(error.bad_request("is listed twice"), field)
   }

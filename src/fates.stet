@@ -1,6 +1,7 @@
 // What the retirements mean for each model, and how a set of changes alters that.
 import json { Json }
 import time
+import ./meaning { fate_in, is_affected, is_true_entry, must_lapse }
 import ./playback { Name, Targets }
 import ./state { State, Viewers }
 
@@ -20,9 +21,24 @@ pub Affected is Json { writes_null = true }
 // Lists the models whose fate differs, in order of name. The two states have the same warnings, and
 // it's for the caller to lapse those that it's told to.
 pub fn affected_models(before: State, after: State, today: time.Date) -> List<Affected> {
+  claim every one in result { is_true_entry(one, before, after, today) }
+  claim every model: Name {
+    if is_affected(before, after, model) {
+      any one in result { one.model == model }
+    }
+  }
+
   (old_targets, new_targets) = (before.all_targets(), after.all_targets())
   var affected = List<Affected>()
-  for model in after.models.all().keys() {
+  models = after.models.all().keys()
+  for done, model in models {
+    invariant every one in affected { is_true_entry(one, before, after, today) }
+    invariant every at in 0..done {
+      if is_affected(before, after, models[at]) {
+        any one in affected { one.model == models[at] }
+      }
+    }
+
     was = fate_of(before, model, old_targets)
     fate = fate_of(after, model, new_targets) else panic("the model is listed")
 
@@ -30,6 +46,8 @@ pub fn affected_models(before: State, after: State, today: time.Date) -> List<Af
     is_reprieved = fate is :safe or (was is some(:lost) and fate is :stranded)
     warnings_lapse =
       is_reprieved and before.warnings_of(model).any(warning => not warning.has_lapsed)
+    prove was == fate_in(before, model) and fate_in(after, model) == fate
+    prove warnings_lapse == must_lapse(before, after, model)
     if was != fate or warnings_lapse {
       viewers = before.viewers_last_week(model, today)
       affected.push(Affected { model, before: was, after: fate, viewers, warnings_lapse })
@@ -41,6 +59,13 @@ pub fn affected_models(before: State, after: State, today: time.Date) -> List<Af
 
 // `targets` is what the planned and completed retirements take. Returns none for an unlisted model.
 fn fate_of(state: State, model: Name, targets: Targets) -> Fate? {
+  claim if every name: Name {
+    targets.formats.has(name) == (state.retirements.row(("format", name)) is not none)
+      and targets.deliveries.has(name) == (state.retirements.row(("delivery", name)) is not none)
+  } {
+    result == fate_in(state, model)
+  }
+
   if not (try state.models.read(model, row => targets.takes_all(row.plays))) { return :safe }
   if state.has_lost_playback(model) { :lost } else { :stranded }
 }

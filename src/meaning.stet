@@ -1,6 +1,8 @@
 // What verdicts and warnings have to mean, in terms of the stored rows and nothing that the
 // code found. Only claims use this.
 import time
+import ./calendar { week_of }
+import ./fates { Affected, Fate }
 import ./order { goes_before, wanted_on }
 import ./playback { Combination, Kind, Name, Target }
 import ./readiness { is_expected_ready, is_ready, is_warned }
@@ -150,6 +152,42 @@ pub spec fn regains_playback(before: State, after: State, model: Name) -> Bool {
     and not can_play(before, was.plays)
     and after.models.row(model) is some(row)
     and can_play(after, row.plays)
+}
+
+// This is none unless the model is listed.
+pub spec fn fate_in(state: State, model: Name) -> Fate? {
+  row = state.models.row(model) else return none
+  if not can_play(state, row.plays) { return :lost }
+  if is_doomed(state, row.plays) { :stranded } else { :safe }
+}
+
+// The model had a standing warning, and is spared or regains playback.
+pub spec fn must_lapse(before: State, after: State, model: Name) -> Bool {
+  is_warned(before, model)
+    and after.models.row(model) is some(row)
+    and (not is_doomed(after, row.plays) or regains_playback(before, after, model))
+}
+
+pub spec fn is_affected(before: State, after: State, model: Name) -> Bool {
+  after.models.row(model) is not none
+    and (fate_in(before, model) != fate_in(after, model) or must_lapse(before, after, model))
+}
+
+pub spec fn is_true_entry(one: Affected, before: State, after: State, today: time.Date) -> Bool {
+  is_affected(before, after, one.model)
+    and fate_in(before, one.model) == one.before
+    and fate_in(after, one.model) == one.after
+    and before.counts.row((one.model, week_of(today) - 1)) == one.viewers
+    and one.warnings_lapse == must_lapse(before, after, one.model)
+}
+
+// The same retirements are completed in both, and their rows are the same.
+pub spec fn has_same_completions(before: State, after: State) -> Bool {
+  every key: (Text, Name) {
+    after.retirements.row(key) == before.retirements.row(key)
+      or (before.retirements.row(key)?.completed_on is none
+        and after.retirements.row(key)?.completed_on is none)
+  }
 }
 
 // A standing warning told the model's owners that playback wouldn't stop as soon as `day`.
