@@ -113,11 +113,19 @@ Proved of every route that writes, including any that's added later (src/state.s
 Proved of the function that records a batch of warnings (src/warnings.stet):
 - Unless the batch is confirmed, it adds no warning from more than 30 days ago, and makes no lapsed one count again.
 
+Proved of the function that applies a set, for both a trial and a save, whenever it accepts one (src/change_set.stet):
+- `affected` has just the models whose fate changes or whose warnings lapse, each with its true fates, last week's count and `warnings_lapse`.
+- A model that's spared or regains playback is left with no standing warning. Every other model's warnings and promised dates are untouched.
+- No warning is altered unless the set is confirmed, and `affected` says that its model's warnings lapse.
+
+The compiler checks that the trial's route can't save anything.
+
 Checked on every change, and tested, but not proved: each team changes only its own records; a warning lapses only when its model is spared or regains playback; a model with counts or warnings isn't removed; and the quotas.
 
 Only tested:
-- `waiting_for` and `models_stranded`, a stranded model's fields other than its name, and that a model is due one warning, for the first retirement that strands it. Whole replies are compared with a plain reference, as records are added, corrected and taken back.
+- `waiting_for`, `models_stranded`, `viewers_stranded` and `models_uncounted`, a stranded model's fields other than its name, and that a model is due one warning, for the first retirement that strands it. Whole replies are compared with a plain reference, as records are added, corrected and taken back.
 - That the routes accept valid requests and save what was sent, such as a `not_before` that's replaced or kept, which refusal the others get, and the other lists that they return.
+- That a set's entries are saved as sent, whole or not at all, which refusal a set gets, the order of `affected`, and that a trial answers as a confirmed save does. A trial can't foresee a full or failing disk, or a server that's too busy.
 - That the terms are read from the settings and outlast a restart, and that a start that's refused changes none.
 - Sign-in, requests at the same time, and that what's acknowledged survives crashes and disk faults.
 
