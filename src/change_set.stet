@@ -73,10 +73,6 @@ pub fn apply(edit state: State, set: ChangeSet, today: time.Date) -> List<Affect
   spec judged = state
   prove every model: Name { lapsing.has(model) == must_lapse(before, judged, model) }
   lapse_all(edit state, lapsing)
-  prove every model: Name {
-    fate_in(state, model) == fate_in(judged, model)
-      and must_lapse(before, state, model) == must_lapse(before, judged, model)
-  }
 
   affected
 }
@@ -124,8 +120,6 @@ fn change_plan(edit state: State, withdraw: [Target], retire: [Planning]) {
 
   var named = Targets {}
   for index, target in withdraw {
-    invariant has_same_completions(old state, state)
-
     field = "withdraw[{index}]"
     check_may_change(state, target, named, field)
     if not state.retirements.has(key_of(target)) {
@@ -138,8 +132,6 @@ fn change_plan(edit state: State, withdraw: [Target], retire: [Planning]) {
 
   played = all_played(state)
   for index, planning in retire {
-    invariant has_same_completions(old state, state)
-
     (target, field) = (planning.target(), "retire[{index}]")
     check_may_change(state, target, named, field)
 

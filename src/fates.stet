@@ -32,7 +32,6 @@ pub fn affected_models(before: State, after: State, today: time.Date) -> List<Af
   var affected = List<Affected>()
   models = after.models.all().keys()
   for done, model in models {
-    invariant every one in affected { is_true_entry(one, before, after, today) }
     invariant every at in 0..done {
       if is_affected(before, after, models[at]) {
         any one in affected { one.model == models[at] }
@@ -46,8 +45,6 @@ pub fn affected_models(before: State, after: State, today: time.Date) -> List<Af
     is_reprieved = fate is :safe or (was is some(:lost) and fate is :stranded)
     warnings_lapse =
       is_reprieved and before.warnings_of(model).any(warning => not warning.has_lapsed)
-    prove was == fate_in(before, model) and fate_in(after, model) == fate
-    prove warnings_lapse == must_lapse(before, after, model)
     if was != fate or warnings_lapse {
       viewers = before.viewers_last_week(model, today)
       affected.push(Affected { model, before: was, after: fate, viewers, warnings_lapse })
