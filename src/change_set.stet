@@ -4,7 +4,7 @@ import json { Json }
 import time
 import ./calendar { GivenDate }
 import ./fates { Affected, affected_models }
-import ./meaning { fate_in, has_same_completions, is_affected, is_true_entry, must_lapse }
+import ./meaning { has_same_completions, is_affected, is_true_entry, must_lapse }
 import ./playback { Kind, Name, Target, Targets }
 import ./readiness { is_warned }
 import ./state { key_of, max_models, max_retirements, Model, Plays, Retirement, State }

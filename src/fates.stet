@@ -1,7 +1,7 @@
 // What the retirements mean for each model, and how a set of changes alters that.
 import json { Json }
 import time
-import ./meaning { fate_in, is_affected, is_true_entry, must_lapse }
+import ./meaning { fate_in, is_affected, is_true_entry }
 import ./playback { Name, Targets }
 import ./state { State, Viewers }
 
