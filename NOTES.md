@@ -1,7 +1,10 @@
 # Notes
 
 ## Open questions
-There are none.
+- Should a move be let off rule 10? The ticket for `POST /warnings/move` accepts any earlier day, and
+  has no confirmation, but then one mistyped year would give a whole mailing full notice at once.
+  Until the owner decides, the rule holds: a move needs `"confirmed": true` just where recording its
+  warnings on the day `to` would. That includes a move to a later day that's still over 30 days back.
 
 ## Rules that must always hold
 1. A model is stranded only when its last playable combination goes.
@@ -16,13 +19,15 @@ There are none.
    before it has gone out. A warning of one loss of playback is never notice of the next.
 9. No term changes unless someone sets it. A start that's refused changes none.
 10. Without confirmation, no warning is recorded more than 30 days back, and no lapsed one counts
-    again.
+    again. Moving a warning records it on its new day.
 11. No model loses playback to a retirement before a date that a standing warning promised its
     owners.
 12. A trial changes nothing, and answers just as an engineer's confirmed save would at that moment,
     refusals included.
 13. A set of changes is saved whole or not at all, and nobody ever sees part of one.
 14. No set lapses a warning without confirmation, or without saying so in `affected`.
+15. A mailing is moved for all of the named models, or for none.
+16. A move never loses a warning, or changes a date that owners were promised.
 
 ## Other rules
 - Dates are in UTC, and in the years 2000 to 2999. A week runs from Monday to Sunday.
@@ -58,6 +63,8 @@ There are none.
   and completed retirements leave with nothing to play. Recording a lapsed one again, with
   confirmation, makes it count again, as is needed after a retirement was withdrawn by mistake. A
   lapsed warning that has been taken back no longer calls for confirmation.
+- A lapsed warning can't be moved, but it still takes up its day, so no other can be moved onto it.
+- A move of no models needs no confirmation, however old its `to` is, since it records nothing.
 - A model's list is taken as fact, and needs no other team's consent. So an engineer alone can release
   a model that's holding a retirement, by adding any combination to its list, or by removing a model
   that has no counts or warnings yet.
