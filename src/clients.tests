@@ -57,6 +57,12 @@ pub fn warn(
 
 data Mailing is Json { sent_on: Text, models: List<Text>, confirmed: Bool?, not_before: Text? }
 
+pub fn move_mailing(from: Str, to: Str, models: List<Text>, confirmed: Bool? = none) -> Reply {
+  support().post("/warnings/move", json.encode(Move { from, to, models, confirmed }))
+}
+
+data Move is Json { from: Text, to: Text, models: List<Text>, confirmed: Bool? }
+
 pub fn complete(target: Str) -> Reply { engineer().post("/retirements/{target}/complete", "") }
 
 // Returns the body of a set of changes, leaving out what isn't given. Its entries are written as in

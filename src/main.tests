@@ -8,8 +8,8 @@ import server/scenarios {
   set_disk_fault, start, wait,
 }
 import ./clients {
-  analyst, client, complete, engineer, plan_retirement, plays_body, post_counts, put_model,
-  save_set, set_body, support, token_settings, try_set, warn,
+  analyst, client, complete, engineer, move_mailing, plan_retirement, plays_body, post_counts,
+  put_model, save_set, set_body, support, token_settings, try_set, warn,
 }
 import ./expected { expected_outcome, expected_plan, expected_report, expected_warnings, on }
 import ./reference { Pair, Proposal, Reference, reference_settings, Retirable, Tv }
@@ -721,6 +721,161 @@ test "a batch is refused for the first of its models that has the most pressing 
     }
 
     expect warnings_of("oak") == "[]"
+  })
+}
+
+// Adds elm, which is just like oak, to `set_up_oak_in_january`, and warns them both.
+fn set_up_mailing(sent_on: Str) {
+  set_up_oak_in_january()
+  expect put_model("elm", "mpeg2/hls").status() == 201
+  for week in ["2026-12-07", "2026-12-14", "2026-12-21", "2026-12-28"] {
+    expect post_counts(week, [("elm", 5)]).status() == 200
+  }
+
+  expect warn(sent_on, ["elm", "oak"], confirmed: true).status() == 200
+}
+
+// Returns the days of elm's warnings, and then of oak's.
+fn days_warned() -> List<Text> {
+  ["elm", "oak"].map(
+    model => texts_at(support().get("/models/{model}/warnings"), "warnings", "sent_on").join(" ")
+  )
+}
+
+// Returns the day on which elm's notice ends, and then oak's.
+fn notice_ends() -> List<Text> {
+  texts_at(support().get("/plan/format/mpeg2"), "stranded", "notice_ends_on")
+}
+
+test "a mailing is moved to another day, and stays there" {
+  with_server(() => {
+    set_up_mailing("2026-12-14")
+    expect plan_lines() == ["mpeg2 2027-03-14 [notice]"]
+    moved = move_mailing("2026-12-14", "2027-01-04", ["elm", "oak"])
+    expect moved.status() == 200 and moved.body == `{"moved":2}`
+    if each(true, false) { start([]) }
+
+    expect days_warned() == ["2027-01-04", "2027-01-04"]
+    expect plan_lines() == ["mpeg2 2027-04-04 [notice]"]
+    expect refusal(move_mailing("2026-12-14", "2027-01-04", ["elm", "oak"]))
+      == "409 not_warned models[0]"
+  })
+}
+
+test "moving one model's warning can take a retirement's clearance away" {
+  with_server(() => {
+    set_up_mailing("2026-01-05")
+    expect plan_lines() == ["mpeg2 2027-01-06 []"]
+    expect move_mailing("2026-01-05", "2027-01-05", ["oak"]).body == `{"moved":1}`
+    expect plan_lines() == ["mpeg2 2027-04-05 [notice]"]
+      and complete("format/mpeg2").status() == 409
+    expect days_warned() == ["2026-01-05", "2027-01-05"]
+  })
+}
+
+test "a warning that's moved keeps the date that it promised" {
+  with_server(() => {
+    set_up_mailing("2027-01-04")
+    _ = warn("2027-01-04", ["oak"], not_before: "2027-06-01")
+    expect move_mailing("2027-01-04", "2026-12-28", ["elm", "oak"]).status() == 200
+    expect notice_ends() == ["2027-03-28", "2027-06-01"]
+    expect warnings_of("oak")
+      == `[{"sent_on":"2026-12-28","has_lapsed":false,"not_before":"2027-06-01"}]`
+  })
+}
+
+test "a warning can be moved past another, but not onto it" {
+  with_server(() => {
+    set_up_mailing("2026-12-14")
+    _ = warn("2026-12-21", ["oak"])
+    expect refusal(move_mailing("2026-12-14", "2026-12-21", ["elm", "oak"]))
+      == "409 already_warned models[1]"
+    expect days_warned() == ["2026-12-14", "2026-12-14 2026-12-21"]
+    expect move_mailing("2026-12-14", "2027-01-06", ["elm", "oak"]).status() == 200
+    expect notice_ends() == ["2027-04-06", "2027-03-21"]
+  })
+}
+
+test "a warning can't be moved past the date that it promised, or once it has lapsed" {
+  with_server(() => {
+    set_up_oak_in_january()
+    _ = warn("2026-12-14", ["oak"], not_before: "2027-01-02")
+    expect refusal(move_mailing("2026-12-14", "2027-01-03", ["oak"]))
+      == "409 after_promise models[0]"
+    expect move_mailing("2026-12-14", "2027-01-02", ["oak"]).status() == 200
+    _ = engineer().delete("/retirements/format/mpeg2")
+    expect refusal(move_mailing("2027-01-02", "2027-01-01", ["oak"])) == "409 not_warned models[0]"
+  })
+}
+
+test "a move that's faulty, empty or another team's changes nothing" {
+  with_server(() => {
+    set_up_mailing("2026-12-14")
+    for to in ["2027-01-07", "2026-12-14", "2026-02-30", "1999-12-31"] {
+      expect refusal(move_mailing("2026-12-14", to, ["elm", "oak"])) == "400 bad_request to"
+      expect refusal(move_mailing("2026-12-14", to, [])) == "400 bad_request to"
+    }
+
+    for second in ["yew", "oak", "UN55"] {
+      expect refusal(move_mailing("2026-12-14", "2027-01-04", ["oak", second]))
+        == "400 bad_request models[1]"
+    }
+
+    expect refusal(move_mailing("never", "2027-01-04", ["oak"])) == "400 bad_request from"
+    expect refusal(support().post("/warnings/move", `{"from":"2026-12-14","to":"2027-01-04"}`))
+      == "400 bad_request models"
+    expect move_mailing("2026-12-14", "2027-01-04", []).body == `{"moved":0}`
+
+    body = `{"from":"2026-12-14","to":"2027-01-04","models":["elm","oak"]}`
+    for team in [engineer(), analyst()] { expect team.post("/warnings/move", body).status() == 403 }
+    expect days_warned() == ["2026-12-14", "2026-12-14"]
+  })
+}
+
+test "a model that has 100 warnings can have one moved" {
+  with_server(() => {
+    set_up_oak_in_january()
+    fill_with_warnings(["oak"])
+    expect move_mailing("2027-01-05", "2027-01-06", ["oak"]).status() == 200
+    listed = support().get("/models/oak/warnings")
+    expect listed.int_at("warnings.size") == 100
+      and listed.text_at("warnings.99.sent_on") == "2027-01-06"
+  })
+}
+
+test "a move to more than 30 days ago has to be confirmed" {
+  with_server(() => {
+    set_up_mailing("2027-01-04")
+    for to in ["2026-01-05", "2026-12-06"] {
+      expect refusal(move_mailing("2027-01-04", to, ["elm", "oak"])) == "409 unconfirmed to"
+      expect refusal(move_mailing("2027-01-04", to, ["elm", "yew"])) == "400 bad_request models[1]"
+      expect move_mailing("2027-01-04", to, []).body == `{"moved":0}`
+    }
+
+    expect plan_lines() == ["mpeg2 2027-04-04 [notice]"]
+    expect move_mailing("2027-01-04", "2026-12-07", ["elm", "oak"]).status() == 200
+    expect move_mailing("2026-12-07", "2026-01-05", ["elm", "oak"], confirmed: true).status() == 200
+    expect plan_lines() == ["mpeg2 2027-01-06 []"]
+    expect refusal(move_mailing("2026-01-05", "2026-02-05", ["oak"])) == "409 unconfirmed to"
+  })
+}
+
+test "a move to before a lapsed warning has to be confirmed, and one onto it is refused" {
+  with_server(() => {
+    set_up_mailing("2026-12-21")
+    _ = support().delete("/models/elm/warnings/2026-12-21")
+    for plays in ["h264/hls", "mpeg2/hls"] { _ = put_model("oak", plays) }
+    _ = warn("2027-01-04", ["elm", "oak"])
+    expect refusal(move_mailing("2027-01-04", "2026-12-21", ["elm", "oak"], each(true, false)))
+      == "409 already_warned models[1]"
+    expect refusal(move_mailing("2027-01-04", "2026-12-20", ["elm", "oak"]))
+      == "409 unconfirmed models[1]"
+
+    expect move_mailing("2027-01-04", "2026-12-22", ["elm", "oak"]).status() == 200
+    expect move_mailing("2026-12-22", "2026-12-20", ["elm", "oak"], confirmed: true).status() == 200
+    expect warnings_of("oak")
+      == `[{"sent_on":"2026-12-20","has_lapsed":false,"not_before":null},`
+        + `{"sent_on":"2026-12-21","has_lapsed":true,"not_before":null}]`
   })
 }
 
@@ -1526,6 +1681,7 @@ fn set_up_teams(name: Str) -> Customer {
   }
 
   _ = warn("2027-03-01", [name], confirmed: false, not_before: "2027-03-01")
+  _ = move_mailing("2027-03-01", "2027-02-28", [name], confirmed: false)
   make_ready(name)
   _ = complete("delivery/{name}")
   for target in ["format/h264", "delivery/dash"] {
@@ -1544,7 +1700,10 @@ fn set_up_teams(name: Str) -> Customer {
     refused: [
       (engineer(), "POST DELETE /* except /models/:model /retirements/* /changes /changes/try"),
       (analyst(), "POST PUT DELETE /* except /counts /models/:model/counts/* /changes/try"),
-      (support(), "POST PUT DELETE /* except /warnings /models/:model/warnings/* /changes/try"),
+      (
+        support(),
+        "POST PUT DELETE /* except /warnings /warnings/move /models/:model/warnings/* /changes/try",
+      ),
     ],
   }
 }

@@ -15,7 +15,10 @@ pub fn add_routes(edit router: http.Router<Text>) {
   router.write("DELETE /models/:model/warnings/:sent_on", remove)
 
   // This leaves room for every model.
-  router.with(http.Options { max_body: 1 << 20 }, group => group.write("POST /warnings", add))
+  router.with(http.Options { max_body: 1 << 20 }, group => {
+    group.write("POST /warnings", add)
+    group.write("POST /warnings/move", move)
+  })
 }
 
 data Mailing is Json {
@@ -52,7 +55,10 @@ fn record(edit state: State, mailing: Mailing, today: time.Date) {
 
   check_models(state, mailing.models)
   check_room(state, mailing)
-  if not mailing.confirmed { check_not_doubtful(state, mailing, today) }
+  if not mailing.confirmed {
+    check_not_doubtful(state, mailing.models, mailing.sent_on, "sent_on", today)
+  }
+
   for model in mailing.models {
     state.warnings.put(model, with_mailing(state.warnings_of(model), mailing))
   }
@@ -112,18 +118,23 @@ fn check_room(state: State, mailing: Mailing) {
 const max_unconfirmed_days = 30
 
 // A mistyped date, or an old batch that's sent again, could give a model full notice at once.
-fn check_not_doubtful(state: State, mailing: Mailing, today: time.Date) {
+fn check_not_doubtful(
+  state: State,
+  models: [Name],
+  sent_on: time.Date,
+  date_field: Str,
+  today: time.Date,
+) {
   claim succeeds
-    == (time.days_between(mailing.sent_on, today) <= 30
-      and every model in mailing.models { is_after_lapses(state, model, mailing.sent_on) })
+    == (time.days_between(sent_on, today) <= 30
+      and every model in models { is_after_lapses(state, model, sent_on) })
 
-  if time.days_between(mailing.sent_on, today) > max_unconfirmed_days {
-    fail unconfirmed("sent_on", "is more than {max_unconfirmed_days} days ago")
+  if time.days_between(sent_on, today) > max_unconfirmed_days {
+    fail unconfirmed(date_field, "is more than {max_unconfirmed_days} days ago")
   }
 
-  for index, model in mailing.models {
-    if state.warnings_of(model)
-        .any(warning => warning.has_lapsed and warning.sent_on >= mailing.sent_on) {
+  for index, model in models {
+    if state.warnings_of(model).any(warning => warning.has_lapsed and warning.sent_on >= sent_on) {
       fail unconfirmed("models[{index}]", "has a lapsed warning from that day or later")
     }
   }
@@ -166,6 +177,74 @@ spec fn is_after_lapses(state: State, model: Name, sent_on: time.Date) -> Bool {
       if warning.has_lapsed { warning.sent_on < sent_on }
     }
   }
+}
+
+data Move is Json { from: GivenDate, to: GivenDate, models: List<Name>, confirmed: Bool = false }
+data Moved is Json { moved: Int }
+
+// Corrects the day of a mailing, for all of the models or none.
+fn move(support: Support, request: Request, body: Move) -> Response {
+  database.write(request, support.caller, (state, tx) => {
+    move_warnings(edit state, body, time.date(tx.now))
+    http.json_of(200, Moved { moved: body.models.size })
+  })
+}
+
+fn move_warnings(edit state: State, move: Move, today: time.Date) {
+  if move.to > today {
+    fail error.with_field(error.bad_request("can't be in the future"), "to")
+  }
+
+  if move.to == move.from {
+    fail error.with_field(error.bad_request("can't be the same as from"), "to")
+  }
+
+  check_movable(state, move)
+
+  // A wrong `to` gives false notice, just as a wrong `sent_on` does.
+  if not move.confirmed and not move.models.is_empty() {
+    check_not_doubtful(state, move.models, move.to, "to", today)
+  }
+
+  for model in move.models {
+    state.warnings.put(model, state.warnings_of(model).map(warning => {
+      if move.applies_to(warning) { Warning { ..warning, sent_on: move.to } } else { warning }
+    }))
+  }
+}
+
+fn Move.applies_to(self, warning: Warning) -> Bool {
+  warning.sent_on == @from and not warning.has_lapsed
+}
+
+fn check_movable(state: State, move: Move) {
+  var seen = Set<Text>()
+  for index, model in move.models {
+    field = "models[{index}]"
+    if seen.has(model) {
+      fail error.with_field(error.bad_request("is listed twice"), field)
+    }
+
+    seen.add(model)
+    if not state.models.has(model) {
+      fail error.with_field(error.bad_request("isn't a listed model"), field)
+    }
+
+    sent = state.warnings_of(model)
+    moving = sent.first_where(warning => move.applies_to(warning))
+      else fail conflict_at(field, "has no standing warning of the day to move from", "not_warned")
+    if sent.any(warning => warning.sent_on == move.to) {
+      fail conflict_at(field, "already has a warning of the day to move to", "already_warned")
+    }
+
+    if moving.not_before is some(promised) and move.to > promised {
+      fail conflict_at(field, "would be warned later than its not_before", "after_promise")
+    }
+  }
+}
+
+fn conflict_at(field: Str, reason: error.Sentence, code: error.Sentence) -> error.Error {
+  error.with_field(error.conflict(reason, code: code), field)
 }
 
 data WarningView { sent_on: time.Date, has_lapsed: Bool, not_before: time.Date? }
