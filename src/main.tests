@@ -879,6 +879,25 @@ test "a move to before a lapsed warning has to be confirmed, and one onto it is 
   })
 }
 
+test "a move is refused for its first faulty model, and for that model's first fault" {
+  with_server(() => {
+    set_up_mailing("2026-12-14")
+    _ = put_model("ash", "mpeg2/hls")
+    _ = warn("2026-12-14", ["elm", "oak"], not_before: "2026-12-20")
+    _ = warn("2026-12-21", ["ash", "oak"])
+    for (models, expected) in [
+      ("ash ash", "409 not_warned models[0]"),
+      ("oak yew", "409 already_warned models[0]"),
+      ("elm ash", "409 after_promise models[0]"),
+      ("yew ash", "400 bad_request models[0]"),
+    ] {
+      names: List<Text> = models.words().map(model => "{model}")
+      expect refusal(move_mailing("2026-12-14", "2026-12-21", names)) == expected
+      expect refusal(move_mailing("2026-12-14", "2027-01-07", names)) == "400 bad_request to"
+    }
+  })
+}
+
 // Adds three models to `set_up_oak_in_january`, and warns oak, which clears mpeg2. fir has no
 // counts.
 fn set_up_four_models() {
@@ -1177,6 +1196,10 @@ data Batch {
   promise: Small? = none,
 }
 
+// It's from the day of one of oak's warnings, which `which` picks, or from today if oak has none.
+// It's to `days_ago` days before tomorrow, or 27 days earlier still if it's a month old.
+data Correction { tvs: Tvs, which: Small, days_ago: Small, is_month_old: Bool, confirmed: Bool }
+
 type Listings = List<(Tv, Pairs)> where it.size <= 2
 type Withdrawals = List<Retirable> where it.size <= 2
 type Plannings = List<(Retirable, Small)> where it.size <= 2
@@ -1199,6 +1222,7 @@ type Action =
   | take_back_count(Tv, is_last_week: Bool)
   | warn(Tv, days_ago: Small)  // a confirmed batch of one
   | send(Batch)
+  | move(Correction)
   | take_back_warning(Tv, is_first: Bool)
   | pass(days: Small)
   | crash
@@ -1279,6 +1303,7 @@ fn act(edit reference: Reference, action: Action) {
     :warn(tv, days_ago) =>
       send_batch(edit reference, Batch { tvs: [tv], days_ago, confirmed: true })
     :send(batch) => send_batch(edit reference, batch)
+    :move(correction) => send_correction(edit reference, correction)
     :take_back_warning(tv, is_first) => {
       days = reference.warning_days(tv)
       sent = (if is_first { days.min() } else { days.max() }) else reference.today
@@ -1353,6 +1378,19 @@ fn send_batch(edit reference: Reference, batch: Batch) {
     reference.warnings.push((tv, sent))
     if not_before is some(promised) { reference.promises[(tv, sent)] = promised }
   }
+}
+
+fn send_correction(edit reference: Reference, correction: Correction) {
+  days = reference.warning_days(:oak)
+  from = if days.is_empty() { reference.today } else { days[correction.which % days.size] }
+  to = reference.today + 1 - correction.days_ago - if correction.is_month_old { 27 } else { 0 }
+  expected = reference.answer_to_move(correction.tvs, from, to, correction.confirmed)
+  models: List<Text> = correction.tvs.map(tv => "{tv}")
+  reply = move_mailing(on(from), on(to), models, correction.confirmed)
+  expect refusal(reply) == expected
+  if expected != "200" { return }
+  expect reply.int_at("moved") == models.size
+  for tv in correction.tvs { reference.move_warning(tv, from, to) }
 }
 
 fn texts_at(reply: Reply, list: Str, field: Str) -> List<Text> {
@@ -1475,6 +1513,23 @@ test "the server agrees with the reference as promised dates pass" (batches: Bat
     :complete(:vc1),
   ]
   compare_with_reference([:mpeg2_dash], [:vc1_hls], sending + completing)
+}
+
+type Corrections = List<Correction> where it.size <= 8
+
+// Or find a mailing to move, among lapsed warnings and promised dates.
+test "the server agrees with the reference as mailings are moved" (
+  batches: Batches,
+  corrections: Corrections,
+) {
+  set_time_limit(5m)
+  lapsing: List<Action> = [:warn(:oak, 5), :withdraw(:vc1), :plan(:vc1, 5)]
+  sending = ([Batch { tvs: [], days_ago: 3, confirmed: true, promise: 2 }] + batches).map(
+    batch => Action.send(Batch { ..batch, tvs: [:ash, :oak], confirmed: true })
+  )
+
+  moving = corrections.map(correction => Action.move(correction))
+  compare_with_reference([:mpeg2_dash], [:vc1_dash], lapsing + sending + moving)
 }
 
 type Sets = List<Changes> where it.size <= 6

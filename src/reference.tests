@@ -189,6 +189,29 @@ pub fn Reference.forget_warning(edit self, tv: Tv, sent: Int) {
   @lapsed.retain(warning => warning != (tv, sent))
 }
 
+// Returns the status that a move gets, and a refusal's error and field.
+pub fn Reference.answer_to_move(self, tvs: [Tv], from: Int, to: Int, confirmed: Bool) -> Text {
+  if to > @today or to == from { return "400 bad_request to" }
+  for at, tv in tvs {
+    if tvs[..at].has(tv) or not @plays.has(tv) { return "400 bad_request models[{at}]" }
+    if not @warnings.has((tv, from)) { return "409 not_warned models[{at}]" }
+    if @warning_days(tv).has(to) { return "409 already_warned models[{at}]" }
+    if @promises.get((tv, from)) is some(promised) and to > promised {
+      return "409 after_promise models[{at}]"
+    }
+  }
+
+  // It needs confirmation just where recording the same warnings would.
+  if tvs.is_empty() { return "200" }
+  @answer_to_batch(tvs, to, none, confirmed).replace("sent_on", "to")
+}
+
+pub fn Reference.move_warning(edit self, tv: Tv, from: Int, to: Int) {
+  @forget_warning(tv, from)
+  @warnings.push((tv, to))
+  if @promises.swap_remove((tv, from)) is some(promised) { @promises[(tv, to)] = promised }
+}
+
 // A warning stands until the loss that it told of is called off, or has happened and been undone.
 fn Reference.keeps_warnings(self, tv: Tv, before: Reference) -> Bool {
   @is_doomed(tv) and (before.can_play(tv, before.completed) or not @can_play(tv, @completed))
