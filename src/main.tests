@@ -1620,6 +1620,42 @@ test "a warning that races with an unconfirmed set never lapses" {
   })
 }
 
+test "of two moves of one mailing just one is made, and nobody sees part of it" {
+  with_server(() => {
+    set_up_mailing("2026-12-14")
+    (first, second, seen) = simulate(
+      only: [],
+      () => tasks.all(
+        () => move_mailing("2026-12-14", "2027-01-04", ["elm", "oak"]).status(),
+        () => move_mailing("2026-12-14", "2027-01-05", ["oak", "elm"]).status(),
+        () => List.filled_by(3, _ => notice_ends()),
+      ),
+    )
+
+    expect (first, second) is (200, 409) | (409, 200)
+    moved_to = if first == 200 { "2027-01-04" } else { "2027-01-05" }
+    expect days_warned() == [moved_to, moved_to] and seen.all(ends => ends[0] == ends[1])
+  })
+}
+
+test "a move that races with a withdrawal leaves no warning standing" {
+  with_server(() => {
+    set_up_mailing("2026-12-14")
+    (moved, _) = simulate(
+      only: [],
+      () => tasks.all(
+        () => refusal(move_mailing("2026-12-14", "2027-01-04", ["oak"])),
+        () => engineer().delete("/retirements/format/mpeg2"),
+      ),
+    )
+
+    expect moved is "200" | "409 not_warned models[0]"
+    sent_on = if moved == "200" { "2027-01-04" } else { "2026-12-14" }
+    expect warnings_of("oak")
+      == "[\{\"sent_on\":\"{sent_on}\",\"has_lapsed\":true,\"not_before\":null}]"
+  })
+}
+
 // Returns a set that edits all three tables of `set_up_four_models`.
 fn wide_set() -> Text {
   set_body(["yew vp9/dash"], ["format/mpeg2"], ["format/vp9 2027-02-01"], confirmed: true)
@@ -1721,6 +1757,15 @@ test "whatever fails, a set is saved whole or not at all" {
       expect support().get("/models/yew").status() == 200
       expect warnings_of("oak") == `[{"sent_on":"2026-09-28","has_lapsed":true,"not_before":null}]`
     }
+  })
+}
+
+test "whatever fails, a mailing is moved whole or not at all" {
+  with_server(() => {
+    set_up_mailing("2026-12-14")
+    moved = simulate(() => move_mailing("2026-12-14", "2027-01-04", ["elm", "oak"]))
+    expect days_warned() == ["2027-01-04", "2027-01-04"]
+      or (days_warned() == ["2026-12-14", "2026-12-14"] and moved.end is not :status(200))
   })
 }
 
