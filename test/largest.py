@@ -100,6 +100,20 @@ def make_ready():
     call("SUPPORT", "POST", "/warnings", {"sent_on": "2019-01-01", "models": MODELS, "confirmed": True})
 
 
+def test_largest_move():
+    """One request moves every model's warning, in a body of 1 MiB."""
+    today = datetime.date.fromisoformat(call("SUPPORT", "GET", "/plan")["today"])
+    wrong, right = (str(today - datetime.timedelta(days=days)) for days in [23, 2])
+    call("SUPPORT", "POST", "/warnings", {"sent_on": wrong, "models": MODELS})
+    move = {"from": wrong, "to": right, "models": MODELS}
+    refused = call("SUPPORT", "POST", "/warnings/move", {**move, "models": MODELS + ["one-more"]}, 400)
+    assert refused["field"] == "models[5000]"
+    assert call("SUPPORT", "POST", "/warnings/move", move, size=1 << 20) == {"moved": 5000}
+    for model in MODELS[0], MODELS[-1]:
+        days = [warning["sent_on"] for warning in call("SUPPORT", "GET", f"/models/{model}/warnings")["warnings"]]
+        assert right in days and wrong not in days
+
+
 def try_and_save(changes, status=200, size=0):
     tried = call("SUPPORT", "POST", "/changes/try", changes, status, size)
     assert call("ENGINEER", "POST", "/changes", changes, status, size) == tried
@@ -147,6 +161,7 @@ try:
     assert len(call("SUPPORT", "GET", "/models?limit=200")["models"]) > 0
     call("ENGINEER", "POST", f"/retirements/{LAST}/complete", status=409)
     make_ready()
+    test_largest_move()
 
     # It's all really on the disk.
     server.kill()
