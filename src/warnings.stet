@@ -6,7 +6,7 @@ import server/http { Request, Response, SignedIn }
 import server/verbs { Verbs }
 import ./access { Support }
 import ./calendar { GivenDate }
-import ./meaning { is_doomed }
+import ./meaning { is_doomed, was_promised_more }
 import ./playback { Name }
 import ./state { database, max_warnings, State, Warning }
 
@@ -191,6 +191,34 @@ fn move(support: Support, request: Request, body: Move) -> Response {
 }
 
 fn move_warnings(edit state: State, move: Move, today: time.Date) {
+  claim identical(state, State { ..old state, warnings: state.warnings })
+  claim if succeeds { move.to <= today }
+
+  // It's for all of the named models or none, and for no other.
+  claim if fails { identical(state, old state) }
+  claim if succeeds {
+    every model in move.models { is_moved(old state, state, model, move) }
+  }
+
+  claim every model: Name {
+    move.models.has(model) or state.warnings.row(model) == (old state).warnings.row(model)
+  }
+
+  // No model loses a warning, or is promised anything else.
+  claim every model: Name {
+    state.warnings.row(model)?.size == (old state).warnings.row(model)?.size
+  }
+
+  claim every model: Name {
+    every day: time.Date {
+      was_promised_more(state, model, day) == was_promised_more(old state, model, day)
+    }
+  }
+
+  claim if not move.confirmed {
+    every model: Name { adds_nothing_doubtful(old state, state, model, today) }
+  }
+
   if move.to > today {
     fail error.with_field(error.bad_request("can't be in the future"), "to")
   }
@@ -218,6 +246,19 @@ fn Move.applies_to(self, warning: Warning) -> Bool {
 }
 
 fn check_movable(state: State, move: Move) {
+  claim if succeeds {
+    every later in 0..move.models.size {
+      every earlier in 0..later { move.models[earlier] != move.models[later] }
+    }
+  }
+
+  claim if succeeds {
+    every model in move.models {
+      state.warnings.row(model) is some(sent)
+        and any warning in sent { warning.sent_on == move.from and not warning.has_lapsed }
+    }
+  }
+
   var seen = Set<Text>()
   for index, model in move.models {
     field = "models[{index}]"
@@ -245,6 +286,25 @@ fn check_movable(state: State, move: Move) {
 
 fn conflict_at(field: Str, reason: error.Sentence, code: error.Sentence) -> error.Error {
   error.with_field(error.conflict(reason, code: code), field)
+}
+
+// The model had a standing warning of the day `from`. That now has the day `to`, and nothing else
+// about its warnings differs.
+spec fn is_moved(before: State, after: State, model: Name, move: Move) -> Bool {
+  before.warnings.row(model) is some(was)
+    and after.warnings.row(model) is some(sent)
+    and (any warning in was { warning.sent_on == move.from and not warning.has_lapsed })
+    and sent.size == was.size
+    and every at in 0..was.size {
+      sent[at].not_before == was[at].not_before
+        and sent[at].has_lapsed == was[at].has_lapsed
+        and sent[at].sent_on
+          == if was[at].sent_on == move.from and not was[at].has_lapsed {
+            move.to
+          } else {
+            was[at].sent_on
+          }
+    }
 }
 
 data WarningView { sent_on: time.Date, has_lapsed: Bool, not_before: time.Date? }
