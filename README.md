@@ -57,6 +57,16 @@ A model is `lost` if completed retirements have taken all that it plays, `strand
 3. A result with too many models or retirements gets 409.
 4. A save that would lapse a standing warning gets 409 `unconfirmed`, unless it has `"confirmed": true`. A trial needs no confirmation.
 
+## Correcting a mailing's date
+If a mailing was recorded under the wrong day, support can move it for all of its models at once:
+
+    api support POST /warnings/move '{"from": "2027-01-04", "to": "2027-01-05", "models": ["oak-2012"]}'
+
+Each model's warning of the day `from` becomes one of the day `to`, and keeps its `not_before`. The reply is `{"moved": 1}`, and the body can have up to 1 MiB. Refusals come in this order:
+1. A malformed body gets 400, and so does a `to` that's in the future or equals `from`.
+2. The first faulty model is named, as in `models[0]`. It gets 400 if it's named twice or isn't listed, 409 `not_warned` if it has no standing warning of the day `from`, 409 `already_warned` if it has any warning of the day `to`, and 409 `after_promise` if `to` is later than the moved warning's `not_before`.
+3. A move that looks like a slip gets 409 `unconfirmed`, as a batch of warnings does, unless it has `"confirmed": true`. The field is `to` if that's more than 30 days ago, or else `models[i]` for the first model that has a lapsed warning from a later day.
+
 ## Routes
 Any team may read. `:kind` is `format` or `delivery`. A refusal is `{"error", "message"}`, with a `field` if one is at fault. A list in pages takes `limit`, and `from`, which is the last page's `next`.
 
@@ -77,6 +87,7 @@ Any team may read. `:kind` is `format` or `delivery`. A refusal is `{"error", "m
 | `GET /models/:model/counts` | | Lists a model's counts, in pages |
 | `DELETE /models/:model/counts/:week` | analysts | Takes a count back |
 | `POST /warnings` | support | Records that the owners of some `models` were warned, and the day it was `sent_on` |
+| `POST /warnings/move` | support | Moves the warnings of some `models` `from` one day `to` another, all of them or none |
 | `GET /models/:model/warnings` | | Lists a model's warnings, with whether each `has_lapsed`, and its `not_before` or null |
 | `DELETE /models/:model/warnings/:sent_on` | support | Takes a warning back |
 | `GET /healthz` | | Says that the server is up, and needs no token |
@@ -113,6 +124,11 @@ Proved of every route that writes, including any that's added later (src/state.s
 Proved of the function that records a batch of warnings (src/warnings.stet):
 - Unless the batch is confirmed, it adds no warning from more than 30 days ago, and makes no lapsed one count again.
 
+Proved of the function that moves a mailing (src/warnings.stet):
+- If it accepts the move, each named model had a standing warning of the day `from`, which now has the day `to`, and nothing else changes. If it refuses, nothing changes at all.
+- No model gains or loses a warning, and no promised date changes.
+- Unless the move is confirmed, it moves no warning to more than 30 days ago, or to a day that's no later than one of the model's lapsed warnings.
+
 Proved of the function that applies a set, for both a trial and a save, whenever it accepts one (src/change_set.stet):
 - `affected` has just the models whose fate changes or whose warnings lapse, each with its true fates, last week's count and `warnings_lapse`.
 - A model that's spared or regains playback is left with no standing warning. Every other model's warnings and promised dates are untouched.
@@ -126,12 +142,13 @@ Only tested:
 - `waiting_for`, `models_stranded`, `viewers_stranded` and `models_uncounted`, a stranded model's fields other than its name, and that a model is due one warning, for the first retirement that strands it. Whole replies are compared with a plain reference, as records are added, corrected and taken back.
 - That the routes accept valid requests and save what was sent, such as a `not_before` that's replaced or kept, which refusal the others get, and the other lists that they return.
 - That a set's entries are saved as sent, whole or not at all, which refusal a set gets, the order of `affected`, and that a trial answers as a confirmed save does. A trial can't foresee a full or failing disk, or a server that's too busy.
+- That a valid move is accepted, which refusal the others get, and that a move is saved whole under races, crashes and disk faults.
 - That the terms are read from the settings and outlast a restart, and that a start that's refused changes none.
 - Sign-in, requests at the same time, and that what's acknowledged survives crashes and disk faults.
 
 test/largest.py runs the built server at its limits, where the plan takes about 2 seconds. Other data within those limits can take it to about 4. A trial or a save takes up to a second more than the plan. Reads go on during a save, but other writes wait for it.
 
 ## What it takes on trust
-The service takes what staff enter as true. A wrong count can clear a retirement, and so can a backdated warning that's confirmed, or is from the last 30 days. A promised date stops counting if support corrects it or takes its warning back, and if the warning lapses, as when its retirement is withdrawn.
+The service takes what staff enter as true. A wrong count can clear a retirement, and so can a warning that's backdated or moved, if that's confirmed or its day is among the last 30. A promised date stops counting if support corrects it or takes its warning back, and if the warning lapses, as when its retirement is withdrawn.
 
 An engineer's list of combinations is a fact that needs nobody's consent, and its names aren't checked against any known ones. So an engineer alone can clear a retirement, by adding a combination to the model that's holding it, even a misspelled one, or by removing a model that has no counts or warnings.
