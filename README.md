@@ -99,16 +99,18 @@ A batch of warnings may give `not_before`, the first day on which the mailing sa
 A batch that would take a model past 100 gets 409, with the field `models[i]` for the first such model. One that looks like a slip gets 409 `unconfirmed`, unless it has `"confirmed": true`. The field is `sent_on` if that's more than 30 days ago, or else `models[i]` for the first model that has a lapsed warning from that day or later. Any other refusal comes first, and confirming lifts none of those.
 
 ## What's proved, and what's tested
-The proofs take the store's word for its tables, and say nothing of a request that panics or runs out of time. src/meaning.stet, src/order.stet and src/readiness.stet define their terms from the stored rows.
+The proofs go by the lists, counts and warnings that are on record at the time, whether or not those are true (see "What it takes on trust"). They assume that the store works, and say nothing of a request that panics or runs out of time.
+
+A warning *lapses*, and stops counting, if its model is *spared* (the plan no longer strands it) or regains playback. Until then it's *standing*. A model has had *full notice* once the notice period has passed since its first standing warning, and the `not_before` of every standing one has come. It has a *full run* if each of the latest `LOW_WEEKS` weeks has a count within the limit, so a missing week never counts. The exact definitions are in src/meaning.stet, src/order.stet and src/readiness.stet.
 
 Proved of the reports, for any stored records (src/reports.stet and src/plan.stet):
 - The plan has every planned retirement and no other. They're judged in the order of their wanted dates.
 - A retirement is said to strand a model exactly when it could take the model's last combination, after some of those that go before it.
-- It's cleared exactly when its wanted date has come, and each of those models has had full notice and a full run of low weeks. Full notice takes a warning that hasn't lapsed, and lasts until every `not_before` among those has come. A full run takes a count within the limit for each of the latest weeks, so a missing week never counts.
+- It's cleared exactly when its wanted date has come, and each of those models has had full notice and a full run.
 - If every retirement that's cleared is carried out, each model that loses its last combination has had full notice and a full run.
-- `earliest_on` is the first day on which the retirement would be cleared, if missing warnings went out today and every week from this one on were low. So it's never before the end of a stranded model's notice.
-- The warnings due name exactly the unwarned models whose time has come. Each names a retirement that strands the model, and its `send_by` is a notice period before that one's wanted date.
-- No unwarned model is left off them if the retirements that are wanted within the notice period and 14 days would, between them, take all that it still plays.
+- `earliest_on` is the first day, from today on, on which the retirement would be cleared if missing warnings went out today and every week from this one on were low. So it's never before the end of a stranded model's notice.
+- The warnings due name exactly the models that have no standing warning, and are stranded by a retirement that's wanted within the notice period plus 14 days. Each names such a retirement, and its `send_by` is a notice period before that one's wanted date.
+- No unwarned model is left off the warnings due if the retirements that are wanted within that time would, between them, take all that it still plays.
 - The plan and a retirement's own report give the same verdict, and completing it succeeds exactly when that says it's cleared.
 
 These proofs stop at the records that the replies are written from. That the routes pass in the right terms and date, and send those records as JSON, is only tested.
@@ -116,9 +118,9 @@ These proofs stop at the records that the replies are written from. That the rou
 Proved of every route that writes, including any that's added later (src/state.stet):
 - No change, by a route or by a start, alters a saved term, except to the value of its setting.
 - A retirement is completed only if it was planned and is cleared. It's dated today, and is never changed or removed afterward.
-- No completion takes a model's last combination without full notice and a full run, by the saved terms, or before a date that a standing warning promised its owners.
-- No change leaves a listed model with a standing warning unless the planned and completed retirements take all that it plays. This supposes that none had one before the change, as is so of a new store.
-- No change gives playback back to a model that had lost it, and leaves it a standing warning.
+- No completion takes a model's last combination without full notice and a full run, by the saved terms, or before a date that a standing warning promised its owners. That a promise stays on record when another warning is recorded or taken back is only tested.
+- A listed model has a standing warning only while the planned and completed retirements take all that it plays. That's true of new data, and every change keeps it true.
+- A model that regains playback is left with no standing warning.
 - A warning that counts as notice can't be recorded with a date in the future. A count can be saved only for a listed model, and a week that's over.
 
 Proved of the function that records a batch of warnings (src/warnings.stet):
@@ -132,7 +134,7 @@ Proved of the function that moves a mailing (src/warnings.stet):
 Proved of the function that applies a set, for both a trial and a save, whenever it accepts one (src/change_set.stet):
 - `affected` has just the models whose fate changes or whose warnings lapse, each with its true fates, last week's count and `warnings_lapse`.
 - A model that's spared or regains playback is left with no standing warning. Every other model's warnings and promised dates are untouched.
-- No warning is altered unless the set is confirmed, and `affected` says that its model's warnings lapse.
+- A set alters a warning only if it's confirmed and `affected` says that the model's warnings lapse. This covers sets alone: `PUT /models/:model` and `DELETE /retirements/:kind/:name` lapse warnings without asking, and without saying so.
 
 The compiler checks that the trial's route can't save anything.
 
@@ -140,7 +142,7 @@ Checked on every change, and tested, but not proved: each team changes only its 
 
 Only tested:
 - `waiting_for`, `models_stranded`, `viewers_stranded` and `models_uncounted`, a stranded model's fields other than its name, and that a model is due one warning, for the first retirement that strands it. Whole replies are compared with a plain reference, as records are added, corrected and taken back.
-- That the routes accept valid requests and save what was sent, such as a `not_before` that's replaced or kept, which refusal the others get, and the other lists that they return.
+- That valid requests are accepted and saved as sent, including whether a `not_before` is replaced or kept; which refusal a faulty request gets; and the lists of models, retirements, counts and warnings.
 - That a set's entries are saved as sent, whole or not at all, which refusal a set gets, the order of `affected`, and that a trial answers as a confirmed save does. A trial can't foresee a full or failing disk, or a server that's too busy.
 - That a valid move is accepted, which refusal the others get, and that a move is saved whole under races, crashes and disk faults.
 - That the terms are read from the settings and outlast a restart, and that a start that's refused changes none.
@@ -149,6 +151,6 @@ Only tested:
 test/largest.py runs the built server at its limits, where the plan takes about 2 seconds. Other data within those limits can take it to about 4. A trial or a save takes up to a second more than the plan. Reads go on during a save, but other writes wait for it.
 
 ## What it takes on trust
-The service takes what staff enter as true. A wrong count can clear a retirement, and so can a warning that's backdated or moved, if that's confirmed or its day is among the last 30. A promised date stops counting if support corrects it or takes its warning back, and if the warning lapses, as when its retirement is withdrawn.
+The service takes what staff enter as true. A wrong count can clear a retirement, and so can a warning that's backdated or moved, if that's confirmed or its day is among the last 30. If a batch is sent again after it was moved, its warnings of the old day count again too. A promised date stops counting if support corrects it or takes its warning back, and if the warning lapses, as when its retirement is withdrawn.
 
-An engineer's list of combinations is a fact that needs nobody's consent, and its names aren't checked against any known ones. So an engineer alone can clear a retirement, by adding a combination to the model that's holding it, even a misspelled one, or by removing a model that has no counts or warnings.
+An engineer's list of combinations is a fact that needs nobody's consent, and its names aren't checked against any known ones. So an engineer alone can clear a retirement, by adding a combination to the model that's holding it, even a misspelled one, by leaving only retired combinations on its list, or by removing a model that has no counts or warnings. A promised date doesn't prevent that.

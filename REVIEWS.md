@@ -12,7 +12,7 @@
 No rule forbids these, and README.md or NOTES.md names most of them, but each could hurt someone. Today is 2027-01-06. elm and oak play only mpeg2 over hls, and have four low weeks. mpeg2 is wanted today.
 
 1. **Should one engineer's list be able to override a warning and its promised date?** Warn both, with the `not_before` 2035-01-01, and add the misspelled h246 over hls to their lists. That needed no confirmation, and mpeg2 was completed at once. Once the list was corrected, oak could play nothing, and was due no warning. Shortening a list does it too: with only an already retired format left on each, mpeg2 was completed while the promise of 2035 still stood. Even `POST /changes` asks no confirmation for that.
-2. **Should a batch that's sent again undo a move?** Warn both on 2026-12-14, and move that to 2027-01-04, so `earliest_on` is 2027-04-04. Send the first batch again, unconfirmed. It was saved, and `earliest_on` went back to 2027-03-14, 21 days short of full notice. Neither README.md nor NOTES.md mentions this.
+2. **Should a batch that's sent again undo a move?** Warn both on 2026-12-14, and move that to 2027-01-04, so `earliest_on` is 2027-04-04. Send the first batch again, unconfirmed. It was saved, and `earliest_on` went back to 2027-03-14, 21 days short of full notice. README.md now mentions this.
 3. **Should a promised date be this easy to drop?** Warn both on 2026-09-28, and again on 2027-01-05 with the `not_before` 2035-01-01. Recording that day again with `not_before` 2027-01-06 cleared mpeg2. Withdrawing mpeg2 and planning it again brought `earliest_on` from 2035 to 2027-04-06. Neither asked for confirmation.
 4. **Should a move to a later day need confirmation?** This is the open question in NOTES.md. Moving a mailing from 2026-10-01 to 2026-12-01 got 409 `unconfirmed`, which the ticket doesn't list, and mpeg2 stayed cleared until it was confirmed. Yet a move from today back to 2026-12-07, which takes 30 days off the notice, needed none.
 5. **Should one entry be able to clear a retirement?** Replacing last week's count of 9,000 with 9 did, and so did a confirmed move to 2026-01-06, a year before mpeg2's retirement was planned.
