@@ -25,3 +25,31 @@ No rule forbids these, and README.md or NOTES.md names most of them, but each co
 README.md's statements match their claims. Two could be read as promising more, so it now says so:
 - Promised dates are proved to hold only while they're on record. In a scratch copy, a batch that erased every other warning with a `not_before` passed `stet prove`. The real code keeps them.
 - Only a set asks before it lapses a warning. The routes for one model or one retirement don't.
+
+## 2027-01-07, of cfa0869
+**One bug was found,** and it needs an uncommon setting. Today is 2027-01-07. elm and oak play only mpeg2 over hls, and have four low weeks. mpeg2 is wanted today.
+
+### The bug: with `STET_TAKE_OVER` set, a start that's refused for its port changes the terms
+`STET_TAKE_OVER` is for a deploy in which a new build takes over from the old one. `tmp/main --help` lists it, and README.md doesn't.
+- **Input.** On the default terms, warn both models on 2026-12-28, so `earliest_on` is 2027-03-28. Stop the server, and have another program listen on its port, as with `python3 -m http.server -b 127.0.0.1 $PORT`. Start with `NOTICE_DAYS=1 STET_TAKE_OVER=127.0.0.1:$PORT`. It exits with 1, saying "the address is already in use", and never serves. Free the port, and start with neither setting.
+- **The right answer.** `notice_days` is still 90, and completing mpeg2 gets 409. README.md says that "a start that's refused for a setting, its data or its port changes no term", and so does rule 9 of NOTES.md. That's what happens without `STET_TAKE_OVER`.
+- **What it did.** `notice_days` was 1, and mpeg2 was cleared and then completed, 80 days early. It did so in every try, on one core and on four. It did the same when the start was refused because its `HOST`, also named in `STET_TAKE_OVER`, wasn't the machine's.
+
+### What else was tried
+All of it was on the built server, and went where the last review didn't. None of it showed a bug.
+- The clock, moved under a running server: midnight at the end of a notice, Sunday into Monday, a leap day, back by a day, 13 years ahead and back, and a time zone far from UTC.
+- Data from 2d39a4d, which saved no terms or promised dates, after a clean stop and after a kill. Going back to that release was refused, and lost nothing.
+- About 60 starts with odd values of the settings, including the server library's own, and starts with few file descriptors (see 12). Data that's reached through a link, or is replaced, overwritten or removed while in use (see 13).
+- Counts for 5,000 models in all 1,409 weeks since 2000, which took 180 MB, and 2.4 s to restart. Full memory and a full disk, where the batch that was refused left nothing behind.
+- Data chosen to be slow. Completing took 0.6 s, lapsing 495,000 warnings 0.3 s, and a report of 60 MB 0.8 s. 32 large reports at once, with two writes, all answered within 18 s, in 2.8 GB. SIGTERM among six saves kept just those that were acknowledged.
+- Every page of long lists, and a cursor whose row is gone. Bodies that are cut short, doubled or compressed. An idempotency key across an upgrade, across teams, and with a reply too large to keep.
+
+### For the owner to decide
+These go on from the last review's nine.
+
+10. **Should a warning from before a lapse or a loss count as notice of the next one?** Warn both on 2026-12-28, move that to 2026-12-27, withdraw mpeg2, and plan it again. The first batch, sent again unconfirmed, was saved, and neither model was due a warning any more. Without the move it gets 409. Likewise, complete mpeg2 on warnings of 2026-09-09, list oak as playing h264, and plan to retire that. An unconfirmed reminder dated 2026-12-08, before oak's first loss, was taken as notice of h264. Both follow README.md's rule for confirming, but go against the aim of rules 8 and 10.
+11. **Should the first start on data that has no terms insist on being given them?** 2d39a4d ran with `NOTICE_DAYS=180`, and a warning of 2026-09-29. This release, started without the setting, cleared mpeg2 80 days early, and logged nothing about the terms. README.md says to give them.
+12. **Should a start that never serves keep its terms?** With `ulimit -n 16` and `NOTICE_DAYS=1`, it exited with "can't listen on port", and the next start had a notice of 1 day. README.md names this gap.
+13. **Should the server notice that its data folder was swapped?** Rename the folder while it runs, and put a copy in its place, as a hasty restore might. A warning that promised 2035 then got 200, but after a restart it was gone, and mpeg2 was cleared. With just the files replaced, or the folder removed, the write got 503.
+14. **Should there be a record of what a batch, a move or a set changed?** The log has only the route and the caller for those, with no model or date. After a move, no route shows the day that was first recorded.
+15. **Should `earliest_on` jump each Monday?** mpeg2 was cleared on Sunday 2027-01-10. At midnight its `earliest_on` became 2027-02-08, and it came back to 2027-01-11 once the week's counts were in. NOTES.md allows that, but someone who plans from Monday's report gets a date that's four weeks late.
