@@ -1,0 +1,40 @@
+# What the scripts share: starting the built server, and calling it over a real socket. The program's
+# path is in PROGRAM, and a free port in PORT.
+import http.client
+import json
+import os
+import socket
+import subprocess
+import time
+
+PORT = int(os.environ["PORT"])
+TEAMS = ["ENGINEER", "ANALYST", "SUPPORT"]
+SETTINGS = {**os.environ, **{f"{team}_TOKENS": f"{team.lower()}:test-token-of-{team}" for team in TEAMS}}
+
+
+def start(**settings):
+    """Starts the server, and waits until it's listening."""
+    with open("server.log", "a") as log:
+        server = subprocess.Popen([os.environ["PROGRAM"]], env={**SETTINGS, **settings}, stdout=log, stderr=log)
+    while server.poll() is None:
+        try:
+            socket.create_connection(("127.0.0.1", PORT)).close()
+            return server
+        except ConnectionRefusedError:
+            time.sleep(0.05)
+    raise AssertionError("the server didn't start")
+
+
+def call(team, method, path, body=None, status=200, size=0):
+    """Returns the response's JSON body, and prints how long a slow request took. Spaces pad the body to `size`."""
+    headers = {"Content-Type": "application/json", "Authorization": f"Bearer test-token-of-{team}"}
+    connection = http.client.HTTPConnection("127.0.0.1", PORT, timeout=60)
+    began = time.monotonic()
+    connection.request(method, path, None if body is None else json.dumps(body).ljust(size), headers)
+    response = connection.getresponse()
+    text = response.read()
+    connection.close()
+    if (took := time.monotonic() - began) > 0.1:
+        print(f"{took:.2f} s, {len(text)} bytes: {method} {path.replace('_', '')}")
+    assert response.status == status, (method, path, response.status, text[:300])
+    return json.loads(text) if text else None
