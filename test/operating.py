@@ -1,0 +1,87 @@
+#!/usr/bin/env python3
+# Starts and stops the built server in the ways that the scenes' simulated machine can't.
+import contextlib
+import datetime
+import os
+import resource
+import socket
+import subprocess
+
+from driver import PORT, SETTINGS, call, start
+
+TAKE_OVER = {"STET_TAKE_OVER": f"127.0.0.1:{PORT}"}
+
+
+@contextlib.contextmanager
+def serving(**settings):
+    """Runs the server until the block ends, and then kills it."""
+    server = start(**settings)
+    try:
+        yield server
+    finally:
+        server.kill()
+        server.wait()
+
+
+def launch(settings, open_files=None):
+    """Starts the server without waiting for it. Its first line of output is "ready", if it gets that far."""
+
+    def limit_files():
+        if open_files:
+            resource.setrlimit(resource.RLIMIT_NOFILE, (open_files, open_files))
+
+    with open("server.log", "a") as log:
+        return subprocess.Popen(
+            [os.environ["PROGRAM"]], env={**SETTINGS, **settings}, stdout=subprocess.PIPE, stderr=log, preexec_fn=limit_files
+        )
+
+
+def serves(settings, open_files=None):
+    """Returns whether this start gets as far as serving, and ends it."""
+    with launch(settings, open_files) as server:
+        is_ready = server.stdout.readline() == f"ready {PORT}\n".encode()
+        server.kill()
+    return is_ready
+
+
+def port_taken():
+    return socket.create_server(("127.0.0.1", PORT))
+
+
+def plan():
+    return call("SUPPORT", "GET", "/plan")
+
+
+def warn_oak(days_ago):
+    """Leaves mpeg2 waiting only for oak's notice, and returns the day of the warning."""
+    today = datetime.date.fromisoformat(plan()["today"])
+    call("ENGINEER", "PUT", "/models/oak", {"plays": [{"format": "mpeg2", "delivery": "hls"}]}, 201)
+    call("ENGINEER", "PUT", "/retirements/format/mpeg2", {"wanted_on": str(today)}, 201)
+    for weeks_ago in range(1, 5):
+        week = today - datetime.timedelta(days=today.weekday(), weeks=weeks_ago)
+        call("ANALYST", "POST", "/counts", {"week": str(week), "counts": [{"model": "oak", "viewers": 5}]})
+    sent_on = today - datetime.timedelta(days=days_ago)
+    call("SUPPORT", "POST", "/warnings", {"sent_on": str(sent_on), "models": ["oak"]})
+    return sent_on
+
+
+def test_start_that_cant_listen_shortens_no_notice():
+    with serving():
+        notice_ends = warn_oak(days_ago=10) + datetime.timedelta(days=90)
+
+    for obstacle, settings, open_files in [(port_taken, TAKE_OVER, None), (contextlib.nullcontext, {"STET_CORES": "4"}, 12)]:
+        with obstacle():
+            assert not serves({"NOTICE_DAYS": "1", **settings}, open_files)
+        with serving():
+            assert plan()["terms"]["notice_days"] == 90, (settings, open_files)
+            assert plan()["retirements"][0]["earliest_on"] == str(notice_ends)
+            call("ENGINEER", "POST", "/retirements/format/mpeg2/complete", status=409)
+
+    for settings in {"NOTICE_DAYS": "1"}, {}:
+        with serving(**settings):
+            assert plan()["terms"]["notice_days"] == 1
+
+
+for test in [test_start_that_cant_listen_shortens_no_notice]:
+    SETTINGS["DATA"] = test.__name__
+    test()
