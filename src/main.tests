@@ -417,6 +417,43 @@ test "a term is the last one that a start was given, unless that was refused" (s
   })
 }
 
+test "on a slow disk, a start goes by its terms from its first reply, and keeps them" {
+  with_server(() => {
+    set_up_oak_in_january()
+    expect warn("2026-09-28", ["oak"], confirmed: true).status() == 200
+    expect plan_lines() == ["mpeg2 2027-01-06 []"]
+
+    kill()
+    set_disk_fault(:slow(200ms))
+    restart_with(["NOTICE_DAYS=180"])
+    match each("plan", "completion", "health", "stranger") {
+      "plan" => expect plan_lines() == ["mpeg2 2027-03-27 [notice]"]
+      "completion" => expect complete("format/mpeg2").status() == 409
+      "health" => expect anonymous().get("/healthz").status() == 200
+      else => expect anonymous().get("/plan").status() == 401
+    }
+
+    power_loss()
+    set_disk_fault(:ok)
+    restart_with([])
+    expect terms_in_use() == [180, 4, 100]
+  })
+}
+
+test "whatever fails as it starts, the server answers only by its terms" {
+  with_server(() => {
+    kill()
+    (first, second) = simulate(() => {
+      restart_with(["NOTICE_DAYS=180"])
+      tasks.all(() => support().get("/plan"), () => try_set(`{}`))
+    })
+
+    if first.end is :status(200) { expect first.int_at("terms.notice_days") == 180 }
+    if second.end is :status(200) { expect second.int_at("plan.terms.notice_days") == 180 }
+    expect terms_in_use() == [180, 4, 100]
+  })
+}
+
 fn warnings_due() -> Text { support().get("/plan").json_at("warnings_due") }
 
 test "a warning is due from two weeks before it would delay its retirement, until it's sent" {

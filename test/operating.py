@@ -2,6 +2,7 @@
 # Starts and stops the built server in the ways that the scenes' simulated machine can't.
 import contextlib
 import datetime
+import itertools
 import os
 import resource
 import socket
@@ -82,6 +83,28 @@ def test_start_that_cant_listen_shortens_no_notice():
             assert plan()["terms"]["notice_days"] == 1
 
 
-for test in [test_start_that_cant_listen_shortens_no_notice]:
+def test_terms_are_those_of_the_last_start_that_served():
+    """Each limit on open files stops a start at a later step, as when just some of its cores are listening."""
+    expected = {"notice_days": 90, "low_weeks": 4, "low_viewers": 100}
+    with serving():
+        assert plan()["terms"] == expected
+
+    outcomes = set()
+    ways = itertools.product(range(4, 36), ["1", "4"], [{}, TAKE_OVER], [contextlib.nullcontext, port_taken])
+    for number, (open_files, cores, take_over, obstacle) in enumerate(ways):
+        given = {"notice_days": 1 + number, "low_weeks": 1 + number % 104, "low_viewers": number}
+        settings = {**{term.upper(): str(value) for term, value in given.items()}, **take_over, "STET_CORES": cores}
+        with obstacle():
+            has_served = serves(settings, open_files)
+        outcomes.add(has_served)
+        if has_served:
+            expected = given
+        with serving():
+            assert plan()["terms"] == expected, (settings, open_files, obstacle.__name__)
+
+    assert outcomes == {True, False}
+
+
+for test in [test_start_that_cant_listen_shortens_no_notice, test_terms_are_those_of_the_last_start_that_served]:
     SETTINGS["DATA"] = test.__name__
     test()
