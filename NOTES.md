@@ -17,7 +17,8 @@
 7. Each team changes only its own records, and nothing that was acknowledged is lost.
 8. A warning counts as notice only until the plan stops stranding its model, and can't be recorded
    before it has gone out. A warning of one loss of playback is never notice of the next.
-9. No term changes unless someone sets it. A start that's refused changes none.
+9. No term changes unless someone sets it. A start that never listens changes none, and one that
+   serves goes by its terms from its first reply, and keeps them.
 10. Without confirmation, no warning is recorded more than 30 days back, and no lapsed one counts
     again. Moving a warning records it on its new day.
 11. No model loses playback to a retirement before a date that a standing warning promised its

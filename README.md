@@ -19,7 +19,7 @@ Build it with `stet build`, and give each team a comma-separated list of `name:t
 
 The first three are the *terms*, and are saved with the data. One that's left out or empty keeps the value last used, and its default applies only if there's none. One that's given replaces it, and applies to earlier warnings too. Data from a release that didn't save the terms has none, so give yours at the first start on it.
 
-A start that's refused for a setting, its data or its port changes no term. They're saved just before it serves, so they may be kept if it dies from then on, as when the disk fails or it runs out of file descriptors.
+A start that never listens changes no term, whatever stopped it. Once it's listening it saves them, and only then prints `ready` and answers requests, so it goes by its terms from its first reply. If it can't save them, it exits without serving. If it dies or the disk fails during that save, they may or may not be kept.
 
 ## An example
 This television survives the end of MPEG-2, or of Smooth Streaming, but not of both:
@@ -145,7 +145,7 @@ Only tested:
 - That valid requests are accepted and saved as sent, including whether a `not_before` is replaced or kept; which refusal a faulty request gets; and the lists of models, retirements, counts and warnings.
 - That a set's entries are saved as sent, whole or not at all, which refusal a set gets, the order of `affected`, and that a trial answers as a confirmed save does. A trial can't foresee a full or failing disk, or a server that's too busy.
 - That a valid move is accepted, which refusal the others get, and that a move is saved whole under races, crashes and disk faults.
-- That the terms are read from the settings and outlast a restart, and that a start that's refused changes none.
+- That the terms are read from the settings, hold from the first reply and outlast a restart, and that a start that never listens changes none. test/operating.py tries a taken port and each low limit on open files.
 - Sign-in, requests at the same time, and that what's acknowledged survives crashes and disk faults.
 
 test/largest.py runs the built server at its limits, where the plan takes about 2 seconds. Other data within those limits can take it to about 4. A trial or a save takes up to a second more than the plan. Reads go on during a save, but other writes wait for it.

@@ -6,7 +6,6 @@ import settings
 import system
 import server/config
 import server/http
-import server/rules
 import server/saved_state
 import ./access
 import ./changes
@@ -14,8 +13,9 @@ import ./counts
 import ./models
 import ./reports
 import ./retirements
+import ./startup
 import ./state { database }
-import ./terms { terms_from_settings, TermSettings }
+import ./terms { terms_from_settings }
 import ./warnings
 
 fn add_routes(edit router: http.Router<Text>) {
@@ -25,14 +25,8 @@ fn add_routes(edit router: http.Router<Text>) {
   counts.add_routes(edit router)
   warnings.add_routes(edit router)
   reports.add_routes(edit router)
-  router.health("/healthz", () => true)
-}
-
-fn save_given_terms() {
-  database.change(rules.no_caller(), (state, tx) => {
-    tx.allow_when_full()
-    state.terms = state.terms.updated_by(settings.Given<TermSettings>.get())
-  })
+  router.health("/healthz", () => startup.wait_for_terms())
+  router.on_ready(port => startup.finish(port))
 }
 
 fn main() {
@@ -51,9 +45,7 @@ fn main() {
   // Check the settings first, since opening the data may upgrade it, and that can't be undone.
   http_config.validate(host)
   with saved_state.Store = database.open(), settings.Given = settings.give(given_terms) {
-    // A start that's refused mustn't change a term, so whatever can refuse it goes before the save.
     config.reserve_port(host, port)
-    save_given_terms()
     cores.each(core_count, _ => {
       http.serve(
         host,
@@ -63,6 +55,7 @@ fn main() {
         http.coded_errors,
         add_routes,
         store: database.upkeep(),
+        order: startup.TermsFirst {},
       )
     })
   }

@@ -4,8 +4,8 @@ import tasks
 import server/access_test { Customer }
 import server/request_search
 import server/scenarios {
-  Reply, anonymous, day, kill, listen_at, move_clock, power_loss, run_command, send_sigterm,
-  set_disk_fault, start, wait,
+  Reply, anonymous, checkpoint, day, kill, listen_at, move_clock, power_loss, run_command,
+  send_sigterm, set_disk_fault, start, wait,
 }
 import ./clients {
   analyst, client, complete, engineer, move_mailing, plan_retirement, plays_body, post_counts,
@@ -434,6 +434,35 @@ test "on a slow disk, a start goes by its terms from its first reply, and keeps 
     }
 
     power_loss()
+    set_disk_fault(:ok)
+    restart_with([])
+    expect terms_in_use() == [180, 4, 100]
+  })
+}
+
+test "a start that can't save its terms exits without answering" {
+  with_server(() => {
+    send_sigterm()
+    set_disk_fault(:full)
+    refused = run_command("NOTICE_DAYS=1")
+    expect refused.exit_code == 1 and refused.stdout == ""
+    expect refused.stderr.contains("the terms can't be saved")
+
+    set_disk_fault(:ok)
+    restart_with([])
+    expect terms_in_use() == [90, 4, 100]
+  })
+}
+
+test "a start that's stopped as it saves its terms shuts down cleanly" {
+  with_server(() => {
+    kill()
+    set_disk_fault(:slow(200ms))
+    restart_with(["NOTICE_DAYS=180"])
+    since = checkpoint()
+    send_sigterm()
+    expect since.exit_codes() == [0]
+
     set_disk_fault(:ok)
     restart_with([])
     expect terms_in_use() == [180, 4, 100]
