@@ -17,7 +17,10 @@ pub fn analyst() -> TestClient { client("ana") }
 pub fn support() -> TestClient { client("sam") }
 
 // Turns "mpeg2/hls h264/dash" into the body that lists those combinations.
-pub fn plays_body(plays: Str) -> Text { "\{\"plays\":{plays_json(plays)}}" }
+pub fn plays_body(plays: Str, confirmed: Bool? = none) -> Text {
+  confirmation = confirmed.map(value => ",\"confirmed\":{value}") else ""
+  "\{\"plays\":{plays_json(plays)}{confirmation}}"
+}
 
 fn plays_json(plays: Str) -> Text {
   combinations = plays.words().map(word => {
@@ -28,13 +31,18 @@ fn plays_json(plays: Str) -> Text {
   "[{combinations.join(",")}]"
 }
 
-pub fn put_model(model: Str, plays: Str) -> Reply {
-  engineer().put("/models/{model}", plays_body(plays))
+pub fn put_model(model: Str, plays: Str, confirmed: Bool? = none) -> Reply {
+  engineer().put("/models/{model}", plays_body(plays, confirmed))
 }
 
 // `target` is as in "format/mpeg2".
 pub fn plan_retirement(target: Str, wanted_on: Str) -> Reply {
   engineer().put("/retirements/{target}", json.object().put("wanted_on", wanted_on).finish())
+}
+
+pub fn withdraw_retirement(target: Str, confirmed: Bool? = none) -> Reply {
+  query = confirmed.map(value => "?confirmed={value}") else ""
+  engineer().delete("/retirements/{target}{query}")
 }
 
 pub fn post_counts(week: Str, counts: [(Str, Int)]) -> Reply {

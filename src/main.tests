@@ -9,7 +9,7 @@ import server/scenarios {
 }
 import ./clients {
   analyst, client, complete, engineer, move_mailing, plan_retirement, plays_body, post_counts,
-  put_model, save_set, set_body, support, token_settings, try_set, warn,
+  put_model, save_set, set_body, support, token_settings, try_set, warn, withdraw_retirement,
 }
 import ./expected { expected_outcome, expected_plan, expected_report, expected_warnings, on }
 import ./reference { Pair, Proposal, Reference, reference_settings, Retirable, Tv }
@@ -790,14 +790,17 @@ test "a batch is refused for the first of its models that has the most pressing 
   })
 }
 
-// Adds elm, which is just like oak, to `set_up_oak_in_january`, and warns them both.
-fn set_up_mailing(sent_on: Str) {
+// Adds elm, which is just like oak, to `set_up_oak_in_january`.
+fn set_up_elm_and_oak() {
   set_up_oak_in_january()
   expect put_model("elm", "mpeg2/hls").status() == 201
   for week in ["2026-12-07", "2026-12-14", "2026-12-21", "2026-12-28"] {
     expect post_counts(week, [("elm", 5)]).status() == 200
   }
+}
 
+fn set_up_mailing(sent_on: Str) {
+  set_up_elm_and_oak()
   expect warn(sent_on, ["elm", "oak"], confirmed: true).status() == 200
 }
 
@@ -1244,6 +1247,98 @@ test "the limit on retirements applies to a set's result, ahead of confirmation"
 
     expect refusal(try_and_save(set_body(retire: dash + dash))) == "400 bad_request retire[1]"
     expect try_and_save(set_body([], ["format/f7"], dash)).int_at("plan.retirements.size") == 200
+  })
+}
+
+// Scenes that begin with this run on Thursday 2027-01-07, which is when mpeg2 is wanted.
+fn set_up_thursday() {
+  set_up_elm_and_oak()
+  wait(day)
+  expect plan_retirement("format/mpeg2", "2027-01-07").status() == 200
+}
+
+fn promise_2035() {
+  expect warn("2027-01-06", ["elm", "oak"], not_before: "2035-01-01").status() == 200
+}
+
+fn promise_json(has_lapsed: Bool) -> Text {
+  "[\{\"sent_on\":\"2027-01-06\",\"has_lapsed\":{has_lapsed},\"not_before\":\"2035-01-01\"}]"
+}
+
+// Expects an engineer's request to change nothing, and to be asked for confirmation with no field.
+fn expect_asked_to_confirm(models: Str, how: Str, send: fn() -> Reply) {
+  before = records()
+  refused = send()
+  expect refused.status() == 409 and refused.text_at("error") == "unconfirmed"
+  expect refused.text_at("message").starts_with(models) and refused.text_at("message").contains(how)
+  expect not refused.body.contains(`"field"`) and records() == before
+}
+
+const by_body = `"confirmed": true`
+
+test "a list or a withdrawal that would lapse a warning has to be confirmed" {
+  with_server(() => {
+    set_up_thursday()
+    promise_2035()
+    for confirmed in [none, some(false)] {
+      expect_asked_to_confirm("1 model ", by_body, () => {
+        put_model("oak", "mpeg2/hls h246/hls", confirmed)
+      })
+    }
+
+    expect_asked_to_confirm(
+      "2 models ",
+      "?confirmed=true",
+      () => withdraw_retirement("format/mpeg2"),
+    )
+    expect put_model("oak", "mpeg2/hls h246/hls", confirmed: true).status() == 200
+    expect warnings_of("oak") == promise_json(has_lapsed: true)
+
+    for confirmed in [none, some(false)] {
+      expect_asked_to_confirm("1 model ", "?confirmed=true", () => {
+        withdraw_retirement("format/mpeg2", confirmed)
+      })
+    }
+
+    expect_held_until_2035()
+    expect withdraw_retirement("format/mpeg2", confirmed: true).status() == 204
+    expect warnings_of("elm") == promise_json(has_lapsed: true)
+  })
+}
+
+test "neither needs confirming if nobody was warned" {
+  with_server(() => {
+    set_up_thursday()
+    expect put_model("oak", "mpeg2/hls h246/hls").status() == 200
+    expect withdraw_retirement("format/mpeg2").status() == 204
+  })
+}
+
+test "a list that leaves a warned model with nothing to play has to be confirmed" {
+  with_server(() => {
+    set_up_thursday()
+    _ = put_model("yew", "vc1/hls h264/hls")
+    _ = plan_retirement("format/vc1", "2027-01-07")
+    expect complete("format/vc1").status() == 200
+    promise_2035()
+
+    expect_asked_to_confirm("1 model ", by_body, () => put_model("oak", "vc1/hls"))
+    expect_asked_to_confirm("1 model ", by_body, () => save_set(set_body(["oak vc1/hls"])))
+    expect affected_lines(try_set(set_body(["oak vc1/hls"]))) == ["oak stranded lost 5 false"]
+
+    // Models that would be lost are counted along with those whose warnings would lapse.
+    both = set_body(["oak vc1/hls", "elm h264/hls", "yew vc1/hls"])
+    expect_asked_to_confirm("2 models ", by_body, () => save_set(both))
+
+    saved = if each(true, false) {
+      put_model("oak", "vc1/hls", confirmed: true)
+    } else {
+      save_set(set_body(["oak vc1/hls"], confirmed: true))
+    }
+
+    expect saved.status() == 200 and warnings_of("oak") == promise_json(has_lapsed: false)
+    expect put_model("elm", "mpeg2/hls mpeg2/dash").status() == 200
+    expect_held_until_2035()
   })
 }
 
