@@ -4,7 +4,7 @@ import json { Json }
 import time
 import ./calendar { GivenDate }
 import ./fates { Affected, affected_models }
-import ./meaning { has_same_completions, is_affected, is_true_entry, must_lapse }
+import ./meaning { has_same_completions, is_affected, is_true_entry, keeps_notice, must_lapse }
 import ./playback { Kind, Name, Target, Targets }
 import ./readiness { is_warned }
 import ./state { key_of, max_models, max_retirements, Model, Plays, Retirement, State }
@@ -59,6 +59,10 @@ pub fn apply(edit state: State, set: ChangeSet, today: time.Date) -> List<Affect
         set.confirmed and any one in result { one.model == model and one.warnings_lapse }
       }
     }
+  }
+
+  claim if succeeds and not set.confirmed {
+    every model: Name { keeps_notice(old state, state, model) }
   }
 
   before = copy state

@@ -1265,13 +1265,18 @@ fn promise_json(has_lapsed: Bool) -> Text {
   "[\{\"sent_on\":\"2027-01-06\",\"has_lapsed\":{has_lapsed},\"not_before\":\"2035-01-01\"}]"
 }
 
-// Expects an engineer's request to change nothing, and to be asked for confirmation with no field.
-fn expect_asked_to_confirm(models: Str, how: Str, send: fn() -> Reply) {
+// Expects an engineer's request to be refused as unconfirmed, for the sake of this many models.
+fn expect_refused_for(reply: Reply, models: Int) {
+  expect reply.status() == 409 and reply.text_at("error") == "unconfirmed"
+  expect reply.text_at("message").starts_with("{models} model")
+  expect not reply.body.contains(`"field"`)
+}
+
+fn expect_asked_to_confirm(models: Int, how: Str, send: fn() -> Reply) {
   before = records()
   refused = send()
-  expect refused.status() == 409 and refused.text_at("error") == "unconfirmed"
-  expect refused.text_at("message").starts_with(models) and refused.text_at("message").contains(how)
-  expect not refused.body.contains(`"field"`) and records() == before
+  expect_refused_for(refused, models)
+  expect refused.text_at("message").contains(how) and records() == before
 }
 
 const by_body = `"confirmed": true`
@@ -1281,21 +1286,17 @@ test "a list or a withdrawal that would lapse a warning has to be confirmed" {
     set_up_thursday()
     promise_2035()
     for confirmed in [none, some(false)] {
-      expect_asked_to_confirm("1 model ", by_body, () => {
+      expect_asked_to_confirm(1, by_body, () => {
         put_model("oak", "mpeg2/hls h246/hls", confirmed)
       })
     }
 
-    expect_asked_to_confirm(
-      "2 models ",
-      "?confirmed=true",
-      () => withdraw_retirement("format/mpeg2"),
-    )
+    expect_asked_to_confirm(2, "?confirmed=true", () => withdraw_retirement("format/mpeg2"))
     expect put_model("oak", "mpeg2/hls h246/hls", confirmed: true).status() == 200
     expect warnings_of("oak") == promise_json(has_lapsed: true)
 
     for confirmed in [none, some(false)] {
-      expect_asked_to_confirm("1 model ", "?confirmed=true", () => {
+      expect_asked_to_confirm(1, "?confirmed=true", () => {
         withdraw_retirement("format/mpeg2", confirmed)
       })
     }
@@ -1322,13 +1323,13 @@ test "a list that leaves a warned model with nothing to play has to be confirmed
     expect complete("format/vc1").status() == 200
     promise_2035()
 
-    expect_asked_to_confirm("1 model ", by_body, () => put_model("oak", "vc1/hls"))
-    expect_asked_to_confirm("1 model ", by_body, () => save_set(set_body(["oak vc1/hls"])))
+    expect_asked_to_confirm(1, by_body, () => put_model("oak", "vc1/hls"))
+    expect_asked_to_confirm(1, by_body, () => save_set(set_body(["oak vc1/hls"])))
     expect affected_lines(try_set(set_body(["oak vc1/hls"]))) == ["oak stranded lost 5 false"]
 
     // Models that would be lost are counted along with those whose warnings would lapse.
     both = set_body(["oak vc1/hls", "elm h264/hls", "yew vc1/hls"])
-    expect_asked_to_confirm("2 models ", by_body, () => save_set(both))
+    expect_asked_to_confirm(2, by_body, () => save_set(both))
 
     saved = if each(true, false) {
       put_model("oak", "vc1/hls", confirmed: true)
@@ -1395,8 +1396,12 @@ fn act(edit reference: Reference, action: Action) {
   before = copy reference
   match action {
     :list_model(tv, pairs) => {
-      expect put_model(tv.name, plays_text(pairs)).status()
-        == if reference.plays.has(tv) { 200 } else { 201 }
+      proposal = Proposal { models: [(tv, List.filled_by(pairs.size, i => pairs[i]))] }
+      listed = confirm_if_asked(reference, proposal, confirmed => {
+        put_model(tv.name, plays_text(pairs), confirmed)
+      })
+
+      expect listed.status() == if reference.plays.has(tv) { 200 } else { 201 }
       reference.plays[tv] = pairs
     }
     :remove_model(tv) => {
@@ -1428,7 +1433,11 @@ fn act(edit reference: Reference, action: Action) {
         404
       }
 
-      expect engineer().delete("/retirements/{one.kind}/{one}").status() == expected
+      withdrawn = confirm_if_asked(reference, Proposal { withdraw: [one] }, confirmed => {
+        withdraw_retirement("{one.kind}/{one}", confirmed)
+      })
+
+      expect withdrawn.status() == expected
       _ = reference.wanted.swap_remove(one)
     }
     :complete(one) => {
@@ -1486,6 +1495,17 @@ fn act(edit reference: Reference, action: Action) {
   reference.lapse_warnings(before)
 }
 
+// Sends an engineer's request unconfirmed. If the reference says that has to be refused, expects it
+// to be, and sends it again confirmed.
+fn confirm_if_asked(reference: Reference, proposal: Proposal, send: fn(Bool?) -> Reply) -> Reply {
+  unconfirmed = send(none)
+  count = reference.models_to_confirm(reference.after(proposal))
+  if count == 0 { return unconfirmed }
+  expect_refused_for(unconfirmed, count)
+  expect_same_replies(reference)
+  send(true)
+}
+
 fn plays_text(pairs: [Pair]) -> Text {
   pairs.map(pair => "{pair.format}/{pair.delivery}").join(" ")
 }
@@ -1515,10 +1535,8 @@ fn send_changes(edit reference: Reference, changes: Changes) {
   (saved, after) = (save_set(body), reference.after(proposal))
   if tried.status() == 200 {
     expect tried.body == expected_outcome(reference, after)
-    if not changes.confirmed and Tv.all.any(tv => reference.loses_notice(tv, after)) {
-      expect saved.status() == 409 and saved.text_at("error") == "unconfirmed"
-      return
-    }
+    count = reference.models_to_confirm(after)
+    if not changes.confirmed and count > 0 { return expect_refused_for(saved, count) }
 
     reference = after
   }
@@ -1720,6 +1738,15 @@ test "the server agrees with the reference as a set takes a warned model from an
     [:vc1_dash],
     [:warn(:ash, 8), :warn(:oak, 1), :complete(:mpeg2), :change(changes)],
   )
+}
+
+test "the server agrees with the reference as one request takes a warned model to any other fate" {
+  // ash plays mpeg2 and is lost, and oak plays vc1 and is stranded, unless that's withdrawn first.
+  var actions: List<Action> = [:warn(:ash, 8), :warn(:oak, 1), :complete(:mpeg2)]
+  if each(true, false) { actions.push(:withdraw(:vc1)) }
+  actions.push(:list_model(each(Tv.all), [each(Pair.all)]))
+  actions.push(:withdraw(each(Retirable.all)))
+  compare_with_reference([:mpeg2_dash], [:vc1_dash], actions)
 }
 
 test "two retirements that are completed at once can't strand an unwarned model" {

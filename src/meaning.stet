@@ -168,6 +168,15 @@ pub spec fn must_lapse(before: State, after: State, model: Name) -> Bool {
     and (not is_doomed(after, row.plays) or regains_playback(before, after, model))
 }
 
+// The model's warnings are as they were. If one stands and the model was stranded, it still is, so
+// its notice goes on holding a retirement.
+pub spec fn keeps_notice(before: State, after: State, model: Name) -> Bool {
+  after.warnings.row(model) == before.warnings.row(model)
+    and if is_warned(before, model) and fate_in(before, model) is some(:stranded) {
+      fate_in(after, model) is some(:stranded)
+    }
+}
+
 pub spec fn is_affected(before: State, after: State, model: Name) -> Bool {
   after.models.row(model) is not none
     and (fate_in(before, model) != fate_in(after, model) or must_lapse(before, after, model))

@@ -4,6 +4,7 @@ import json { Json }
 import server/http { Request, Response, SignedIn }
 import server/verbs { Verbs }
 import ./access { Engineer }
+import ./meaning { keeps_notice }
 import ./paging { PageQuery }
 import ./playback { check_name, Combination, Name }
 import ./state { database, Model, Plays, State }
@@ -15,7 +16,7 @@ pub fn add_routes(edit router: http.Router<Text>) {
   router.write("DELETE /models/:model", remove)
 }
 
-data ModelBody is Json { plays: Plays }
+data ModelBody is Json { plays: Plays, confirmed: Bool = false }
 data ModelView is Json { model: Name, plays: Plays, still_playable: List<Combination> }
 
 fn view(state: State, model: Name, plays: Plays) -> ModelView {
@@ -45,17 +46,25 @@ fn put(
   body: http.Later<ModelBody>,
 ) -> Response {
   name = check_name("model", model.text)
-  plays = body.read().plays
+  listing = body.read()
   database.write(request, engineer.caller, (state, _) => {
     status: u16 = if state.models.has(name) { 200 } else { 201 }
-    had_lost_playback = state.has_lost_playback(name)
-    state.models.put(name, Model { plays })
-
-    // Its owners were warned of the loss that they've already had, and not of another.
-    if had_lost_playback and not state.has_lost_playback(name) { state.lapse_warnings(name) }
-    state.lapse_warnings_if_spared([name])
-    http.json_of(status, view(state, name, plays))
+    list_model(edit state, name, listing)
+    http.json_of(status, view(state, name, listing.plays))
   })
+}
+
+fn list_model(edit state: State, name: Name, listing: ModelBody) {
+  claim if succeeds and not listing.confirmed {
+    every model: Name { keeps_notice(old state, state, model) }
+  }
+
+  had_lost_playback = state.has_lost_playback(name)
+  state.models.put(name, Model { plays: listing.plays })
+
+  // Its owners were warned of the loss that they've already had, and not of another.
+  if had_lost_playback and not state.has_lost_playback(name) { state.lapse_warnings(name) }
+  state.lapse_warnings_if_spared([name])
 }
 
 fn remove(engineer: Engineer, request: Request, model: Name) -> Response {

@@ -224,9 +224,9 @@ pub fn Reference.lapse_warnings(edit self, before: Reference) {
 
 // A set of changes. Each retirement comes with its wanted day.
 pub data Proposal {
-  models: List<(Tv, List<Pair>)>,
-  withdraw: List<Retirable>,
-  retire: List<(Retirable, Int)>,
+  models: List<(Tv, List<Pair>)> = [],
+  withdraw: List<Retirable> = [],
+  retire: List<(Retirable, Int)> = [],
 }
 
 // Returns how things would stand after the set, supposing that it's accepted.
@@ -268,4 +268,12 @@ pub fn Reference.fate(self, tv: Tv) -> Text? {
 
 pub fn Reference.loses_notice(self, tv: Tv, after: Reference) -> Bool {
   @warned_on(tv) is not none and after.warned_on(tv) is none
+}
+
+// Counts the TVs for whose sake an engineer's request has to be confirmed.
+pub fn Reference.models_to_confirm(self, after: Reference) -> Int {
+  Tv.all.count(tv => {
+    is_cut_off = @fate(tv) is some("stranded") and after.fate(tv) is some("lost")
+    @loses_notice(tv, after) or (@warned_on(tv) is not none and is_cut_off)
+  })
 }

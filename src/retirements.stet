@@ -7,6 +7,7 @@ import server/http { Request, Response, SignedIn }
 import server/verbs { Verbs }
 import ./access { Engineer }
 import ./calendar { GivenDate }
+import ./meaning { keeps_notice }
 import ./plan
 import ./playback { check_name, Kind, Name, Target }
 import ./state { database, key_of, Retirement, State }
@@ -74,15 +75,31 @@ fn is_played(state: State, target: Target) -> Bool {
   false
 }
 
-fn withdraw(engineer: Engineer, request: Request, kind: Kind, name: Name) -> Response {
+data Withdrawal is http.Query { confirmed: Bool = false }
+
+fn withdraw(
+  engineer: Engineer,
+  request: Request,
+  kind: Kind,
+  name: Name,
+  query: Withdrawal,
+) -> Response {
   target = Target { kind, name }
   database.write(request, engineer.caller, (state, _) => {
-    plan.check_not_completed(state, target)
-    if not state.retirements.has(key_of(target)) { fail error.not_found() }
-    state.retirements.remove(key_of(target))
-    state.lapse_warnings_if_spared(state.warnings.all().keys())
+    remove_planned(edit state, target, query.confirmed)
     http.empty(204)
   })
+}
+
+fn remove_planned(edit state: State, target: Target, confirmed: Bool) {
+  claim if succeeds and not confirmed {
+    every model: Name { keeps_notice(old state, state, model) }
+  }
+
+  plan.check_not_completed(state, target)
+  if not state.retirements.has(key_of(target)) { fail error.not_found() }
+  state.retirements.remove(key_of(target))
+  state.lapse_warnings_if_spared(state.warnings.all().keys())
 }
 
 // The check and the record are one change, so nothing can take the clearance away between them.
