@@ -26,7 +26,8 @@
 12. A trial changes nothing, and answers just as an engineer's confirmed save would at that moment,
     refusals included.
 13. A set of changes is saved whole or not at all, and nobody ever sees part of one.
-14. No set lapses a warning without confirmation, or without saying so in `affected`.
+14. Without confirmation, no request lapses a standing warning, or takes a model that has one from
+    stranded to lost. No set lapses a warning without saying so in `affected`.
 15. A mailing is moved for all of the named models, or for none.
 16. A move never loses a warning, or changes a date that owners were promised.
 
@@ -68,7 +69,9 @@
 - A move of no models needs no confirmation, however old its `to` is, since it records nothing.
 - A model's list is taken as fact, and needs no other team's consent. So an engineer alone can release
   a model that's holding a retirement, by adding any combination to its list, or by removing a model
-  that has no counts or warnings yet.
+  that has no counts or warnings yet. That needs confirming only if the model has a standing warning.
+- A withdrawal's `confirmed` may also be a word such as `yes`, `no`, `1` or `0`. One that's empty,
+  repeated or unreadable gets 400.
 - A list is accepted even if completed retirements have already taken all of it. Such a model holds
   nothing up, and is due no warning. If a new list gives it something to play, its warnings lapse,
   even if that's due to be retired too.

@@ -55,7 +55,12 @@ A model is `lost` if completed retirements have taken all that it plays, `strand
 1. A malformed body gets 400, with a field such as `models[1].model`.
 2. The first faulty entry is named, as in `retire[0]`, going through `models`, `withdraw` and `retire`. Naming a model or a retirement again is a 400. Otherwise a completed retirement gets 409 `completed`, withdrawing one that isn't planned 400, and planning a new one that no model plays 409 `not_played`.
 3. A result with too many models or retirements gets 409.
-4. A save that would lapse a standing warning gets 409 `unconfirmed`, unless it has `"confirmed": true`. A trial needs no confirmation.
+4. A save that would override a notice gets 409 `unconfirmed`, as below. A trial needs no confirmation.
+
+## Overriding a notice
+`PUT /models/:model`, `DELETE /retirements/:kind/:name` and `POST /changes` get 409 `unconfirmed`, and change nothing, if they would lapse a standing warning, or if a new list would take a model that has one from `stranded` to `lost`. The refusal has no field, and its message says how many models that is. Any other refusal comes first. To go ahead, put `"confirmed": true` in the body, or for a withdrawal in the query:
+
+    api engineer DELETE '/retirements/delivery/smooth?confirmed=true'
 
 ## Correcting a mailing's date
 If a mailing was recorded under the wrong day, support can move it for all of its models at once:
@@ -134,7 +139,10 @@ Proved of the function that moves a mailing (src/warnings.stet):
 Proved of the function that applies a set, for both a trial and a save, whenever it accepts one (src/change_set.stet):
 - `affected` has just the models whose fate changes or whose warnings lapse, each with its true fates, last week's count and `warnings_lapse`.
 - A model that's spared or regains playback is left with no standing warning. Every other model's warnings and promised dates are untouched.
-- A set alters a warning only if it's confirmed and `affected` says that the model's warnings lapse. This covers sets alone: `PUT /models/:model` and `DELETE /retirements/:kind/:name` lapse warnings without asking, and without saying so.
+- A set alters a warning only if it's confirmed and `affected` says that the model's warnings lapse.
+
+Proved of the functions that save a list, a withdrawal and a set (src/models.stet, src/retirements.stet and src/change_set.stet):
+- One that's accepted unconfirmed alters no warning, and each stranded model that has a standing warning is still stranded. That the other routes lapse no warning is checked on every change, as below.
 
 The compiler checks that the trial's route can't save anything.
 
@@ -144,6 +152,7 @@ Only tested:
 - `waiting_for`, `models_stranded`, `viewers_stranded` and `models_uncounted`, a stranded model's fields other than its name, and that a model is due one warning, for the first retirement that strands it. Whole replies are compared with a plain reference, as records are added, corrected and taken back.
 - That valid requests are accepted and saved as sent, including whether a `not_before` is replaced or kept; which refusal a faulty request gets; and the lists of models, retirements, counts and warnings.
 - That a set's entries are saved as sent, whole or not at all, which refusal a set gets, the order of `affected`, and that a trial answers as a confirmed save does. A trial can't foresee a full or failing disk, or a server that's too busy.
+- That an engineer is asked to confirm only when a notice is at stake, and is told for how many models.
 - That a valid move is accepted, which refusal the others get, and that a move is saved whole under races, crashes and disk faults.
 - That the terms are read from the settings, hold from the first reply and outlast a restart, and that a start that never listens changes none. test/operating.py tries a taken port and each low limit on open files.
 - Sign-in, requests at the same time, and that what's acknowledged survives crashes and disk faults.
@@ -151,6 +160,6 @@ Only tested:
 test/largest.py runs the built server at its limits, where the plan takes about 2 seconds. Other data within those limits can take it to about 4. A trial or a save takes up to a second more than the plan. Reads go on during a save, but other writes wait for it.
 
 ## What it takes on trust
-The service takes what staff enter as true. A wrong count can clear a retirement, and so can a warning that's backdated or moved, if that's confirmed or its day is among the last 30. If a batch is sent again after it was moved, its warnings of the old day count again too. A promised date stops counting if support corrects it or takes its warning back, and if the warning lapses, as when its retirement is withdrawn.
+The service takes what staff enter as true. A wrong count can clear a retirement, and so can a warning that's backdated or moved, if that's confirmed or its day is among the last 30. If a batch is sent again after it was moved, its warnings of the old day count again too. A promised date stops counting if support corrects it or takes its warning back, and if the warning lapses, as when its retirement is withdrawn with confirmation.
 
-An engineer's list of combinations is a fact that needs nobody's consent, and its names aren't checked against any known ones. So an engineer alone can clear a retirement, by adding a combination to the model that's holding it, even a misspelled one, by leaving only retired combinations on its list, or by removing a model that has no counts or warnings. A promised date doesn't prevent that.
+An engineer's list of combinations is a fact that needs nobody's consent, and its names aren't checked against any known ones. So an engineer alone can clear a retirement, by adding a combination to the model that's holding it, even a misspelled one, by leaving only retired combinations on its list, or by removing a model that has no counts or warnings. If the model has a standing warning, the engineer has to confirm that, and then a promised date doesn't prevent it. If it has none, nothing is asked.

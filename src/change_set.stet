@@ -3,7 +3,8 @@ import error
 import json { Json }
 import time
 import ./calendar { GivenDate }
-import ./fates { Affected, affected_models }
+import ./fates { Affected }
+import ./lapses { Confirmation, settle_warnings }
 import ./meaning { has_same_completions, is_affected, is_true_entry, keeps_notice, must_lapse }
 import ./playback { Kind, Name, Target, Targets }
 import ./readiness { is_warned }
@@ -71,41 +72,19 @@ pub fn apply(edit state: State, set: ChangeSet, today: time.Date) -> List<Affect
   check_limits(state)
 
   // Only the result is judged, so no warning lapses on the way to it.
-  affected = affected_models(before, state, today)
-  lapsing = affected.filter(one => one.warnings_lapse).map(one => one.model)
-  if not lapsing.is_empty() and not set.confirmed { fail unconfirmed(lapsing.size) }
-  spec judged = state
-  prove every model: Name { lapsing.has(model) == must_lapse(before, judged, model) }
-  lapse_all(edit state, lapsing)
-
-  affected
-}
-
-fn lapse_all(edit state: State, models: [Name]) {
-  claim identical(state, State { ..old state, warnings: state.warnings })
-  claim every model in models { not is_warned(state, model) }
-  claim every model: Name {
-    models.has(model) or state.warnings.row(model) == (old state).warnings.row(model)
+  confirmation = Confirmation {
+    is_given: set.confirmed,
+    advice: "If the set is right, send it again with \"confirmed\": true",
   }
 
-  for model in models { state.lapse_warnings(model) }
-}
-
-fn unconfirmed(count: Int) -> error.Error {
-  loss: error.Sentence = if count == 1 {
-    "1 model would lose its notice"
-  } else {
-    "{count} models would lose their notice"
-  }
-
-  error.conflict(
-    "{loss}. If the set is right, send it again with \"confirmed\": true",
-    code: "unconfirmed",
-  )
+  settle_warnings(before, edit state, state.models.all().keys(), confirmation, today)
 }
 
 fn list_models(edit state: State, listings: [Listing]) {
   claim identical(state, State { ..old state, models: state.models })
+  claim every model: Name {
+    (old state).models.row(model) is none or state.models.row(model) is not none
+  }
 
   var seen = Set<Text>()
   for index, listing in listings {

@@ -18,11 +18,20 @@ pub data Affected {
 
 pub Affected is Json { writes_null = true }
 
-// Lists the models whose fate differs, in order of name. The two states have the same warnings, and
-// it's for the caller to lapse those that it's told to.
-pub fn affected_models(before: State, after: State, today: time.Date) -> List<Affected> {
-  claim every one in result { is_true_entry(one, before, after, today) }
-  claim every model: Name {
+// Lists those of `models` whose fate differs, in the same order. The two states have the same
+// warnings, and it's for the caller to lapse those that it's told to.
+pub fn affected_models(
+  before: State,
+  after: State,
+  models: [Name],
+  today: time.Date,
+) -> List<Affected> {
+  claim every model in models { after.models.row(model) is not none }
+  claim every one in result {
+    models.has(one.model) and is_true_entry(one, before, after, today)
+  }
+
+  claim every model in models {
     if is_affected(before, after, model) {
       any one in result { one.model == model }
     }
@@ -30,7 +39,6 @@ pub fn affected_models(before: State, after: State, today: time.Date) -> List<Af
 
   (old_targets, new_targets) = (before.all_targets(), after.all_targets())
   var affected = List<Affected>()
-  models = after.models.all().keys()
   for done, model in models {
     invariant every at in 0..done {
       if is_affected(before, after, models[at]) {
@@ -43,8 +51,7 @@ pub fn affected_models(before: State, after: State, today: time.Date) -> List<Af
 
     // Owners who regain playback were warned of the loss that they've had, and not of another.
     is_reprieved = fate is :safe or (was is some(:lost) and fate is :stranded)
-    warnings_lapse =
-      is_reprieved and before.warnings_of(model).any(warning => not warning.has_lapsed)
+    warnings_lapse = is_reprieved and before.has_standing_warning(model)
     if was != fate or warnings_lapse {
       viewers = before.viewers_last_week(model, today)
       affected.push(Affected { model, before: was, after: fate, viewers, warnings_lapse })

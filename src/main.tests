@@ -251,10 +251,10 @@ test "a warning lapses when its model is spared, and stays lapsed" {
     _ = warn("2027-03-01", ["oak", "elm"])
 
     if each(true, false) {
-      expect put_model("oak", "mpeg2/hls h264/hls").status() == 200
+      expect put_model("oak", "mpeg2/hls h264/hls", confirmed: true).status() == 200
       expect put_model("oak", "mpeg2/hls").status() == 200
     } else {
-      expect engineer().delete("/retirements/format/mpeg2").status() == 204
+      expect withdraw_retirement("format/mpeg2", confirmed: true).status() == 204
       expect plan_retirement("format/mpeg2", "2027-06-01").status() == 201
     }
 
@@ -576,7 +576,8 @@ test "a model that regains playback needs new notice before it's stranded again"
     expect complete("format/mpeg2").status() == 200
 
     // An update brings oak back, with a format whose end its owners were never warned of.
-    expect put_model("oak", "mpeg2/hls h264/hls").int_at("still_playable.size") == 1
+    expect put_model("oak", "mpeg2/hls h264/hls", confirmed: true).int_at("still_playable.size")
+      == 1
     expect plan_lines() == ["h264 2027-05-30 [warnings,notice]"]
     expect support().get("/plan").text_at("warnings_due.0.model") == "oak"
     expect complete("format/h264").text_at("error") == "not_cleared"
@@ -645,7 +646,7 @@ test "a warning that's no later than a lapsed one has to be confirmed" {
     set_up_oak_in_january()
     _ = put_model("elm", "mpeg2/hls")
     _ = warn("2027-01-01", ["oak"])
-    _ = engineer().delete("/retirements/format/mpeg2")
+    _ = withdraw_retirement("format/mpeg2", confirmed: true)
     _ = plan_retirement("format/mpeg2", "2027-01-06")
     for sent_on in ["2027-01-01", "2026-12-30"] {
       repeated = warn(sent_on, ["elm", "oak"])
@@ -674,7 +675,7 @@ test "a warning keeps the date that it promised, until it's given another or is 
     }
 
     // It's still there when a lapsed warning is made to count again.
-    for plays in ["h264/hls", "mpeg2/hls"] { _ = put_model("oak", plays) }
+    for plays in ["h264/hls", "mpeg2/hls"] { _ = put_model("oak", plays, confirmed: true) }
     _ = warn("2027-01-06", ["oak"], confirmed: true)
     expect warnings_of("oak")
       == `[{"sent_on":"2027-01-06","has_lapsed":false,"not_before":"2027-01-06"}]`
@@ -710,7 +711,7 @@ test "a retirement that's brought forward still waits for the date that owners w
     _ = engineer().delete("/retirements/delivery/hls")
 
     // It lapses with its warning.
-    _ = engineer().delete("/retirements/format/mpeg2")
+    _ = withdraw_retirement("format/mpeg2", confirmed: true)
     _ = plan_retirement("format/mpeg2", "2027-01-06")
     expect support().get("/plan").text_at("warnings_due.0.model") == "oak"
     expect plan_lines() == ["mpeg2 2027-04-06 [warnings,notice]"]
@@ -772,7 +773,10 @@ test "a batch is refused for the first of its models that has the most pressing 
 
     fill_with_warnings(["full", "full_and_lapsed"])
     _ = warn("2027-01-06", ["lapsed"])
-    for model in ["spared", "full_and_lapsed", "lapsed"] { _ = put_model(model, "h264/hls") }
+    for model in ["spared", "full_and_lapsed", "lapsed"] {
+      _ = put_model(model, "h264/hls", confirmed: true)
+    }
+
     for model in ["full_and_lapsed", "lapsed"] { _ = put_model(model, "mpeg2/hls") }
 
     for first in Fault.all {
@@ -872,7 +876,7 @@ test "a warning can't be moved past the date that it promised, or once it has la
     expect refusal(move_mailing("2026-12-14", "2027-01-03", ["oak"]))
       == "409 after_promise models[0]"
     expect move_mailing("2026-12-14", "2027-01-02", ["oak"]).status() == 200
-    _ = engineer().delete("/retirements/format/mpeg2")
+    _ = withdraw_retirement("format/mpeg2", confirmed: true)
     expect refusal(move_mailing("2027-01-02", "2027-01-01", ["oak"])) == "409 not_warned models[0]"
   })
 }
@@ -933,7 +937,7 @@ test "a move to before a lapsed warning has to be confirmed, and one onto it is 
   with_server(() => {
     set_up_mailing("2026-12-21")
     _ = support().delete("/models/elm/warnings/2026-12-21")
-    for plays in ["h264/hls", "mpeg2/hls"] { _ = put_model("oak", plays) }
+    for plays in ["h264/hls", "mpeg2/hls"] { _ = put_model("oak", plays, confirmed: true) }
     _ = warn("2027-01-04", ["elm", "oak"])
     expect refusal(move_mailing("2027-01-04", "2026-12-21", ["elm", "oak"], each(true, false)))
       == "409 already_warned models[1]"
@@ -1340,6 +1344,27 @@ test "a list that leaves a warned model with nothing to play has to be confirmed
     expect saved.status() == 200 and warnings_of("oak") == promise_json(has_lapsed: false)
     expect put_model("elm", "mpeg2/hls mpeg2/dash").status() == 200
     expect_held_until_2035()
+  })
+}
+
+test "any other refusal of a list or a withdrawal comes first, and a bad `confirmed` is one" {
+  with_server(() => {
+    set_up_thursday()
+    promise_2035()
+    before = records()
+    expect refusal(put_model("oak", "H264/hls")) == "400 bad_request plays[0].format"
+    expect analyst().delete("/retirements/format/mpeg2?confirmed=true").status() == 403
+    expect withdraw_retirement("format/h264", each(true, false)).status() == 404
+
+    worded = plays_body("h264/hls", true).replace("true", `"no"`)
+    expect refusal(engineer().put("/models/oak", worded)) == "400 bad_request confirmed"
+    for query in ["confirmed=maybe", "confirmed=", "confirmed"] {
+      expect refusal(engineer().delete("/retirements/format/mpeg2?{query}"))
+        == "400 bad_request confirmed"
+    }
+
+    expect_refused_for(engineer().delete("/retirements/format/mpeg2?confirmed=no"), 2)
+    expect records() == before
   })
 }
 
@@ -1780,7 +1805,7 @@ test "a warning that races with a withdrawal is refused or lapses" {
       only: [],
       () => tasks.all(
         () => warn("2027-03-01", ["oak"]).status(),
-        () => engineer().delete("/retirements/format/mpeg2"),
+        () => withdraw_retirement("format/mpeg2", confirmed: true),
       ),
     )
 
@@ -1790,7 +1815,8 @@ test "a warning that races with a withdrawal is refused or lapses" {
   })
 }
 
-test "a warning that races with an unconfirmed set never lapses" {
+test "a warning that races with an unconfirmed set, list or withdrawal never lapses" {
+  (way, accepted) = each(("set", 200), ("list", 200), ("withdrawal", 204))
   with_server(() => {
     _ = put_model("oak", "mpeg2/hls")
     _ = plan_retirement("format/mpeg2", "2027-06-01")
@@ -1798,12 +1824,16 @@ test "a warning that races with an unconfirmed set never lapses" {
       only: [],
       () => tasks.all(
         () => warn("2027-03-01", ["oak"]).status(),
-        () => save_set(set_body(withdraw: ["format/mpeg2"])).status(),
+        () => match way {
+          "set" => save_set(set_body(withdraw: ["format/mpeg2"])).status()
+          "list" => put_model("oak", "h264/hls").status()
+          else => withdraw_retirement("format/mpeg2").status()
+        },
       ),
     )
 
     standing = `[{"sent_on":"2027-03-01","has_lapsed":false,"not_before":null}]`
-    expect (statuses, warnings_of("oak")) == ((409, 200), "[]")
+    expect (statuses, warnings_of("oak")) == ((409, accepted), "[]")
       or (statuses, warnings_of("oak")) == ((200, 409), standing)
   })
 }
@@ -1833,7 +1863,7 @@ test "a move that races with a withdrawal leaves no warning standing" {
       only: [],
       () => tasks.all(
         () => refusal(move_mailing("2026-12-14", "2027-01-04", ["oak"])),
-        () => engineer().delete("/retirements/format/mpeg2"),
+        () => withdraw_retirement("format/mpeg2", confirmed: true),
       ),
     )
 
@@ -1919,7 +1949,7 @@ test "whatever fails, a completion is kept, and a withdrawal is saved along with
     (completed, withdrawn) = simulate(
       () => tasks.all(
         () => complete("format/mpeg2"),
-        () => engineer().delete("/retirements/format/vc1"),
+        () => withdraw_retirement("format/vc1", confirmed: true),
       )
     )
 
@@ -1963,7 +1993,7 @@ fn set_up_teams(name: Str) -> Customer {
     _ = put_model(model, "{name}/hls {name}/{name} {name}-old/{name}")
   }
 
-  _ = put_model("{name}-new", "h264/dash")
+  _ = put_model("{name}-new", "h264/dash", confirmed: false)
   for target in ["format/{name}", "format/{name}-old", "delivery/{name}"] {
     _ = plan_retirement(target, "2027-03-01")
   }
@@ -1974,7 +2004,7 @@ fn set_up_teams(name: Str) -> Customer {
   _ = complete("delivery/{name}")
   for target in ["format/h264", "delivery/dash"] {
     _ = plan_retirement(target, "2027-06-01")
-    _ = engineer().delete("/retirements/{target}")
+    _ = withdraw_retirement(target, confirmed: target == "delivery/dash")
   }
 
   _ = try_set(set_body(["{name}-new av1/dash"], ["format/{name}-old"], ["format/av1 2027-06-01"]))

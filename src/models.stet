@@ -1,9 +1,11 @@
 // The routes by which engineers list what each device model can play.
 import error
 import json { Json }
+import time
 import server/http { Request, Response, SignedIn }
 import server/verbs { Verbs }
 import ./access { Engineer }
+import ./lapses { Confirmation, settle_warnings }
 import ./meaning { keeps_notice }
 import ./paging { PageQuery }
 import ./playback { check_name, Combination, Name }
@@ -47,24 +49,26 @@ fn put(
 ) -> Response {
   name = check_name("model", model.text)
   listing = body.read()
-  database.write(request, engineer.caller, (state, _) => {
+  database.write(request, engineer.caller, (state, tx) => {
     status: u16 = if state.models.has(name) { 200 } else { 201 }
-    list_model(edit state, name, listing)
+    list_model(edit state, name, listing, time.date(tx.now))
     http.json_of(status, view(state, name, listing.plays))
   })
 }
 
-fn list_model(edit state: State, name: Name, listing: ModelBody) {
+fn list_model(edit state: State, name: Name, listing: ModelBody, today: time.Date) {
   claim if succeeds and not listing.confirmed {
     every model: Name { keeps_notice(old state, state, model) }
   }
 
-  had_lost_playback = state.has_lost_playback(name)
+  before = copy state
   state.models.put(name, Model { plays: listing.plays })
+  confirmation = Confirmation {
+    is_given: listing.confirmed,
+    advice: "If the list is right, send it again with \"confirmed\": true",
+  }
 
-  // Its owners were warned of the loss that they've already had, and not of another.
-  if had_lost_playback and not state.has_lost_playback(name) { state.lapse_warnings(name) }
-  state.lapse_warnings_if_spared([name])
+  _ = settle_warnings(before, edit state, [name], confirmation, today)
 }
 
 fn remove(engineer: Engineer, request: Request, model: Name) -> Response {

@@ -7,6 +7,7 @@ import server/http { Request, Response, SignedIn }
 import server/verbs { Verbs }
 import ./access { Engineer }
 import ./calendar { GivenDate }
+import ./lapses { Confirmation, settle_warnings }
 import ./meaning { keeps_notice }
 import ./plan
 import ./playback { check_name, Kind, Name, Target }
@@ -85,21 +86,27 @@ fn withdraw(
   query: Withdrawal,
 ) -> Response {
   target = Target { kind, name }
-  database.write(request, engineer.caller, (state, _) => {
-    remove_planned(edit state, target, query.confirmed)
+  database.write(request, engineer.caller, (state, tx) => {
+    remove_planned(edit state, target, query.confirmed, time.date(tx.now))
     http.empty(204)
   })
 }
 
-fn remove_planned(edit state: State, target: Target, confirmed: Bool) {
+fn remove_planned(edit state: State, target: Target, confirmed: Bool, today: time.Date) {
   claim if succeeds and not confirmed {
     every model: Name { keeps_notice(old state, state, model) }
   }
 
   plan.check_not_completed(state, target)
   if not state.retirements.has(key_of(target)) { fail error.not_found() }
+  before = copy state
   state.retirements.remove(key_of(target))
-  state.lapse_warnings_if_spared(state.warnings.all().keys())
+  confirmation = Confirmation {
+    is_given: confirmed,
+    advice: "If the withdrawal is right, send it again with ?confirmed=true",
+  }
+
+  _ = settle_warnings(before, edit state, state.warnings.all().keys(), confirmation, today)
 }
 
 // The check and the record are one change, so nothing can take the clearance away between them.

@@ -7,8 +7,7 @@ import server/store
 import ./access { Team }
 import ./calendar { GivenDate, Week, week_of }
 import ./meaning {
-  all_are_rightly_warned, can_play, is_cleared, is_doomed, is_rightly_warned, regains_playback,
-  was_promised_more,
+  all_are_rightly_warned, can_play, is_cleared, regains_playback, was_promised_more,
 }
 import ./playback { Combination, Kind, Name, Target, Targets }
 import ./readiness { is_ready, is_warned }
@@ -149,17 +148,19 @@ pub fn State.all_targets(self) -> Targets {
 
 // Returns those of `plays` that no completed retirement has taken.
 pub fn State.still_playable(self, plays: [Combination]) -> List<Combination> {
-  plays.filter(combination => {
-    not @is_completed(Target { kind: :format, name: combination.format })
-      and not @is_completed(Target { kind: :delivery, name: combination.delivery })
-  })
+  plays.filter(combination => @is_playable(combination))
+}
+
+fn State.is_playable(self, combination: Combination) -> Bool {
+  not @is_completed(Target { kind: :format, name: combination.format })
+    and not @is_completed(Target { kind: :delivery, name: combination.delivery })
 }
 
 // Returns whether the model is listed, and completed retirements have taken all that it plays.
 pub fn State.has_lost_playback(self, model: Name) -> Bool {
   claim result == (@models.row(model) is some(row) and not can_play(self, row.plays))
 
-  @models.get(model) is some(row) and @still_playable(row.plays).is_empty()
+  @models.read(model, row => not row.plays.any(combination => @is_playable(combination))) else false
 }
 
 pub fn State.is_completed(self, target: Target) -> Bool {
@@ -174,29 +175,8 @@ pub fn State.viewers_last_week(self, model: Name, today: time.Date) -> Viewers? 
 
 pub fn State.warnings_of(self, model: Name) -> List<Warning> { @warnings.get(model) else [] }
 
-pub fn State.lapse_warnings(edit self, model: Name) {
-  _ = @warnings.update(model, sent => for edit warning in sent { warning.has_lapsed = true })
-}
-
-// Lapses the warnings of those of `models` that the plan no longer strands. Any change that may
-// spare a model has to call this, or the rules refuse it.
-pub fn State.lapse_warnings_if_spared(edit self, models: [Name]) {
-  claim identical(self, State { ..old self, warnings: @warnings })
-  claim every model in models { is_rightly_warned(self, model) }
-  claim every model: Name { is_kept_or_lapsed(old self, self, model) }
-
-  targets = @all_targets()
-  for model in models {
-    row = @models.get(model) else panic("only a listed model is warned")
-    if not targets.takes_all(row.plays) { @lapse_warnings(model) }
-  }
-}
-
-spec fn is_kept_or_lapsed(before: State, after: State, model: Name) -> Bool {
-  after.warnings.row(model) == before.warnings.row(model)
-    or (not is_warned(after, model)
-      and before.models.row(model) is some(row)
-      and not is_doomed(before, row.plays))
+pub fn State.has_standing_warning(self, model: Name) -> Bool {
+  @warnings_of(model).any(warning => not warning.has_lapsed)
 }
 
 pub State is saved_state.Stored {
@@ -367,7 +347,7 @@ fn guard_standing_warnings(before: State, after: State, edit tx: Tx) {
 }
 
 fn State.may_stand(self, model: Name, targets: Targets) -> Bool {
-  @warnings_of(model).all(warning => warning.has_lapsed) or @is_all_taken(model, targets)
+  not @has_standing_warning(model) or @is_all_taken(model, targets)
 }
 
 fn State.is_all_taken(self, model: Name, targets: Targets) -> Bool {

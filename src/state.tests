@@ -151,7 +151,7 @@ test "a stranded model's warning may lapse only if it regains playback" {
   (format, regains) = each(("f0", true), ("mpeg2", false))
   is_lapse_allowed = is_allowed(:engineers, stranded, state => {
     state.models.put("tv0", Model { plays: combinations("{format}/dash") })
-    state.lapse_warnings("tv0")
+    set_warnings(edit state, 1, has_lapsed: true)
   })
 
   expect is_lapse_allowed == regains
@@ -170,7 +170,7 @@ test "a warning isn't dated in the future" {
   ]))
   expect is_allowed(:engineers, warned, state => {
     spare(edit state, by_withdrawal: true)
-    state.lapse_warnings_if_spared(["tv0"])
+    state.warnings.put("tv0", [Warning { ..early, has_lapsed: true }])
   })
 }
 

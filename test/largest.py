@@ -139,8 +139,10 @@ try:
     call("ENGINEER", "POST", f"/retirements/{LAST}/complete")
 
     # Sparing one combination lapses the warnings of every model that plays it.
-    for kind in ["format", "delivery"]:
-        call("ENGINEER", "DELETE", f"/retirements/{kind}/{name(kind[0], 0)}", status=204)
+    call("ENGINEER", "DELETE", f"/retirements/format/{name('f', 0)}", status=204)
+    sparing = f"/retirements/delivery/{name('d', 0)}"
+    assert "3200 models would lose" in call("ENGINEER", "DELETE", sparing, status=409)["message"]
+    call("ENGINEER", "DELETE", f"{sparing}?confirmed=true", status=204)
     assert call("SUPPORT", "GET", f"/models/{MODELS[0]}/warnings")["warnings"][0]["has_lapsed"]
     test_largest_set()
 
