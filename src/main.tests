@@ -1368,6 +1368,55 @@ test "any other refusal of a list or a withdrawal comes first, and a bad `confir
   })
 }
 
+fn earliest_on() -> Text { support().get("/plan").text_at("retirements.0.earliest_on") }
+
+// Expects support's request to be refused as unconfirmed, and to be told what's doubtful.
+fn expect_doubt(reply: Reply, field: Str, doubt: Str) {
+  expect refusal(reply) == "409 unconfirmed {field}"
+  expect reply.text_at("message").contains(doubt) and reply.text_at("message").contains(by_body)
+}
+
+test "a batch that's sent again doesn't undo a move, unless it's confirmed" {
+  with_server(() => {
+    set_up_thursday()
+    both: List<Text> = ["elm", "oak"]
+    expect warn("2026-12-14", both).status() == 200
+    expect move_mailing("2026-12-14", "2027-01-04", both).status() == 200
+    expect_doubt(warn("2026-12-14", both), "models[0]", "first warned on a later day")
+    expect earliest_on() == "2027-04-04"
+
+    for sent_on in ["2027-01-04", "2027-01-07"] { expect warn(sent_on, both).status() == 200 }
+    expect move_mailing("2027-01-04", "2027-01-02", both).status() == 200
+    expect earliest_on() == "2027-04-02"
+    expect warn("2026-12-14", both, confirmed: true).status() == 200
+    expect earliest_on() == "2027-03-14"
+  })
+}
+
+test "a batch doesn't cut a promise short, unless it's confirmed" {
+  with_server(() => {
+    set_up_thursday()
+    both: List<Text> = ["elm", "oak"]
+    expect warn("2026-09-29", both, confirmed: true).status() == 200
+    expect warn("2027-01-06", ["oak"], not_before: "2035-01-01").status() == 200
+    expect_doubt(
+      warn("2027-01-06", both, not_before: "2027-01-07"),
+      "models[1]",
+      "later not_before",
+    )
+    expect days_warned() == ["2026-09-29", "2026-09-29 2027-01-06"]
+
+    expect warn("2027-01-06", both).status() == 200 and earliest_on() == "2035-01-01"
+    for _ in 0..2 {
+      expect warn("2027-01-06", both, not_before: "2036-01-01").status() == 200
+    }
+
+    expect earliest_on() == "2036-01-01"
+    expect warn("2027-01-06", both, confirmed: true, not_before: "2027-01-07").status() == 200
+    expect plan_lines() == ["mpeg2 2027-01-07 []"]
+  })
+}
+
 type Small = Int where 0 <= it <= 8
 type Pairs = List<Pair> where 1 <= it.size <= 3
 
