@@ -1755,6 +1755,19 @@ test "the server agrees with the reference on batches after a lapse" (
   )
 }
 
+// Or record a day again, or one on either side of it, with a promise on either side of its own.
+test "the server agrees with the reference on a batch that meets a standing warning" {
+  first = Batch { tvs: [:oak], days_ago: 3, confirmed: false, promise: each(none, some(3)) }
+  second = Batch {
+    tvs: [:ash, :oak],
+    days_ago: each(2, 3, 4),
+    confirmed: false,
+    promise: each(none, some(2), some(3), some(4)),
+  }
+
+  compare_with_reference([:mpeg2_dash], [:vc1_dash], [:send(first), :send(second)])
+}
+
 // Or get as far as completing a retirement that a promise holds up.
 test "the server agrees with the reference as promised dates pass" (batches: Batches, days: Small) {
   set_time_limit(5m)

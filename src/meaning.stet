@@ -5,7 +5,7 @@ import ./calendar { week_of }
 import ./fates { Affected, Fate }
 import ./order { goes_before, wanted_on }
 import ./playback { Combination, Kind, Name, Target }
-import ./readiness { is_expected_ready, is_ready, is_warned }
+import ./readiness { has_had_notice, is_expected_ready, is_ready, is_warned }
 import ./schedule { Verdict }
 import ./state { State }
 import ./stranding { Gone, strands }
@@ -175,6 +175,15 @@ pub spec fn keeps_notice(before: State, after: State, model: Name) -> Bool {
     and if is_warned(before, model) and fate_in(before, model) is some(:stranded) {
       fate_in(after, model) is some(:stranded)
     }
+}
+
+// The model was already warned, and on some terms its notice would now be full sooner than it was.
+pub spec fn is_notice_shortened(before: State, after: State, model: Name) -> Bool {
+  is_warned(before, model) and any terms: Terms {
+    any day: time.Date {
+      has_had_notice(after, model, terms, day) and not has_had_notice(before, model, terms, day)
+    }
+  }
 }
 
 pub spec fn is_affected(before: State, after: State, model: Name) -> Bool {

@@ -176,12 +176,21 @@ pub fn Reference.answer_to_batch(
   if confirmed { return "200" }
   if sent < @today - 30 { return "409 unconfirmed sent_on" }
   for at, tv in tvs {
-    if @lapsed.any(((warned, day)) => warned == tv and day >= sent) {
+    is_before_all = @warned_on(tv) is some(first) and first > sent
+    cuts_promise = @warnings.has((tv, sent))
+      and @promises.get((tv, sent)) is some(promised)
+      and not_before is some(given)
+      and promised > given
+    if @meets_lapse(tv, sent) or is_before_all or cuts_promise {
       return "409 unconfirmed models[{at}]"
     }
   }
 
   "200"
+}
+
+fn Reference.meets_lapse(self, tv: Tv, sent: Int) -> Bool {
+  @lapsed.any(((warned, day)) => warned == tv and day >= sent)
 }
 
 pub fn Reference.forget_warning(edit self, tv: Tv, sent: Int) {
@@ -201,9 +210,10 @@ pub fn Reference.answer_to_move(self, tvs: [Tv], from: Int, to: Int, confirmed: 
     }
   }
 
-  // It needs confirmation just where recording the same warnings would.
-  if tvs.is_empty() { return "200" }
-  @answer_to_batch(tvs, to, none, confirmed).replace("sent_on", "to")
+  if confirmed or tvs.is_empty() { return "200" }
+  if to < @today - 30 { return "409 unconfirmed to" }
+  doubtful = tvs.find_where(tv => @meets_lapse(tv, to)) else return "200"
+  "409 unconfirmed models[{doubtful}]"
 }
 
 pub fn Reference.move_warning(edit self, tv: Tv, from: Int, to: Int) {

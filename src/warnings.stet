@@ -6,7 +6,7 @@ import server/http { Request, Response, SignedIn }
 import server/verbs { Verbs }
 import ./access { Support }
 import ./calendar { GivenDate }
-import ./meaning { is_doomed, was_promised_more }
+import ./meaning { is_doomed, is_notice_shortened, was_promised_more }
 import ./playback { Name }
 import ./state { database, max_warnings, State, Warning }
 
@@ -43,6 +43,10 @@ fn record(edit state: State, mailing: Mailing, today: time.Date) {
   claim every model: Name { adds_only(old state, state, model, mailing.sent_on) }
   claim if not mailing.confirmed {
     every model: Name { adds_nothing_doubtful(old state, state, model, today) }
+  }
+
+  claim if not mailing.confirmed {
+    every model: Name { not is_notice_shortened(old state, state, model) }
   }
 
   if mailing.sent_on > today {
