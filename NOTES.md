@@ -30,6 +30,7 @@
     stranded to lost. No set lapses a warning without saying so in `affected`.
 15. A mailing is moved for all of the named models, or for none.
 16. A move never loses a warning, or changes a date that owners were promised.
+17. Without confirmation, no batch shortens a warned model's notice, or a date that it was promised.
 
 ## Other rules
 - Dates are in UTC, and in the years 2000 to 2999. A week runs from Monday to Sunday.

@@ -70,7 +70,7 @@ If a mailing was recorded under the wrong day, support can move it for all of it
 Each model's warning of the day `from` becomes one of the day `to`, and keeps its `not_before`. The reply is `{"moved": 1}`, and the body can have up to 1 MiB. Refusals come in this order:
 1. A malformed body gets 400, and so does a `to` that's in the future or equals `from`.
 2. The first faulty model is named, as in `models[0]`. It gets 400 if it's named twice or isn't listed, 409 `not_warned` if it has no standing warning of the day `from`, 409 `already_warned` if it has any warning of the day `to`, and 409 `after_promise` if `to` is later than the moved warning's `not_before`.
-3. A move that looks like a slip gets 409 `unconfirmed`, as a batch of warnings does, unless it has `"confirmed": true`. The field is `to` if that's more than 30 days ago, or else `models[i]` for the first model that has a lapsed warning from a later day.
+3. A move that looks like a slip gets 409 `unconfirmed`, unless it has `"confirmed": true`. The field is `to` if that's more than 30 days ago, or else `models[i]` for the first model that has a lapsed warning from a later day. Unlike a batch, a move may shorten a notice without confirmation.
 
 ## Routes
 Any team may read. `:kind` is `format` or `delivery`. A refusal is `{"error", "message"}`, with a `field` if one is at fault. A list in pages takes `limit`, and `from`, which is the last page's `next`.
@@ -101,7 +101,10 @@ Any team may read. `:kind` is `format` or `delivery`. A refusal is `{"error", "m
 
 A batch of warnings may give `not_before`, the first day on which the mailing said that playback may stop. It can't be earlier than `sent_on`, and the models' notice lasts at least until then, even if the retirement is brought forward. Recording the same model and day again replaces its `not_before` if one is given, and otherwise keeps it.
 
-A batch that would take a model past 100 gets 409, with the field `models[i]` for the first such model. One that looks like a slip gets 409 `unconfirmed`, unless it has `"confirmed": true`. The field is `sent_on` if that's more than 30 days ago, or else `models[i]` for the first model that has a lapsed warning from that day or later. Any other refusal comes first, and confirming lifts none of those.
+A batch that would take a model past 100 gets 409, with the field `models[i]` for the first such model. One that looks like a slip gets 409 `unconfirmed`, unless it has `"confirmed": true`. Any other refusal comes first, and confirming lifts none of those. The message says what's doubtful. The field is `sent_on` if that's more than 30 days ago, or else `models[i]` for the first model that:
+- has a lapsed warning from that day or later,
+- has standing warnings, all of them later than that day, as when a batch is sent again after it was moved, or
+- has a standing warning of that day, whose `not_before` is later than the one given.
 
 ## What's proved, and what's tested
 The proofs go by the lists, counts and warnings that are on record at the time, whether or not those are true (see "What it takes on trust"). They assume that the store works, and say nothing of a request that panics or runs out of time.
@@ -130,6 +133,7 @@ Proved of every route that writes, including any that's added later (src/state.s
 
 Proved of the function that records a batch of warnings (src/warnings.stet):
 - Unless the batch is confirmed, it adds no warning from more than 30 days ago, and makes no lapsed one count again.
+- Unless it's confirmed, no model that already has a standing warning reaches full notice any sooner, whatever the terms.
 
 Proved of the function that moves a mailing (src/warnings.stet):
 - If it accepts the move, each named model had a standing warning of the day `from`, which now has the day `to`, and nothing else changes. If it refuses, nothing changes at all.
@@ -160,6 +164,6 @@ Only tested:
 test/largest.py runs the built server at its limits, where the plan takes about 2 seconds. Other data within those limits can take it to about 4. A trial or a save takes up to a second more than the plan. Reads go on during a save, but other writes wait for it.
 
 ## What it takes on trust
-The service takes what staff enter as true. A wrong count can clear a retirement, and so can a warning that's backdated or moved, if that's confirmed or its day is among the last 30. If a batch is sent again after it was moved, its warnings of the old day count again too. A promised date stops counting if support corrects it or takes its warning back, and if the warning lapses, as when its retirement is withdrawn with confirmation.
+The service takes what staff enter as true. A wrong count can clear a retirement, and so can a warning that's backdated or moved, if that's confirmed or its day is among the last 30. A promised date stops counting if support takes its warning back or confirms an earlier date, and if the warning lapses, as when its retirement is withdrawn with confirmation.
 
 An engineer's list of combinations is a fact that needs nobody's consent, and its names aren't checked against any known ones. So an engineer alone can clear a retirement, by adding a combination to the model that's holding it, even a misspelled one, by leaving only retired combinations on its list, or by removing a model that has no counts or warnings. If the model has a standing warning, the engineer has to confirm that, and then a promised date doesn't prevent it. If it has none, nothing is asked.

@@ -669,7 +669,7 @@ test "a warning keeps the date that it promised, until it's given another or is 
     expect refusal(warn("2027-01-06", ["oak"], not_before: "3000-01-01"))
       == "400 bad_request not_before"
     for not_before in ["2027-09-01", "2027-01-06"] {
-      _ = warn("2027-01-06", ["oak"], not_before: not_before)
+      _ = warn("2027-01-06", ["oak"], confirmed: true, not_before: not_before)
       _ = warn("2027-01-06", ["oak"])
       expect support().get("/models/oak/warnings").text_at("warnings.0.not_before") == not_before
     }

@@ -8,6 +8,7 @@ import ./access { Support }
 import ./calendar { GivenDate }
 import ./meaning { is_doomed, is_notice_shortened, was_promised_more }
 import ./playback { Name }
+import ./readiness { is_warned }
 import ./state { database, max_warnings, State, Warning }
 
 pub fn add_routes(edit router: http.Router<Text>) {
@@ -59,25 +60,60 @@ fn record(edit state: State, mailing: Mailing, today: time.Date) {
 
   check_models(state, mailing.models)
   check_room(state, mailing)
-  if not mailing.confirmed {
-    check_not_doubtful(state, mailing.models, mailing.sent_on, "sent_on", today)
-  }
+  if not mailing.confirmed { check_batch_not_doubtful(state, mailing, today) }
 
-  for model in mailing.models {
+  for done, model in mailing.models {
+    invariant every later in done..mailing.models.size {
+      state.warnings.row(mailing.models[later]) == (old state).warnings.row(mailing.models[later])
+    }
+
+    invariant if not mailing.confirmed {
+      every other: Name {
+        if is_warned(old state, other) and (old state).warnings.row(other) is some(was) {
+          state.warnings.row(other) is some(sent) and holds_as_long(was, sent)
+        }
+      }
+    }
+
     state.warnings.put(model, with_mailing(state.warnings_of(model), mailing))
   }
 }
 
+// No standing warning in `sent` is earlier than all of those in `was`, and each promise still
+// stands.
+spec fn holds_as_long(was: [Warning], sent: [Warning]) -> Bool {
+  (every warning in sent {
+    warning.has_lapsed
+      or any first in was { not first.has_lapsed and first.sent_on <= warning.sent_on }
+  })
+    and every first in was {
+      if not first.has_lapsed and first.not_before is some(promised) {
+        any warning in sent {
+          not warning.has_lapsed and warning.not_before is some(kept) and kept >= promised
+        }
+      }
+    }
+}
+
 // A warning from the same day is replaced, but its promise is kept unless the mailing gives one.
 fn with_mailing(sent: [Warning], mailing: Mailing) -> List<Warning> {
-  same_day = sent.first_where(warning => warning.sent_on == mailing.sent_on)
+  claim if (any warning in sent { not warning.has_lapsed }) and not mailing.undercuts(sent) {
+    holds_as_long(sent, result)
+  }
+
+  same_day = sent.filter(warning => warning.sent_on == mailing.sent_on)
+  promised = same_day.filter_map(warning => warning.not_before).max()
   others = sent.filter(warning => warning.sent_on != mailing.sent_on)
-  others + [
-    Warning { sent_on: mailing.sent_on, not_before: mailing.not_before else same_day?.not_before },
-  ]
+  others + [Warning { sent_on: mailing.sent_on, not_before: mailing.not_before else promised }]
 }
 
 fn check_models(state: State, models: [Name]) {
+  claim if succeeds {
+    every later in 0..models.size {
+      every earlier in 0..later { models[earlier] != models[later] }
+    }
+  }
+
   claim if succeeds {
     every model in models {
       state.models.row(model) is some(row) and is_doomed(state, row.plays)
@@ -119,28 +155,54 @@ fn check_room(state: State, mailing: Mailing) {
   }
 }
 
+// A mistyped date, or an old batch that's sent again, could give a model full notice at once.
+fn check_batch_not_doubtful(state: State, mailing: Mailing, today: time.Date) {
+  claim succeeds
+    == (time.days_between(mailing.sent_on, today) <= 30 and every model in mailing.models {
+      is_after_lapses(state, model, mailing.sent_on)
+        and not (state.warnings.row(model) is some(sent) and mailing.undercuts(sent))
+    })
+
+  check_recent(mailing.sent_on, "sent_on", today)
+  for index, model in mailing.models {
+    (sent, field) = (state.warnings_of(model), "models[{index}]")
+    check_after_lapses(sent, mailing.sent_on, field)
+
+    standing = sent.filter(warning => not warning.has_lapsed)
+    if not standing.is_empty() and standing.all(warning => warning.sent_on > mailing.sent_on) {
+      fail unconfirmed(field, "was first warned on a later day, so its notice would be shortened")
+    }
+
+    if standing.any(warning => mailing.cuts_promise_of(warning)) {
+      fail unconfirmed(field, "has a warning of that day with a later not_before")
+    }
+  }
+}
+
+fn Mailing.cuts_promise_of(self, warning: Warning) -> Bool {
+  warning.sent_on == @sent_on
+    and warning.not_before is some(promised)
+    and @not_before is some(given)
+    and promised > given
+}
+
+spec fn Mailing.undercuts(self, sent: [Warning]) -> Bool {
+  (any warning in sent { not warning.has_lapsed })
+    and ((every warning in sent { warning.has_lapsed or warning.sent_on > @sent_on })
+      or any warning in sent { not warning.has_lapsed and @cuts_promise_of(warning) })
+}
+
 const max_unconfirmed_days = 30
 
-// A mistyped date, or an old batch that's sent again, could give a model full notice at once.
-fn check_not_doubtful(
-  state: State,
-  models: [Name],
-  sent_on: time.Date,
-  date_field: Str,
-  today: time.Date,
-) {
-  claim succeeds
-    == (time.days_between(sent_on, today) <= 30
-      and every model in models { is_after_lapses(state, model, sent_on) })
-
+fn check_recent(sent_on: time.Date, field: Str, today: time.Date) {
   if time.days_between(sent_on, today) > max_unconfirmed_days {
-    fail unconfirmed(date_field, "is more than {max_unconfirmed_days} days ago")
+    fail unconfirmed(field, "is more than {max_unconfirmed_days} days ago")
   }
+}
 
-  for index, model in models {
-    if state.warnings_of(model).any(warning => warning.has_lapsed and warning.sent_on >= sent_on) {
-      fail unconfirmed("models[{index}]", "has a lapsed warning from that day or later")
-    }
+fn check_after_lapses(sent: [Warning], sent_on: time.Date, field: Str) {
+  if sent.any(warning => warning.has_lapsed and warning.sent_on >= sent_on) {
+    fail unconfirmed(field, "has a lapsed warning from that day or later")
   }
 }
 
@@ -232,10 +294,8 @@ fn move_warnings(edit state: State, move: Move, today: time.Date) {
   }
 
   check_movable(state, move)
-
-  // A wrong `to` gives false notice, just as a wrong `sent_on` does.
   if not move.confirmed and not move.models.is_empty() {
-    check_not_doubtful(state, move.models, move.to, "to", today)
+    check_move_not_doubtful(state, move, today)
   }
 
   for model in move.models {
@@ -285,6 +345,19 @@ fn check_movable(state: State, move: Move) {
     if moving.not_before is some(promised) and move.to > promised {
       fail conflict_at(field, "would be warned later than its not_before", "after_promise")
     }
+  }
+}
+
+// A wrong `to` gives false notice, just as a wrong `sent_on` does. But a move is meant to change
+// the day from which notice runs, so it isn't doubted for that.
+fn check_move_not_doubtful(state: State, move: Move, today: time.Date) {
+  claim succeeds
+    == (time.days_between(move.to, today) <= 30
+      and every model in move.models { is_after_lapses(state, model, move.to) })
+
+  check_recent(move.to, "to", today)
+  for index, model in move.models {
+    check_after_lapses(state.warnings_of(model), move.to, "models[{index}]")
   }
 }
 
