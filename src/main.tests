@@ -1417,6 +1417,65 @@ test "a batch doesn't cut a promise short, unless it's confirmed" {
   })
 }
 
+fn models_due() -> List<Text> { texts_at(support().get("/plan"), "warnings_due", "model") }
+
+test "a warning from before a lapse, or from its day, has to be confirmed" {
+  with_server(() => {
+    set_up_thursday()
+    both: List<Text> = ["elm", "oak"]
+    expect warn("2026-12-28", both).status() == 200
+    expect move_mailing("2026-12-28", "2026-12-27", both).status() == 200
+    expect withdraw_retirement("format/mpeg2", confirmed: true).status() == 204
+    expect plan_retirement("format/mpeg2", "2027-01-07").status() == 201
+    start([])
+    for sent_on in ["2026-12-28", "2027-01-07"] {
+      expect_doubt(warn(sent_on, both), "models[0]", "lapsed")
+    }
+
+    expect models_due() == both
+
+    wait(day)
+    expect warn("2027-01-08", both).status() == 200 and earliest_on() == "2027-04-08"
+    expect_doubt(move_mailing("2027-01-08", "2027-01-07", both), "models[0]", "lapsed")
+    expect move_mailing("2027-01-08", "2027-01-07", both, confirmed: true).status() == 200
+  })
+}
+
+test "a reminder of one loss of playback isn't taken as notice of the next" {
+  with_server(() => {
+    set_up_thursday()
+    expect warn("2026-09-09", ["elm", "oak"], confirmed: true).status() == 200
+    expect complete("format/mpeg2").status() == 200
+    expect_refused_for(put_model("oak", "mpeg2/hls h264/hls"), 1)
+    expect put_model("oak", "mpeg2/hls h264/hls", confirmed: true).status() == 200
+    expect plan_retirement("format/h264", "2027-01-07").status() == 201
+
+    expect_doubt(warn("2026-12-08", ["oak"]), "models[0]", "lapsed")
+    expect models_due() == ["oak"] and earliest_on() == "2027-04-07"
+  })
+}
+
+// The release before lapses were dated wrote these files, which have only lost their padding. On
+// the records of `set_up_thursday`, both models were warned on 2026-12-28, and mpeg2 was then
+// withdrawn and planned again.
+const old_header: [u8] = embed "old_data/state.0"
+const old_journal: [u8] = embed "old_data/state.1"
+
+test "a warning that lapsed under an older release goes by its own date" {
+  files: List<(Str, [u8])> = [("data/state.0", old_header), ("data/state.1", old_journal)]
+  scenarios.run(main, settings: token_settings, files: files, () => {
+    move_clock(-53 * day)
+    expect warnings_of("oak") == `[{"sent_on":"2026-12-28","has_lapsed":true,"not_before":null}]`
+    if each(true, false) {
+      expect withdraw_retirement("format/mpeg2").status() == 204
+      expect plan_retirement("format/mpeg2", "2027-01-07").status() == 201
+    }
+
+    expect_doubt(warn("2026-12-28", ["elm", "oak"]), "models[0]", "lapsed")
+    expect warn("2026-12-29", ["elm", "oak"]).status() == 200 and earliest_on() == "2027-03-29"
+  })
+}
+
 type Small = Int where 0 <= it <= 8
 type Pairs = List<Pair> where 1 <= it.size <= 3
 
