@@ -1806,12 +1806,42 @@ test "the server agrees with the reference on batches after a lapse" (
   after: Batches,
 ) {
   set_time_limit(5m)
-  lapsing: List<Action> = [:warn(:oak, 4), :withdraw(:vc1), :plan(:vc1, 5)]
+  lapsing: List<Action> = [:warn(:oak, 2), :withdraw(:vc1), :plan(:vc1, 5), :pass(3)]
   compare_with_reference(
     [:mpeg2_dash],
     [:vc1_dash],
     before.map(batch => Action.send(batch)) + lapsing + after.map(batch => Action.send(batch)),
   )
+}
+
+// Or land just by the day of a lapse. A later withdrawal, with nothing to lapse, doesn't change it.
+test "the server agrees with the reference on each day around a lapse" {
+  var actions: List<Action> = [:warn(:oak, 6)]
+  actions += match each("withdrawal", "set", "list", "regained") {
+    "withdrawal" => [:withdraw(:vc1), :plan(:vc1, 5)]
+    "set" => [:change(Changes { withdraw: [:vc1], confirmed: true }), :plan(:vc1, 5)]
+    "list" => [:withdraw(:mpeg2), :list_model(:oak, [:mpeg2_dash]), :list_model(:oak, [:vc1_dash])]
+    else => [:complete(:vc1), :list_model(:oak, [:mpeg2_dash])]
+  }
+
+  actions += [:pass(3), :withdraw(:vc1), :plan(:vc1, 5)]
+  days_ago: Small = each(2, 3, 4)
+  actions += if each(true, false) {
+    [:send(Batch { tvs: [:oak], days_ago, confirmed: false })]
+  } else {
+    [
+      :warn(:oak, 0),
+      :move(Correction {
+        tvs: [:oak],
+        which: 1,
+        days_ago: days_ago + 1,
+        is_month_old: false,
+        confirmed: false,
+      }),
+    ]
+  }
+
+  compare_with_reference([:mpeg2_dash], [:vc1_dash], actions)
 }
 
 // Or record a day again, or one on either side of it, with a promise on either side of its own.
@@ -1848,7 +1878,7 @@ test "the server agrees with the reference as mailings are moved" (
   corrections: Corrections,
 ) {
   set_time_limit(5m)
-  lapsing: List<Action> = [:warn(:oak, 5), :withdraw(:vc1), :plan(:vc1, 5)]
+  lapsing: List<Action> = [:warn(:oak, 2), :withdraw(:vc1), :plan(:vc1, 5), :pass(4)]
   sending = ([Batch { tvs: [], days_ago: 3, confirmed: true, promise: 2 }] + batches).map(
     batch => Action.send(Batch { ..batch, tvs: [:ash, :oak], confirmed: true })
   )

@@ -168,6 +168,17 @@ pub spec fn must_lapse(before: State, after: State, model: Name) -> Bool {
     and (not is_doomed(after, row.plays) or regains_playback(before, after, model))
 }
 
+// Each of the model's lapsed warnings is as it was, or else has today as the day of its lapse.
+pub spec fn dates_its_lapses(before: State, after: State, model: Name, today: time.Date) -> Bool {
+  if after.warnings.row(model) is some(sent) {
+    every warning in sent {
+      if warning.has_lapsed {
+        warning.lapsed_on == today or (before.warnings.row(model) is some(was) and was.has(warning))
+      }
+    }
+  }
+}
+
 // The model's warnings are as they were. If one stands and the model was stranded, it still is, so
 // its notice goes on holding a retirement.
 pub spec fn keeps_notice(before: State, after: State, model: Name) -> Bool {

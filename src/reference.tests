@@ -32,7 +32,8 @@ pub data Reference {
   viewers: Map<(Tv, Int), Int> = Map(),  // by week
   warnings: List<(Tv, Int)> = [],        // those that haven't lapsed, with their days
   lapsed: List<(Tv, Int)> = [],
-  promises: Map<(Tv, Int), Int> = Map(),  // each warning's `not_before`, if it has one
+  lapse_days: Map<(Tv, Int), Int> = Map(),  // the day on which each of those lapsed
+  promises: Map<(Tv, Int), Int> = Map(),    // each warning's `not_before`, if it has one
 }
 
 fn Reference.can_play(self, tv: Tv, gone: [Retirable]) -> Bool {
@@ -190,7 +191,7 @@ pub fn Reference.answer_to_batch(
 }
 
 fn Reference.meets_lapse(self, tv: Tv, sent: Int) -> Bool {
-  @lapsed.any(((warned, day)) => warned == tv and day >= sent)
+  @lapsed.any(warning => warning.0 == tv and @lapse_days[warning] >= sent)
 }
 
 pub fn Reference.forget_warning(edit self, tv: Tv, sent: Int) {
@@ -228,7 +229,9 @@ fn Reference.keeps_warnings(self, tv: Tv, before: Reference) -> Bool {
 }
 
 pub fn Reference.lapse_warnings(edit self, before: Reference) {
-  @lapsed = @lapsed + @warnings.filter(((tv, _)) => not @keeps_warnings(tv, before))
+  lapsing = @warnings.filter(((tv, _)) => not @keeps_warnings(tv, before))
+  for warning in lapsing { @lapse_days[warning] = @today }
+  @lapsed = @lapsed + lapsing
   @warnings = @warnings.filter(((tv, _)) => @keeps_warnings(tv, before))
 }
 

@@ -7,7 +7,8 @@ import server/store
 import ./access { Team }
 import ./calendar { GivenDate, Week, week_of }
 import ./meaning {
-  all_are_rightly_warned, can_play, is_cleared, regains_playback, was_promised_more,
+  all_are_rightly_warned, can_play, dates_its_lapses, is_cleared, regains_playback,
+  was_promised_more,
 }
 import ./playback { Combination, Kind, Name, Target, Targets }
 import ./readiness { is_ready, is_warned }
@@ -27,6 +28,7 @@ pub data Warning {
   sent_on: GivenDate,
   has_lapsed: Bool = false,
   not_before: GivenDate? = none,  // the first day on which it said that playback may stop
+  lapsed_on: time.Date? = none,   // none too if it lapsed before this was saved
 }
 
 pub const max_models = 5_000
@@ -305,6 +307,9 @@ pub State is saved_state.Stored {
       proved require every model: Name {
         if regains_playback(before, after, model) { not is_warned(after, model) }
       }
+
+      // The day of each lapse is on record.
+      proved require every model: Name { dates_its_lapses(before, after, model, today) }
     }
 
     tx.guard_rule(

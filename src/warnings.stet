@@ -226,7 +226,7 @@ spec fn adds_only(before: State, after: State, model: Name, sent_on: time.Date) 
 }
 
 // Any warning that the model has gained is from the last 30 days, and is later than all of those
-// that had lapsed. So none of them counts again.
+// that had lapsed, and than their lapses. So it isn't notice of a loss that was called off.
 spec fn adds_nothing_doubtful(before: State, after: State, model: Name, today: time.Date) -> Bool {
   if after.warnings.row(model) is some(sent) {
     every warning in sent {
@@ -240,7 +240,9 @@ spec fn adds_nothing_doubtful(before: State, after: State, model: Name, today: t
 spec fn is_after_lapses(state: State, model: Name, sent_on: time.Date) -> Bool {
   if state.warnings.row(model) is some(sent) {
     every warning in sent {
-      if warning.has_lapsed { warning.sent_on < sent_on }
+      if warning.has_lapsed {
+        warning.sent_on < sent_on and if warning.lapsed_on is some(day) { day < sent_on }
+      }
     }
   }
 }
@@ -375,6 +377,7 @@ spec fn is_moved(before: State, after: State, model: Name, move: Move) -> Bool {
     and every at in 0..was.size {
       sent[at].not_before == was[at].not_before
         and sent[at].has_lapsed == was[at].has_lapsed
+        and sent[at].lapsed_on == was[at].lapsed_on
         and sent[at].sent_on
           == if was[at].sent_on == move.from and not was[at].has_lapsed {
             move.to
