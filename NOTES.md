@@ -1,10 +1,7 @@
 # Notes
 
 ## Open questions
-- Should a move be let off rule 10? The ticket for `POST /warnings/move` accepts any earlier day, and
-  has no confirmation, but then one mistyped year would give a whole mailing full notice at once.
-  Until the owner decides, the rule holds: a move needs `"confirmed": true` just where recording its
-  warnings on the day `to` would. That includes a move to a later day that's still over 30 days back.
+There are none.
 
 ## Rules that must always hold
 1. A model is stranded only when its last playable combination goes.
@@ -19,8 +16,9 @@
    before it has gone out. A warning of one loss of playback is never notice of the next.
 9. No term changes unless someone sets it. A start that never listens changes none, and one that
    serves goes by its terms from its first reply, and keeps them.
-10. Without confirmation, no warning is recorded more than 30 days back, and no lapsed one counts
-    again. Moving a warning records it on its new day.
+10. Without confirmation, no warning is recorded more than 30 days back, or on or before the day of
+    a lapse that's on record for its model, and no lapsed one counts again. Moving a warning records
+    it on its new day.
 11. No model loses playback to a retirement before a date that a standing warning promised its
     owners.
 12. A trial changes nothing, and answers just as an engineer's confirmed save would at that moment,
@@ -64,8 +62,10 @@
   all, and can't name a model twice.
 - A warning may be dated in the past, but not in the future, and only for a model that the planned
   and completed retirements leave with nothing to play. Recording a lapsed one again, with
-  confirmation, makes it count again, as is needed after a retirement was withdrawn by mistake. A
-  lapsed warning that has been taken back no longer calls for confirmation.
+  confirmation, makes it count again, as is needed after a retirement was withdrawn by mistake. The
+  day of a lapse is kept with its warning, so one that has been taken back, or made to count again,
+  no longer calls for confirmation.
+- A move to a later day needs confirmation too, if that's still over 30 days back.
 - A lapsed warning can't be moved, but it still takes up its day, so no other can be moved onto it.
 - A move of no models needs no confirmation, however old its `to` is, since it records nothing.
 - A model's list is taken as fact, and needs no other team's consent. So an engineer alone can release

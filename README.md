@@ -70,7 +70,7 @@ If a mailing was recorded under the wrong day, support can move it for all of it
 Each model's warning of the day `from` becomes one of the day `to`, and keeps its `not_before`. The reply is `{"moved": 1}`, and the body can have up to 1 MiB. Refusals come in this order:
 1. A malformed body gets 400, and so does a `to` that's in the future or equals `from`.
 2. The first faulty model is named, as in `models[0]`. It gets 400 if it's named twice or isn't listed, 409 `not_warned` if it has no standing warning of the day `from`, 409 `already_warned` if it has any warning of the day `to`, and 409 `after_promise` if `to` is later than the moved warning's `not_before`.
-3. A move that looks like a slip gets 409 `unconfirmed`, unless it has `"confirmed": true`. The field is `to` if that's more than 30 days ago, or else `models[i]` for the first model that has a lapsed warning from a later day. Unlike a batch, a move may shorten a notice without confirmation.
+3. A move that looks like a slip gets 409 `unconfirmed`, unless it has `"confirmed": true`. The field is `to` if that's more than 30 days ago, or else `models[i]` for the first model that has a lapsed warning that was sent, or lapsed, on the day `to` or later. Unlike a batch, a move may shorten a notice without confirmation.
 
 ## Routes
 Any team may read. `:kind` is `format` or `delivery`. A refusal is `{"error", "message"}`, with a `field` if one is at fault. A list in pages takes `limit`, and `from`, which is the last page's `next`.
@@ -102,9 +102,11 @@ Any team may read. `:kind` is `format` or `delivery`. A refusal is `{"error", "m
 A batch of warnings may give `not_before`, the first day on which the mailing said that playback may stop. It can't be earlier than `sent_on`, and the models' notice lasts at least until then, even if the retirement is brought forward. Recording the same model and day again replaces its `not_before` if one is given, and otherwise keeps it.
 
 A batch that would take a model past 100 gets 409, with the field `models[i]` for the first such model. One that looks like a slip gets 409 `unconfirmed`, unless it has `"confirmed": true`. Any other refusal comes first, and confirming lifts none of those. The message says what's doubtful. The field is `sent_on` if that's more than 30 days ago, or else `models[i]` for the first model that:
-- has a lapsed warning from that day or later,
+- has a lapsed warning that was sent, or lapsed, on that day or later, so even a new warning needs confirming on the day of a lapse,
 - has standing warnings, all of them later than that day, as when a batch is sent again after it was moved, or
 - has a standing warning of that day, whose `not_before` is later than the one given.
+
+A warning that lapsed under a release that didn't save the day of a lapse goes by its own date alone.
 
 ## What's proved, and what's tested
 The proofs go by the lists, counts and warnings that are on record at the time, whether or not those are true (see "What it takes on trust"). They assume that the store works, and say nothing of a request that panics or runs out of time.
@@ -129,16 +131,17 @@ Proved of every route that writes, including any that's added later (src/state.s
 - No completion takes a model's last combination without full notice and a full run, by the saved terms, or before a date that a standing warning promised its owners. That a promise stays on record when another warning is recorded or taken back is only tested.
 - A listed model has a standing warning only while the planned and completed retirements take all that it plays. That's true of new data, and every change keeps it true.
 - A model that regains playback is left with no standing warning.
+- A warning that lapses is saved with the day of that change.
 - A warning that counts as notice can't be recorded with a date in the future. A count can be saved only for a listed model, and a week that's over.
 
 Proved of the function that records a batch of warnings (src/warnings.stet):
-- Unless the batch is confirmed, it adds no warning from more than 30 days ago, and makes no lapsed one count again.
+- Unless the batch is confirmed, it adds no warning from more than 30 days ago, or from a day that's no later than one of the model's lapsed warnings or the recorded day of its lapse. So it makes no lapsed one count again.
 - Unless it's confirmed, no model that already has a standing warning reaches full notice any sooner, whatever the terms.
 
 Proved of the function that moves a mailing (src/warnings.stet):
 - If it accepts the move, each named model had a standing warning of the day `from`, which now has the day `to`, and nothing else changes. If it refuses, nothing changes at all.
 - No model gains or loses a warning, and no promised date changes.
-- Unless the move is confirmed, it moves no warning to more than 30 days ago, or to a day that's no later than one of the model's lapsed warnings.
+- Unless the move is confirmed, it moves no warning to more than 30 days ago, or to a day that's no later than one of the model's lapsed warnings or the recorded day of its lapse.
 
 Proved of the function that applies a set, for both a trial and a save, whenever it accepts one (src/change_set.stet):
 - `affected` has just the models whose fate changes or whose warnings lapse, each with its true fates, last week's count and `warnings_lapse`.

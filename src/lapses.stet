@@ -2,7 +2,7 @@
 import error
 import time
 import ./fates { Affected, affected_models }
-import ./meaning { is_affected, is_true_entry, keeps_notice, must_lapse }
+import ./meaning { dates_its_lapses, is_affected, is_true_entry, keeps_notice, must_lapse }
 import ./playback { Name }
 import ./readiness { is_warned }
 import ./state { State }
@@ -44,6 +44,7 @@ pub fn settle_warnings(
     }
   }
 
+  claim every model: Name { dates_its_lapses(before, state, model, today) }
   claim if succeeds and not confirmation.is_given {
     every model in models { keeps_notice(before, state, model) }
   }
@@ -54,7 +55,7 @@ pub fn settle_warnings(
     fail unconfirmed(overridden.size, confirmation.advice)
   }
 
-  lapse_all(edit state, affected.filter(one => one.warnings_lapse).map(one => one.model))
+  lapse_all(edit state, affected.filter(one => one.warnings_lapse).map(one => one.model), today)
   affected
 }
 
@@ -76,14 +77,16 @@ fn unconfirmed(count: Int, advice: Literal) -> error.Error {
   error.conflict("{loss}. {advice}", code: "unconfirmed")
 }
 
-fn lapse_all(edit state: State, models: [Name]) {
+fn lapse_all(edit state: State, models: [Name], today: time.Date) {
   claim identical(state, State { ..old state, warnings: state.warnings })
   claim every model in models { not is_warned(state, model) }
   claim every model: Name {
     models.has(model) or state.warnings.row(model) == (old state).warnings.row(model)
   }
 
+  claim every model: Name { dates_its_lapses(old state, state, model, today) }
+
   for model in models {
-    _ = state.warnings.update(model, sent => for edit warning in sent { warning.has_lapsed = true })
+    _ = state.warnings.update(model, sent => sent = sent.map(warning => warning.lapsed(today)))
   }
 }

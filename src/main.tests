@@ -645,8 +645,10 @@ test "a warning that's no later than a lapsed one has to be confirmed" {
   with_server(() => {
     set_up_oak_in_january()
     _ = put_model("elm", "mpeg2/hls")
+    move_clock(-5 * day)  // so that it lapses on the day that it's sent
     _ = warn("2027-01-01", ["oak"])
     _ = withdraw_retirement("format/mpeg2", confirmed: true)
+    move_clock(5 * day)
     _ = plan_retirement("format/mpeg2", "2027-01-06")
     for sent_on in ["2027-01-01", "2026-12-30"] {
       repeated = warn(sent_on, ["elm", "oak"])
@@ -937,7 +939,9 @@ test "a move to before a lapsed warning has to be confirmed, and one onto it is 
   with_server(() => {
     set_up_mailing("2026-12-21")
     _ = support().delete("/models/elm/warnings/2026-12-21")
+    move_clock(-16 * day)  // so that oak's lapses on the day that it was sent
     for plays in ["h264/hls", "mpeg2/hls"] { _ = put_model("oak", plays, confirmed: true) }
+    move_clock(16 * day)
     _ = warn("2027-01-04", ["elm", "oak"])
     expect refusal(move_mailing("2027-01-04", "2026-12-21", ["elm", "oak"], each(true, false)))
       == "409 already_warned models[1]"
@@ -1452,6 +1456,40 @@ test "a reminder of one loss of playback isn't taken as notice of the next" {
 
     expect_doubt(warn("2026-12-08", ["oak"]), "models[0]", "lapsed")
     expect models_due() == ["oak"] and earliest_on() == "2027-04-07"
+  })
+}
+
+test "a lapsed warning still has to be confirmed if the clock was behind when it lapsed" {
+  with_server(() => {
+    set_up_thursday()
+    expect warn("2027-01-07", ["oak"]).status() == 200
+    move_clock(-2 * day)
+    expect withdraw_retirement("format/mpeg2", confirmed: true).status() == 204
+    move_clock(2 * day)
+    expect plan_retirement("format/mpeg2", "2027-01-07").status() == 201
+    expect_doubt(warn(each("2027-01-06", "2027-01-07"), ["oak"]), "models[0]", "lapsed")
+  })
+}
+
+test "an unconfirmed batch names its first model that's doubtful for any reason, unless it's old" {
+  with_server(() => {
+    set_up_thursday()
+    _ = put_model("ash", "mpeg2/hls")
+    _ = warn("2026-12-21", ["ash"])
+    for plays in ["h264/hls", "mpeg2/hls"] { _ = put_model("ash", plays, confirmed: true) }
+    _ = warn("2027-01-05", ["elm"])
+    _ = warn("2027-01-04", ["oak"], not_before: "2035-01-01")
+
+    doubts = [("ash", "lapsed"), ("elm", "first warned"), ("oak", "not_before")]
+    for (first, doubt) in doubts {
+      for (second, _) in doubts.filter(((model, _)) => model != first) {
+        models: List<Text> = [first, second]
+        expect_doubt(warn("2027-01-04", models, not_before: "2027-06-01"), "models[0]", doubt)
+        expect_doubt(warn("2026-12-07", models), "sent_on", "30 days")
+        expect refusal(warn("2027-01-04", models + ["yew"], not_before: "2027-06-01"))
+          == "400 bad_request models[2]"
+      }
+    }
   })
 }
 

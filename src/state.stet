@@ -31,6 +31,11 @@ pub data Warning {
   lapsed_on: time.Date? = none,   // none too if it lapsed before this was saved
 }
 
+// One that has already lapsed keeps the day on which it did.
+pub fn Warning.lapsed(self, today: time.Date) -> Warning {
+  if @has_lapsed { self } else { Warning { ..self, has_lapsed: true, lapsed_on: today } }
+}
+
 pub const max_models = 5_000
 pub const max_retirements = 200
 pub const max_warnings = 100  // for each model
@@ -267,8 +272,7 @@ pub State is saved_state.Stored {
       "only support records warnings",
       warnings.all_changes(before.warnings, (model, _, sent) => {
         tx.role == Team.support.role
-          or sent
-            == before.warnings_of(model).map(warning => Warning { ..warning, has_lapsed: true })
+          or sent == before.warnings_of(model).map(warning => warning.lapsed(today))
       }),
     )
 

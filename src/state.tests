@@ -94,7 +94,8 @@ test "a model with records isn't removed" {
 }
 
 fn set_warnings(edit state: State, count: Int, has_lapsed: Bool = false) {
-  state.warnings.put("tv0", List.filled(count, Warning { sent_on: today, has_lapsed }))
+  lapsed_on = if has_lapsed { some(today) } else { none }
+  state.warnings.put("tv0", List.filled(count, Warning { sent_on: today, has_lapsed, lapsed_on }))
 }
 
 test "only support records warnings" {
@@ -130,6 +131,24 @@ test "a standing warning is for a model that the plan strands" {
     spare(edit state, by_withdrawal)
     set_warnings(edit state, 1, has_lapsed: true)
   })
+}
+
+test "an engineer's change dates a lapse today, and leaves an earlier one's day alone" {
+  lapsed = Warning { sent_on: date("2027-02-01"), has_lapsed: true }
+  var warned = with_model()
+  warned.warnings.put("tv0", [lapsed, Warning { sent_on: today }])
+
+  days = [none, some(date("2027-02-28")), some(today)]
+  (earlier, latest) = (each(days), each(days))
+  is_lapse_allowed = is_allowed(:engineers, warned, state => {
+    spare(edit state, by_withdrawal: true)
+    state.warnings.put("tv0", [
+      Warning { ..lapsed, lapsed_on: earlier },
+      Warning { sent_on: today, has_lapsed: true, lapsed_on: latest },
+    ])
+  })
+
+  expect is_lapse_allowed == (earlier is none and latest == today)
 }
 
 test "a warning doesn't lapse while its model is waiting to be stranded" {
@@ -170,7 +189,7 @@ test "a warning isn't dated in the future" {
   ]))
   expect is_allowed(:engineers, warned, state => {
     spare(edit state, by_withdrawal: true)
-    state.warnings.put("tv0", [Warning { ..early, has_lapsed: true }])
+    state.warnings.put("tv0", [Warning { ..early, has_lapsed: true, lapsed_on: today }])
   })
 }
 

@@ -204,6 +204,10 @@ fn check_after_lapses(sent: [Warning], sent_on: time.Date, field: Str) {
   if sent.any(warning => warning.has_lapsed and warning.sent_on >= sent_on) {
     fail unconfirmed(field, "has a lapsed warning from that day or later")
   }
+
+  if sent.any(warning => warning.has_lapsed and warning.lapsed_on is some(day) and day >= sent_on) {
+    fail unconfirmed(field, "has a warning that lapsed on that day or later")
+  }
 }
 
 fn unconfirmed(field: Str, doubt: error.Sentence) -> error.Error {
