@@ -375,6 +375,35 @@ test "a full disk doesn't stop a start that changes no term" {
   })
 }
 
+type Stop = sigterm | kill | power_loss
+type History = List<(Small, Stop)> where 1 <= it.size <= 4
+
+// Whether the store can be written on a full disk depends on what's in its journal.
+test "a full disk doesn't stop such a start after any series of writes and stops" (
+  history: History,
+  is_term_given: Bool,
+) {
+  set_time_limit(5m)
+  scenarios.run(main, settings: token_settings + ["NOTICE_DAYS=180"], () => {
+    for run, (writes, stop) in history {
+      if run > 0 { start([]) }
+      for model in 0..writes {
+        expect put_model("tv{run}-{model}", "mpeg2/hls").status() == 201
+      }
+
+      match stop {
+        :sigterm => send_sigterm()
+        :kill => kill()
+        :power_loss => power_loss()
+      }
+    }
+
+    set_disk_fault(:full, optional: true)
+    restart_with(if is_term_given { ["NOTICE_DAYS=180"] } else { [] })
+    expect terms_in_use() == [180, 4, 100]
+  })
+}
+
 type Term = Int where 1 <= it <= 104  // Any of the three can be this.
 
 // A setting that the server refuses, before or after it has opened its data.
