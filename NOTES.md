@@ -11,7 +11,8 @@ There are none.
 4. A missing week of viewer counts never counts as a low-usage week.
 5. No model that is about to be stranded is left off the warnings due, until it has been warned.
 6. Only a cleared retirement can be recorded as completed, and that is final.
-7. Each team changes only its own records, and nothing that was acknowledged is lost.
+7. Each team changes only its own records, and nothing that was acknowledged is lost, so long as the
+   data folder is handled as README.md says.
 8. A warning counts as notice only until the plan stops stranding its model, and can't be recorded
    before it has gone out. A warning of one loss of playback is never notice of the next.
 9. No term changes unless someone sets it. A start that never listens changes none, and one that

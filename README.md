@@ -21,6 +21,24 @@ The first three are the *terms*, and are saved with the data. One that's left ou
 
 A start that never listens changes no term, whatever stopped it. Once it's listening it saves them, and only then prints `ready` and answers requests, so it goes by its terms from its first reply. If it can't save them, it exits without serving. If it dies or the disk fails during that save, they may or may not be kept.
 
+## Backing up and restoring
+What's acknowledged survives a crash, but the server can't protect it from two ways of handling its data folder:
+- **It doesn't notice if the folder is renamed or swapped while it runs.** It goes on writing to the old one, so a write gets 200, and is missing after a restart on the new one.
+- **It can't tell that a copy of a crashed or running server's data was cut short.** It starts without the last writes, with at most a line in the log. A copy that was made after a clean stop is refused if it's cut short, so long as it has its `state.end`.
+
+Either can lose a warning or a promised date, and so clear a retirement early. So move, copy or replace the folder only while the server is stopped. To back it up:
+1. Stop the server with SIGTERM, and wait for it to exit with 0. If it had crashed, first start it on its own folder, and then stop it that way.
+2. Copy the whole folder to a new one, and check the copy, as in `cp -a data backup && diff -r data backup`.
+3. Start the server again, and keep the backup on another machine. Check each further copy too.
+
+To restore a backup:
+1. Stop the server, and wait for it to exit.
+2. Move its folder aside, and put a checked copy of the backup in its place, as in `mv data data.old && cp -a backup data && diff -r backup data`. Never copy files over the old ones.
+3. Start it with `DATA_THERE=1`, so that it refuses a missing or empty folder. The terms are now the backup's, so give any that have changed since.
+4. Enter again all that was recorded after the backup, including warnings, promised dates and corrections, before anyone completes a retirement.
+
+Take a backup before an upgrade too, since an earlier release refuses data that has a field which it doesn't know, such as the day of a lapse.
+
 ## An example
 This television survives the end of MPEG-2, or of Smooth Streaming, but not of both:
 
@@ -163,6 +181,7 @@ Only tested:
 - That a valid move is accepted, which refusal the others get, and that a move is saved whole under races, crashes and disk faults.
 - That the terms are read from the settings, hold from the first reply and outlast a restart, and that a start that never listens changes none. test/operating.py tries a taken port and each low limit on open files.
 - Sign-in, requests at the same time, and that what's acknowledged survives crashes and disk faults.
+- That a backup that's made as above can be restored, and is refused if it's cut short.
 
 test/largest.py runs the built server at its limits, where the plan takes about 2 seconds. Other data within those limits can take it to about 4. A trial or a save takes up to a second more than the plan. Reads go on during a save, but other writes wait for it.
 

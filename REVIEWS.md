@@ -1,4 +1,5 @@
 # Reviews
+None of the questions below is still open. The bug of 2027-01-07 is fixed, and questions 1, 2, 3, 10 and 12 led to changes. README.md gives 9 and 13 as limits, and the owner settled the rest as things are.
 
 ## 2027-01-06, of dbfd3e9
 **No bug was found.** All of this was tried on the built server:

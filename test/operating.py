@@ -4,7 +4,9 @@ import contextlib
 import datetime
 import itertools
 import os
+import pathlib
 import resource
+import shutil
 import socket
 import subprocess
 
@@ -105,6 +107,37 @@ def test_terms_are_those_of_the_last_start_that_served():
     assert outcomes == {True, False}
 
 
-for test in [test_start_that_cant_listen_shortens_no_notice, test_terms_are_those_of_the_last_start_that_served]:
+def test_backup_is_restored_whole_or_refused():
+    """This follows README.md, after a crash."""
+    data = pathlib.Path(SETTINGS["DATA"])
+    with serving(NOTICE_DAYS="180"):
+        warning = {"sent_on": str(warn_oak(days_ago=1)), "models": ["oak"], "not_before": "2999-01-01"}
+        call("SUPPORT", "POST", "/warnings", warning)
+    with serving() as server:
+        call("SUPPORT", "POST", "/warnings", {**warning, "not_before": "2999-12-31"})
+        server.terminate()
+        assert server.wait(30) == 0
+    shutil.copytree(data, "backup")
+
+    data.rename("data.old")
+    assert not serves({"DATA_THERE": "1"})
+
+    shutil.rmtree(data, ignore_errors=True)
+    shutil.copytree("backup", data)
+    with serving(DATA_THERE="1"):
+        assert plan()["terms"]["notice_days"] == 180 and plan()["retirements"][0]["earliest_on"] == "2999-12-31"
+
+    shutil.rmtree(data)
+    shutil.copytree("backup", data)
+    journal = max([data / "state.0", data / "state.1"], key=lambda file: file.stat().st_size)
+    journal.write_bytes(journal.read_bytes().rstrip(b"\0")[:-120])
+    assert not serves({"DATA_THERE": "1"})
+
+
+for test in [
+    test_start_that_cant_listen_shortens_no_notice,
+    test_terms_are_those_of_the_last_start_that_served,
+    test_backup_is_restored_whole_or_refused,
+]:
     SETTINGS["DATA"] = test.__name__
     test()
