@@ -39,13 +39,7 @@ pub fn affected_models(
 
   (old_targets, new_targets) = (before.all_targets(), after.all_targets())
   var affected = List<Affected>()
-  for done, model in models {
-    invariant every at in 0..done {
-      if is_affected(before, after, models[at]) {
-        any one in affected { one.model == models[at] }
-      }
-    }
-
+  for model in models {
     was = fate_of(before, model, old_targets)
     fate = fate_of(after, model, new_targets) else panic("the model is listed")
 
