@@ -76,9 +76,7 @@ A model is `lost` if completed retirements have taken all that it plays, `strand
 4. A save that would override a notice gets 409 `unconfirmed`, as below. A trial needs no confirmation.
 
 ## Overriding a notice
-`PUT /models/:model`, `DELETE /retirements/:kind/:name` and `POST /changes` get 409 `unconfirmed`, and change nothing, if they would lapse a standing warning, or if a new list would take a model that has one from `stranded` to `lost`. The refusal has no field, and its message says how many models that is. Any other refusal comes first. To go ahead, put `"confirmed": true` in the body, or for a withdrawal in the query:
-
-    api engineer DELETE '/retirements/delivery/smooth?confirmed=true'
+`PUT /models/:model`, `DELETE /retirements/:kind/:name` and `POST /changes` get 409 `unconfirmed`, and change nothing, if they would lapse a standing warning, or if a new list would take a model that has one from `stranded` to `lost`. The refusal has no field, and its message says how many models that is. Any other refusal comes first. To go ahead, put `"confirmed": true` in the body, or add `?confirmed=true` to a withdrawal's path.
 
 ## Correcting a mailing's date
 If a mailing was recorded under the wrong day, support can move it for all of its models at once:
@@ -97,11 +95,11 @@ Any team may read. `:kind` is `format` or `delivery`. A refusal is `{"error", "m
 |-|-|-|
 | `GET /plan` | | Each planned retirement's `earliest_on`, `is_cleared` and `waiting_for`, and the `warnings_due` |
 | `GET /plan/:kind/:name` | | The same for one retirement, with each model that it strands, what it does that `together_with`, and the model's notice and run |
-| `PUT /models/:model` | engineers | Lists the combinations that a model `plays` |
+| `PUT /models/:model` | engineers | Lists the combinations that a model `plays`, which may have to be `confirmed` |
 | `DELETE /models/:model` | engineers | Removes a model that has no counts or warnings |
 | `GET /models`, `GET /models/:model` | | Shows models, in pages, with what's `still_playable` after the completed retirements |
 | `PUT /retirements/:kind/:name` | engineers | Plans a retirement, or moves its `wanted_on` |
-| `DELETE /retirements/:kind/:name` | engineers | Withdraws it |
+| `DELETE /retirements/:kind/:name` | engineers | Withdraws it, which may need `?confirmed=true` |
 | `POST /retirements/:kind/:name/complete` | engineers | Records it as carried out, or answers 409 if it isn't cleared. Call this before switching anything off |
 | `GET /retirements` | | Lists them, planned and completed |
 | `POST /changes/try` | | Shows what a set of changes would do, and saves nothing |
@@ -167,7 +165,7 @@ Proved of the function that applies a set, for both a trial and a save, whenever
 - A set alters a warning only if it's confirmed and `affected` says that the model's warnings lapse.
 
 Proved of the functions that save a list, a withdrawal and a set (src/models.stet, src/retirements.stet and src/change_set.stet):
-- One that's accepted unconfirmed alters no warning, and each stranded model that has a standing warning is still stranded. That the other routes lapse no warning is checked on every change, as below.
+- One that's accepted unconfirmed alters no warning, and each stranded model that has a standing warning is still stranded. That no other route lapses a warning is only tested.
 
 The compiler checks that the trial's route can't save anything.
 
