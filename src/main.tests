@@ -2250,5 +2250,6 @@ test "each team can use only its own writes, and a stranger can use nothing" {
 }
 
 test "no sequence of requests breaks a rule" (seed: request_search.Seed) {
+  set_time_limit(5m)
   request_search.run(with_server, seed, set_up_teams)
 }
