@@ -7,16 +7,20 @@ import server/scenarios {
   Reply, anonymous, checkpoint, day, kill, listen_at, move_clock, power_loss, run_command,
   send_sigterm, set_disk_fault, start, wait,
 }
-import ./clients {
+import ./expected { expected_outcome, expected_plan, expected_report, expected_warnings, on }
+import ./reference { Pair, Proposal, Reference, reference_settings, Retirable, Tv }
+import ./scenes/helpers/clients {
   analyst, client, complete, engineer, move_mailing, plan_retirement, plays_body, post_counts,
   put_model, save_set, set_body, support, token_settings, try_set, warn, withdraw_retirement,
 }
-import ./expected { expected_outcome, expected_plan, expected_report, expected_warnings, on }
-import ./reference { Pair, Proposal, Reference, reference_settings, Retirable, Tv }
+import ./scenes/helpers/fixtures { with_server, with_settings }
+import ./scenes/helpers/replies {
+  affected_lines, days_warned, earliest_on, expect_held_until_2035, expect_refused_for, models_due,
+  notice_ends, oak_notice_ends_on, plan_lines, records, refusal, retirement_names, stakes,
+  stakes_of, texts_at, warnings_due, warnings_of,
+}
 
 with scenarios
-
-fn with_server(scene: fn()) { scenarios.run(main, settings: token_settings, scene) }
 
 test "a model survives a crash, and can be replaced" {
   with_server(() => {
@@ -154,10 +158,6 @@ test "retirements are listed by wanted date, and can be moved and withdrawn" {
   })
 }
 
-fn retirement_names() -> Text {
-  texts_at(support().get("/retirements"), "retirements", "name").join(" ")
-}
-
 test "a retirement needs a date, and something that a model plays" {
   with_server(() => {
     _ = put_model("oak", "h264/hls")
@@ -207,10 +207,6 @@ test "a week is counted only once it's over" {
     wait(1h)
     expect post_counts("2027-03-01", [("oak", 1)]).status() == 200
   })
-}
-
-fn warnings_of(model: Str) -> Text {
-  support().get("/models/{model}/warnings").json_at("warnings")
 }
 
 test "warnings are listed by date, once each, and can be taken back" {
@@ -267,17 +263,6 @@ test "a warning lapses when its model is spared, and stays lapsed" {
   })
 }
 
-// Returns a line for each planned retirement, with its earliest date and what it's waiting for.
-fn plan_lines() -> List<Text> {
-  plan = support().get("/plan")
-  List.filled_by(plan.int_at("retirements.size"), i => {
-    at = "retirements.{i}"
-    waits = plan.json_at("{at}.waiting_for").replace(`"`, "")
-    expect plan.json_at("{at}.is_cleared") == "{waits == "[]"}"
-    "{plan.text_at("{at}.name")} {plan.text_at("{at}.earliest_on")} {waits}"
-  })
-}
-
 const february_weeks: List<Text> = ["2027-02-01", "2027-02-08", "2027-02-15", "2027-02-22"]
 
 test "a retirement is cleared on the day that both the notice and the run are complete" {
@@ -307,8 +292,8 @@ test "a retirement is cleared on the day that both the notice and the run are co
 }
 
 test "the terms come from the settings" {
-  terms = ["NOTICE_DAYS=7", "LOW_WEEKS=2", "LOW_VIEWERS=0"]
-  scenarios.run(main, settings: token_settings + terms, () => {
+  terms: List<Text> = ["NOTICE_DAYS=7", "LOW_WEEKS=2", "LOW_VIEWERS=0"]
+  with_settings(terms, () => {
     expect support().get("/plan").json_at("terms")
       == `{"notice_days":7,"low_weeks":2,"low_viewers":0}`
   })
@@ -338,7 +323,7 @@ fn terms_in_use() -> List<Int> {
 }
 
 test "a restart that leaves out the notice doesn't shorten it" {
-  scenarios.run(main, settings: token_settings + ["NOTICE_DAYS=180"], () => {
+  with_settings(["NOTICE_DAYS=180"], () => {
     set_up_oak_in_january()
     expect warn("2026-09-28", ["oak"], confirmed: true).status() == 200
     expect plan_lines() == ["mpeg2 2027-03-27 [notice]"]
@@ -355,7 +340,7 @@ test "a restart that leaves out the notice doesn't shorten it" {
 }
 
 test "each term is remembered by itself, and a start that's refused changes none" {
-  scenarios.run(main, settings: token_settings + ["LOW_WEEKS=8", "LOW_VIEWERS=10"], () => {
+  with_settings(["LOW_WEEKS=8", "LOW_VIEWERS=10"], () => {
     restart_with(["LOW_VIEWERS=0"])
     expect terms_in_use() == [90, 8, 0]
 
@@ -367,7 +352,7 @@ test "each term is remembered by itself, and a start that's refused changes none
 }
 
 test "a full disk doesn't stop a start that changes no term" {
-  scenarios.run(main, settings: token_settings + ["NOTICE_DAYS=180"], () => {
+  with_settings(["NOTICE_DAYS=180"], () => {
     set_disk_fault(:full)
     restart_with(each(["NOTICE_DAYS=180"], []))
     expect terms_in_use() == [180, 4, 100]
@@ -384,7 +369,7 @@ test "a full disk doesn't stop such a start after any series of writes and stops
   is_term_given: Bool,
 ) {
   set_time_limit(5m)
-  scenarios.run(main, settings: token_settings + ["NOTICE_DAYS=180"], () => {
+  with_settings(["NOTICE_DAYS=180"], () => {
     for run, (writes, stop) in history {
       if run > 0 { start([]) }
       for model in 0..writes {
@@ -511,8 +496,6 @@ test "whatever fails as it starts, the server answers only by its terms" {
     expect terms_in_use() == [180, 4, 100]
   })
 }
-
-fn warnings_due() -> Text { support().get("/plan").json_at("warnings_due") }
 
 test "a warning is due from two weeks before it would delay its retirement, until it's sent" {
   with_server(() => {
@@ -641,18 +624,6 @@ test "a retirement's report says which models it strands, with what, and why the
   })
 }
 
-// Returns a refusal's status, error and field.
-fn refusal(reply: Reply) -> Text {
-  if reply.status() < 400 { return "{reply.status()}" }
-  "{reply.status()} {reply.text_at("error")} {reply.text_at("field")}"
-}
-
-fn oak_notice_ends_on() -> Text {
-  report = support().get("/plan/format/mpeg2")
-  at = texts_at(report, "stranded", "model").find("oak") else panic("mpeg2 strands oak")
-  report.text_at("stranded.{at}.notice_ends_on")
-}
-
 test "a warning from more than 30 days ago has to be confirmed" {
   with_server(() => {
     set_up_oak_in_january()
@@ -715,11 +686,6 @@ test "a warning keeps the date that it promised, until it's given another or is 
     _ = warn("2027-01-06", ["oak"])
     expect warnings_of("oak") == `[{"sent_on":"2027-01-06","has_lapsed":false,"not_before":null}]`
   })
-}
-
-fn expect_held_until_2035() {
-  expect plan_lines() == ["mpeg2 2035-01-01 [notice]"] and warnings_due() == "[]"
-  expect complete("format/mpeg2").status() == 409
 }
 
 test "a retirement that's brought forward still waits for the date that owners were told" {
@@ -837,18 +803,6 @@ fn set_up_elm_and_oak() {
 fn set_up_mailing(sent_on: Str) {
   set_up_elm_and_oak()
   expect warn(sent_on, ["elm", "oak"], confirmed: true).status() == 200
-}
-
-// Returns the days of elm's warnings, and then of oak's.
-fn days_warned() -> List<Text> {
-  ["elm", "oak"].map(
-    model => texts_at(support().get("/models/{model}/warnings"), "warnings", "sent_on").join(" ")
-  )
-}
-
-// Returns the day on which elm's notice ends, and then oak's.
-fn notice_ends() -> List<Text> {
-  texts_at(support().get("/plan/format/mpeg2"), "stranded", "notice_ends_on")
 }
 
 test "a mailing is moved to another day, and stays there" {
@@ -1018,22 +972,6 @@ fn set_up_four_models() {
   expect warn("2026-09-28", ["oak"], confirmed: true).status() == 200
 }
 
-// Returns the models, viewers and uncounted models of the retirement whose path begins with `at`.
-fn stakes(reply: Reply, at: Str) -> List<Int> {
-  ["models_stranded", "viewers_stranded", "models_uncounted"].map(
-    field => reply.int_at("{at}{field}")
-  )
-}
-
-fn stakes_of(target: Str) -> List<Int> {
-  plan = support().get("/plan")
-  at = texts_at(plan, "retirements", "name").find(target.cut('/').1 else "")
-    else panic("it's planned")
-  in_report = stakes(support().get("/plan/{target}"), "")
-  expect stakes(plan, "retirements.{at}.") == in_report
-  in_report
-}
-
 test "a retirement shows last week's viewers of the models that it strands" {
   with_server(() => {
     set_up_four_models()
@@ -1060,20 +998,6 @@ test "a total of viewers stops at the largest count" {
       expect stakes_of("format/h264") == [3, total, 1]
     }
   })
-}
-
-// Returns a line for each affected model, with its fates, its viewers and whether its warnings
-// lapse.
-fn affected_lines(reply: Reply) -> List<Text> {
-  List.filled_by(reply.int_at("affected.size"), i => {
-    fields = ["model", "before", "after", "viewers", "warnings_lapse"]
-    fields.map(field => reply.json_at("affected.{i}.{field}").replace(`"`, "")).join(" ")
-  })
-}
-
-// Returns all that a set could change in `set_up_four_models`.
-fn records() -> List<Text> {
-  ["/plan", "/retirements", "/models", "/models/oak/warnings"].map(path => support().get(path).body)
 }
 
 test "a trial says what a retirement would cost, and changes nothing" {
@@ -1302,13 +1226,6 @@ fn promise_json(has_lapsed: Bool) -> Text {
   "[\{\"sent_on\":\"2027-01-06\",\"has_lapsed\":{has_lapsed},\"not_before\":\"2035-01-01\"}]"
 }
 
-// Expects an engineer's request to be refused as unconfirmed, for the sake of this many models.
-fn expect_refused_for(reply: Reply, models: Int) {
-  expect reply.status() == 409 and reply.text_at("error") == "unconfirmed"
-  expect reply.text_at("message").starts_with("{models} model")
-  expect not reply.body.contains(`"field"`)
-}
-
 fn expect_asked_to_confirm(models: Int, how: Str, send: fn() -> Reply) {
   before = records()
   refused = send()
@@ -1401,8 +1318,6 @@ test "any other refusal of a list or a withdrawal comes first, and a bad `confir
   })
 }
 
-fn earliest_on() -> Text { support().get("/plan").text_at("retirements.0.earliest_on") }
-
 // Expects support's request to be refused as unconfirmed, and to be told what's doubtful.
 fn expect_doubt(reply: Reply, field: Str, doubt: Str) {
   expect refusal(reply) == "409 unconfirmed {field}"
@@ -1449,8 +1364,6 @@ test "a batch doesn't cut a promise short, unless it's confirmed" {
     expect plan_lines() == ["mpeg2 2027-01-07 []"]
   })
 }
-
-fn models_due() -> List<Text> { texts_at(support().get("/plan"), "warnings_due", "model") }
 
 test "a warning from before a lapse, or from its day, has to be confirmed" {
   with_server(() => {
@@ -1772,10 +1685,6 @@ fn send_correction(edit reference: Reference, correction: Correction) {
   for tv in correction.tvs { reference.move_warning(tv, from, to) }
 }
 
-fn texts_at(reply: Reply, list: Str, field: Str) -> List<Text> {
-  List.filled_by(reply.int_at("{list}.size"), i => reply.text_at("{list}.{i}.{field}"))
-}
-
 fn expect_same_replies(reference: Reference) {
   expect support().get("/plan").body == expected_plan(reference)
   for one in Retirable.all {
@@ -1793,7 +1702,7 @@ fn expect_same_replies(reference: Reference) {
 }
 
 fn compare_with_reference(ash: Pairs, oak: Pairs, actions: [Action]) {
-  scenarios.run(main, settings: token_settings + reference_settings, () => {
+  with_settings(reference_settings, () => {
     // Start with plenty planned and counted, so that a few actions can clear a retirement.
     var reference = Reference {}
     act(edit reference, :list_model(:ash, ash))
