@@ -4,8 +4,8 @@ import tasks
 import server/access_test { Customer }
 import server/request_search
 import server/scenarios {
-  Reply, anonymous, checkpoint, day, kill, listen_at, move_clock, power_loss, run_command,
-  send_sigterm, set_disk_fault, start, wait,
+  Reply, anonymous, checkpoint, day, kill, listen_at, power_loss, run_command, send_sigterm,
+  set_disk_fault, start, wait,
 }
 import ./expected { expected_outcome, expected_plan, expected_report, expected_warnings, on }
 import ./reference { Pair, Proposal, Reference, reference_settings, Retirable, Tv }
@@ -13,7 +13,10 @@ import ./scenes/helpers/clients {
   analyst, client, complete, engineer, move_mailing, plan_retirement, plays_body, post_counts,
   put_model, save_set, set_body, support, token_settings, try_set, warn, withdraw_retirement,
 }
-import ./scenes/helpers/fixtures { with_server, with_settings }
+import ./scenes/helpers/fixtures {
+  count_four_weeks, fill_with_warnings, make_ready, set_today, set_up_four_models, set_up_mpeg2,
+  with_server, with_settings,
+}
 import ./scenes/helpers/replies {
   affected_lines, days_warned, earliest_on, expect_held_until_2035, expect_refused_for, models_due,
   notice_ends, oak_notice_ends_on, plan_lines, records, refusal, retirement_names, stakes,
@@ -263,8 +266,6 @@ test "a warning lapses when its model is spared, and stays lapsed" {
   })
 }
 
-const february_weeks: List<Text> = ["2027-02-01", "2027-02-08", "2027-02-15", "2027-02-22"]
-
 test "a retirement is cleared on the day that both the notice and the run are complete" {
   with_server(() => {
     _ = put_model("oak", "mpeg2/hls vc1/smooth")
@@ -275,14 +276,14 @@ test "a retirement is cleared on the day that both the notice and the run are co
 
     _ = warn("2026-12-03", ["oak"], confirmed: true)
     expect plan_lines()[1] == "mpeg2 2027-03-29 [wanted_date,notice,low_usage]"
-    for week in february_weeks { _ = post_counts(week, [("oak", 100)]) }
+    count_four_weeks([("oak", 100)], today: "2027-03-01")
     wait(day)
     expect plan_lines()[1] == "mpeg2 2027-03-03 [notice]"
     wait(day)
     expect plan_lines()[1] == "mpeg2 2027-03-03 []"
 
     // Once another week is over, it's missing until it has been counted.
-    wait(5 * day)
+    wait(5 * day)  // to Monday, March 8
     expect plan_lines()[1] == "mpeg2 2027-04-05 [low_usage]"
     _ = post_counts("2027-03-01", [("oak", 101)])
     expect plan_lines()[1] == "mpeg2 2027-04-05 [low_usage]"
@@ -299,17 +300,6 @@ test "the terms come from the settings" {
   })
 }
 
-// Scenes that begin with this run on Wednesday 2027-01-06. oak plays only mpeg2, which is wanted
-// today, and has had a full run of low weeks.
-fn set_up_oak_in_january() {
-  move_clock(-54 * day)
-  expect put_model("oak", "mpeg2/hls").status() == 201
-  expect plan_retirement("format/mpeg2", "2027-01-06").status() == 201
-  for week in ["2026-12-07", "2026-12-14", "2026-12-21", "2026-12-28"] {
-    expect post_counts(week, [("oak", 5)]).status() == 200
-  }
-}
-
 // A scene's variables carry over to its later starts, so this first empties the terms' own.
 fn restart_with(terms: List<Text>) {
   left_out: List<Text> = ["NOTICE_DAYS=", "LOW_WEEKS=", "LOW_VIEWERS="]
@@ -324,7 +314,7 @@ fn terms_in_use() -> List<Int> {
 
 test "a restart that leaves out the notice doesn't shorten it" {
   with_settings(["NOTICE_DAYS=180"], () => {
-    set_up_oak_in_january()
+    set_up_mpeg2(["oak"], today: "2027-01-06")
     expect warn("2026-09-28", ["oak"], confirmed: true).status() == 200
     expect plan_lines() == ["mpeg2 2027-03-27 [notice]"]
 
@@ -433,7 +423,7 @@ test "a term is the last one that a start was given, unless that was refused" (s
 
 test "on a slow disk, a start goes by its terms from its first reply, and keeps them" {
   with_server(() => {
-    set_up_oak_in_january()
+    set_up_mpeg2(["oak"], today: "2027-01-06")
     expect warn("2026-09-28", ["oak"], confirmed: true).status() == 200
     expect plan_lines() == ["mpeg2 2027-01-06 []"]
 
@@ -507,7 +497,7 @@ test "a warning is due from two weeks before it would delay its retirement, unti
     due = `[{"model":"oak","retirement":{"kind":"format","name":"mpeg2"},"send_by":"2027-03-16"}]`
     wait(day)
     expect warnings_due() == due
-    wait(20 * day)
+    wait(20 * day)  // to March 22, which is past the day to send it by
     expect warnings_due() == due
     _ = warn("2027-03-22", ["oak"])
     expect warnings_due() == "[]"
@@ -522,12 +512,6 @@ test "a model that two retirements could strand is due one warning, for the firs
     expect warnings_due()
       == `[{"model":"oak","retirement":{"kind":"format","name":"mpeg2"},"send_by":"2027-01-31"}]`
   })
-}
-
-// Gives a model that the plan strands full notice and a full run, as of March 1.
-fn make_ready(model: Str) {
-  expect warn("2026-12-01", [model], confirmed: true).status() == 200
-  for week in february_weeks { expect post_counts(week, [(model, 0)]).status() == 200 }
 }
 
 test "only a cleared retirement can be completed, and that is final" {
@@ -626,7 +610,7 @@ test "a retirement's report says which models it strands, with what, and why the
 
 test "a warning from more than 30 days ago has to be confirmed" {
   with_server(() => {
-    set_up_oak_in_january()
+    set_up_mpeg2(["oak"], today: "2027-01-06")
     mistyped = warn("2026-01-05", ["oak"])
     expect refusal(mistyped) == "409 unconfirmed sent_on"
     expect mistyped.contains("more than 30 days") and mistyped.contains(`"confirmed": true`)
@@ -643,12 +627,12 @@ test "a warning from more than 30 days ago has to be confirmed" {
 
 test "a warning that's no later than a lapsed one has to be confirmed" {
   with_server(() => {
-    set_up_oak_in_january()
+    set_up_mpeg2(["oak"], today: "2027-01-06")
     _ = put_model("elm", "mpeg2/hls")
-    move_clock(-5 * day)  // so that it lapses on the day that it's sent
+    set_today("2027-01-01")  // so that it lapses on the day that it's sent
     _ = warn("2027-01-01", ["oak"])
     _ = withdraw_retirement("format/mpeg2", confirmed: true)
-    move_clock(5 * day)
+    set_today("2027-01-06")
     _ = plan_retirement("format/mpeg2", "2027-01-06")
     for sent_on in ["2027-01-01", "2026-12-30"] {
       repeated = warn(sent_on, ["elm", "oak"])
@@ -665,7 +649,7 @@ test "a warning that's no later than a lapsed one has to be confirmed" {
 
 test "a warning keeps the date that it promised, until it's given another or is taken back" {
   with_server(() => {
-    set_up_oak_in_january()
+    set_up_mpeg2(["oak"], today: "2027-01-06")
     expect refusal(warn("2026-09-28", ["oak"], not_before: "2026-09-27"))
       == "400 bad_request not_before"
     expect refusal(warn("2027-01-06", ["oak"], not_before: "3000-01-01"))
@@ -690,7 +674,7 @@ test "a warning keeps the date that it promised, until it's given another or is 
 
 test "a retirement that's brought forward still waits for the date that owners were told" {
   with_server(() => {
-    set_up_oak_in_january()
+    set_up_mpeg2(["oak"], today: "2027-01-06")
     _ = plan_retirement("format/mpeg2", "2035-01-01")
     expect warn("2026-09-28", ["oak"], confirmed: true, not_before: "2035-01-01").status() == 200
     _ = plan_retirement("format/mpeg2", "2027-01-06")
@@ -717,7 +701,7 @@ test "a retirement that's brought forward still waits for the date that owners w
 
 test "a notice ends on the later of its own last day and the day that was promised" {
   with_server(() => {
-    set_up_oak_in_january()
+    set_up_mpeg2(["oak"], today: "2027-01-06")
     expect warn("2027-01-06", ["oak"], not_before: "2027-02-01").status() == 200
     expect oak_notice_ends_on() == "2027-04-06"
     expect support().delete("/models/oak/warnings/2027-01-06").status() == 204
@@ -733,18 +717,11 @@ test "a notice ends on the later of its own last day and the day that was promis
   })
 }
 
-// Gives these models a warning for each of the 100 days before 2027-01-06.
-fn fill_with_warnings(models: List<Text>) {
-  for days_ago in 1..=100 {
-    expect warn(on(-54 - days_ago), models, confirmed: true).status() == 200
-  }
-}
-
 test "a batch that would take a model past 100 warnings names it" {
   with_server(() => {
-    set_up_oak_in_january()
+    set_up_mpeg2(["oak"], today: "2027-01-06")
     _ = put_model("elm", "mpeg2/hls")
-    fill_with_warnings(["oak"])
+    fill_with_warnings(["oak"], today: "2027-01-06")
     refused = warn("2027-01-06", ["elm", "oak"])
     expect refused.contains(`"field":"models[1]"`) and refused.status() == 409
     expect warnings_of("elm") == "[]"
@@ -763,12 +740,12 @@ table Fault       | rank: Int | answer: Str {
 
 test "a batch is refused for the first of its models that has the most pressing fault" {
   with_server(() => {
-    set_up_oak_in_january()
+    set_up_mpeg2(["oak"], today: "2027-01-06")
     for model in ["spared", "full", "full_and_lapsed", "lapsed"] {
       _ = put_model(model, "mpeg2/hls")
     }
 
-    fill_with_warnings(["full", "full_and_lapsed"])
+    fill_with_warnings(["full", "full_and_lapsed"], today: "2027-01-06")
     _ = warn("2027-01-06", ["lapsed"])
     for model in ["spared", "full_and_lapsed", "lapsed"] {
       _ = put_model(model, "h264/hls", confirmed: true)
@@ -791,23 +768,10 @@ test "a batch is refused for the first of its models that has the most pressing 
   })
 }
 
-// Adds elm, which is just like oak, to `set_up_oak_in_january`.
-fn set_up_elm_and_oak() {
-  set_up_oak_in_january()
-  expect put_model("elm", "mpeg2/hls").status() == 201
-  for week in ["2026-12-07", "2026-12-14", "2026-12-21", "2026-12-28"] {
-    expect post_counts(week, [("elm", 5)]).status() == 200
-  }
-}
-
-fn set_up_mailing(sent_on: Str) {
-  set_up_elm_and_oak()
-  expect warn(sent_on, ["elm", "oak"], confirmed: true).status() == 200
-}
-
 test "a mailing is moved to another day, and stays there" {
   with_server(() => {
-    set_up_mailing("2026-12-14")
+    set_up_mpeg2(["elm", "oak"], today: "2027-01-06")
+    expect warn("2026-12-14", ["elm", "oak"], confirmed: true).status() == 200
     expect plan_lines() == ["mpeg2 2027-03-14 [notice]"]
     moved = move_mailing("2026-12-14", "2027-01-04", ["elm", "oak"])
     expect moved.status() == 200 and moved.body == `{"moved":2}`
@@ -822,7 +786,8 @@ test "a mailing is moved to another day, and stays there" {
 
 test "moving one model's warning can take a retirement's clearance away" {
   with_server(() => {
-    set_up_mailing("2026-01-05")
+    set_up_mpeg2(["elm", "oak"], today: "2027-01-06")
+    expect warn("2026-01-05", ["elm", "oak"], confirmed: true).status() == 200
     expect plan_lines() == ["mpeg2 2027-01-06 []"]
     expect move_mailing("2026-01-05", "2027-01-05", ["oak"]).body == `{"moved":1}`
     expect plan_lines() == ["mpeg2 2027-04-05 [notice]"]
@@ -833,7 +798,8 @@ test "moving one model's warning can take a retirement's clearance away" {
 
 test "a warning that's moved keeps the date that it promised" {
   with_server(() => {
-    set_up_mailing("2027-01-04")
+    set_up_mpeg2(["elm", "oak"], today: "2027-01-06")
+    expect warn("2027-01-04", ["elm", "oak"], confirmed: true).status() == 200
     _ = warn("2027-01-04", ["oak"], not_before: "2027-06-01")
     expect move_mailing("2027-01-04", "2026-12-28", ["elm", "oak"]).status() == 200
     expect notice_ends() == ["2027-03-28", "2027-06-01"]
@@ -844,7 +810,8 @@ test "a warning that's moved keeps the date that it promised" {
 
 test "a warning can be moved past another, but not onto it" {
   with_server(() => {
-    set_up_mailing("2026-12-14")
+    set_up_mpeg2(["elm", "oak"], today: "2027-01-06")
+    expect warn("2026-12-14", ["elm", "oak"], confirmed: true).status() == 200
     _ = warn("2026-12-21", ["oak"])
     expect refusal(move_mailing("2026-12-14", "2026-12-21", ["elm", "oak"]))
       == "409 already_warned models[1]"
@@ -856,7 +823,7 @@ test "a warning can be moved past another, but not onto it" {
 
 test "a warning can't be moved past the date that it promised, or once it has lapsed" {
   with_server(() => {
-    set_up_oak_in_january()
+    set_up_mpeg2(["oak"], today: "2027-01-06")
     _ = warn("2026-12-14", ["oak"], not_before: "2027-01-02")
     expect refusal(move_mailing("2026-12-14", "2027-01-03", ["oak"]))
       == "409 after_promise models[0]"
@@ -868,7 +835,8 @@ test "a warning can't be moved past the date that it promised, or once it has la
 
 test "a move that's faulty, empty or another team's changes nothing" {
   with_server(() => {
-    set_up_mailing("2026-12-14")
+    set_up_mpeg2(["elm", "oak"], today: "2027-01-06")
+    expect warn("2026-12-14", ["elm", "oak"], confirmed: true).status() == 200
     for to in ["2027-01-07", "2026-12-14", "2026-02-30", "1999-12-31"] {
       expect refusal(move_mailing("2026-12-14", to, ["elm", "oak"])) == "400 bad_request to"
       expect refusal(move_mailing("2026-12-14", to, [])) == "400 bad_request to"
@@ -892,8 +860,8 @@ test "a move that's faulty, empty or another team's changes nothing" {
 
 test "a model that has 100 warnings can have one moved" {
   with_server(() => {
-    set_up_oak_in_january()
-    fill_with_warnings(["oak"])
+    set_up_mpeg2(["oak"], today: "2027-01-06")
+    fill_with_warnings(["oak"], today: "2027-01-06")
     expect move_mailing("2027-01-05", "2027-01-06", ["oak"]).status() == 200
     listed = support().get("/models/oak/warnings")
     expect listed.int_at("warnings.size") == 100
@@ -903,7 +871,8 @@ test "a model that has 100 warnings can have one moved" {
 
 test "a move to more than 30 days ago has to be confirmed" {
   with_server(() => {
-    set_up_mailing("2027-01-04")
+    set_up_mpeg2(["elm", "oak"], today: "2027-01-06")
+    expect warn("2027-01-04", ["elm", "oak"], confirmed: true).status() == 200
     for to in ["2026-01-05", "2026-12-06"] {
       expect refusal(move_mailing("2027-01-04", to, ["elm", "oak"])) == "409 unconfirmed to"
       expect refusal(move_mailing("2027-01-04", to, ["elm", "yew"])) == "400 bad_request models[1]"
@@ -920,11 +889,12 @@ test "a move to more than 30 days ago has to be confirmed" {
 
 test "a move to before a lapsed warning has to be confirmed, and one onto it is refused" {
   with_server(() => {
-    set_up_mailing("2026-12-21")
+    set_up_mpeg2(["elm", "oak"], today: "2027-01-06")
+    expect warn("2026-12-21", ["elm", "oak"], confirmed: true).status() == 200
     _ = support().delete("/models/elm/warnings/2026-12-21")
-    move_clock(-16 * day)  // so that oak's lapses on the day that it was sent
+    set_today("2026-12-21")  // so that oak's lapses on the day that it was sent
     for plays in ["h264/hls", "mpeg2/hls"] { _ = put_model("oak", plays, confirmed: true) }
-    move_clock(16 * day)
+    set_today("2027-01-06")
     _ = warn("2027-01-04", ["elm", "oak"])
     expect refusal(move_mailing("2027-01-04", "2026-12-21", ["elm", "oak"], each(true, false)))
       == "409 already_warned models[1]"
@@ -941,7 +911,8 @@ test "a move to before a lapsed warning has to be confirmed, and one onto it is 
 
 test "a move is refused for its first faulty model, and for that model's first fault" {
   with_server(() => {
-    set_up_mailing("2026-12-14")
+    set_up_mpeg2(["elm", "oak"], today: "2027-01-06")
+    expect warn("2026-12-14", ["elm", "oak"], confirmed: true).status() == 200
     _ = put_model("ash", "mpeg2/hls")
     _ = warn("2026-12-14", ["elm", "oak"], not_before: "2026-12-20")
     _ = warn("2026-12-21", ["ash", "oak"])
@@ -958,20 +929,6 @@ test "a move is refused for its first faulty model, and for that model's first f
   })
 }
 
-// Adds three models to `set_up_oak_in_january`, and warns oak, which clears mpeg2. fir has no
-// counts.
-fn set_up_four_models() {
-  set_up_oak_in_january()
-  expect put_model("ash", "h264/dash").status() == 201
-  expect put_model("elm", "mpeg2/hls h264/smooth").status() == 201
-  expect put_model("fir", "h264/smooth").status() == 201
-  for week in ["2026-12-07", "2026-12-14", "2026-12-21", "2026-12-28"] {
-    expect post_counts(week, [("ash", 9_000), ("elm", 40)]).status() == 200
-  }
-
-  expect warn("2026-09-28", ["oak"], confirmed: true).status() == 200
-}
-
 test "a retirement shows last week's viewers of the models that it strands" {
   with_server(() => {
     set_up_four_models()
@@ -981,7 +938,7 @@ test "a retirement shows last week's viewers of the models that it strands" {
     expect stakes_of("format/h264") == [3, 9_040, 1] and stakes_of("delivery/smooth") == [2, 40, 1]
 
     // An older count doesn't stand in for last week's, and a count of 0 isn't a missing one.
-    wait(5 * day)
+    wait(5 * day)  // to Monday, January 11
     expect stakes_of("format/h264") == [3, 0, 3]
     _ = post_counts("2027-01-04", [("ash", 7), ("fir", 0)])
     expect stakes_of("format/h264") == [3, 7, 1]
@@ -1211,13 +1168,6 @@ test "the limit on retirements applies to a set's result, ahead of confirmation"
   })
 }
 
-// Scenes that begin with this run on Thursday 2027-01-07, which is when mpeg2 is wanted.
-fn set_up_thursday() {
-  set_up_elm_and_oak()
-  wait(day)
-  expect plan_retirement("format/mpeg2", "2027-01-07").status() == 200
-}
-
 fn promise_2035() {
   expect warn("2027-01-06", ["elm", "oak"], not_before: "2035-01-01").status() == 200
 }
@@ -1237,7 +1187,7 @@ const by_body = `"confirmed": true`
 
 test "a list or a withdrawal that would lapse a warning has to be confirmed" {
   with_server(() => {
-    set_up_thursday()
+    set_up_mpeg2(["elm", "oak"], today: "2027-01-07")
     promise_2035()
     for confirmed in [none, some(false)] {
       expect_asked_to_confirm(1, by_body, () => {
@@ -1263,7 +1213,7 @@ test "a list or a withdrawal that would lapse a warning has to be confirmed" {
 
 test "neither needs confirming if nobody was warned" {
   with_server(() => {
-    set_up_thursday()
+    set_up_mpeg2(["elm", "oak"], today: "2027-01-07")
     expect put_model("oak", "mpeg2/hls h246/hls").status() == 200
     expect withdraw_retirement("format/mpeg2").status() == 204
   })
@@ -1271,7 +1221,7 @@ test "neither needs confirming if nobody was warned" {
 
 test "a list that leaves a warned model with nothing to play has to be confirmed" {
   with_server(() => {
-    set_up_thursday()
+    set_up_mpeg2(["elm", "oak"], today: "2027-01-07")
     _ = put_model("yew", "vc1/hls h264/hls")
     _ = plan_retirement("format/vc1", "2027-01-07")
     expect complete("format/vc1").status() == 200
@@ -1299,7 +1249,7 @@ test "a list that leaves a warned model with nothing to play has to be confirmed
 
 test "any other refusal of a list or a withdrawal comes first, and a bad `confirmed` is one" {
   with_server(() => {
-    set_up_thursday()
+    set_up_mpeg2(["elm", "oak"], today: "2027-01-07")
     promise_2035()
     before = records()
     expect refusal(put_model("oak", "H264/hls")) == "400 bad_request plays[0].format"
@@ -1326,7 +1276,7 @@ fn expect_doubt(reply: Reply, field: Str, doubt: Str) {
 
 test "a batch that's sent again doesn't undo a move, unless it's confirmed" {
   with_server(() => {
-    set_up_thursday()
+    set_up_mpeg2(["elm", "oak"], today: "2027-01-07")
     both: List<Text> = ["elm", "oak"]
     expect warn("2026-12-14", both).status() == 200
     expect move_mailing("2026-12-14", "2027-01-04", both).status() == 200
@@ -1343,7 +1293,7 @@ test "a batch that's sent again doesn't undo a move, unless it's confirmed" {
 
 test "a batch doesn't cut a promise short, unless it's confirmed" {
   with_server(() => {
-    set_up_thursday()
+    set_up_mpeg2(["elm", "oak"], today: "2027-01-07")
     both: List<Text> = ["elm", "oak"]
     expect warn("2026-09-29", both, confirmed: true).status() == 200
     expect warn("2027-01-06", ["oak"], not_before: "2035-01-01").status() == 200
@@ -1367,7 +1317,7 @@ test "a batch doesn't cut a promise short, unless it's confirmed" {
 
 test "a warning from before a lapse, or from its day, has to be confirmed" {
   with_server(() => {
-    set_up_thursday()
+    set_up_mpeg2(["elm", "oak"], today: "2027-01-07")
     both: List<Text> = ["elm", "oak"]
     expect warn("2026-12-28", both).status() == 200
     expect move_mailing("2026-12-28", "2026-12-27", both).status() == 200
@@ -1389,7 +1339,7 @@ test "a warning from before a lapse, or from its day, has to be confirmed" {
 
 test "a reminder of one loss of playback isn't taken as notice of the next" {
   with_server(() => {
-    set_up_thursday()
+    set_up_mpeg2(["elm", "oak"], today: "2027-01-07")
     expect warn("2026-09-09", ["elm", "oak"], confirmed: true).status() == 200
     expect complete("format/mpeg2").status() == 200
     expect_refused_for(put_model("oak", "mpeg2/hls h264/hls"), 1)
@@ -1403,11 +1353,11 @@ test "a reminder of one loss of playback isn't taken as notice of the next" {
 
 test "a lapsed warning still has to be confirmed if the clock was behind when it lapsed" {
   with_server(() => {
-    set_up_thursday()
+    set_up_mpeg2(["elm", "oak"], today: "2027-01-07")
     expect warn("2027-01-07", ["oak"]).status() == 200
-    move_clock(-2 * day)
+    set_today("2027-01-05")
     expect withdraw_retirement("format/mpeg2", confirmed: true).status() == 204
-    move_clock(2 * day)
+    set_today("2027-01-07")
     expect plan_retirement("format/mpeg2", "2027-01-07").status() == 201
     expect_doubt(warn(each("2027-01-06", "2027-01-07"), ["oak"]), "models[0]", "lapsed")
   })
@@ -1415,7 +1365,7 @@ test "a lapsed warning still has to be confirmed if the clock was behind when it
 
 test "an unconfirmed batch names its first model that's doubtful for any reason, unless it's old" {
   with_server(() => {
-    set_up_thursday()
+    set_up_mpeg2(["elm", "oak"], today: "2027-01-07")
     _ = put_model("ash", "mpeg2/hls")
     _ = warn("2026-12-21", ["ash"])
     for plays in ["h264/hls", "mpeg2/hls"] { _ = put_model("ash", plays, confirmed: true) }
@@ -1435,16 +1385,16 @@ test "an unconfirmed batch names its first model that's doubtful for any reason,
   })
 }
 
-// The release before lapses were dated wrote these files, which have only lost their padding. On
-// the records of `set_up_thursday`, both models were warned on 2026-12-28, and mpeg2 was then
-// withdrawn and planned again.
+// The release before lapses were dated wrote these files, which have only lost their padding. They
+// have the records of `set_up_mpeg2` for elm and oak on 2027-01-07. Both models were warned on
+// 2026-12-28, and mpeg2 was then withdrawn and planned again.
 const old_header: [u8] = embed "old_data/state.0"
 const old_journal: [u8] = embed "old_data/state.1"
 
 test "a warning that lapsed under an older release goes by its own date" {
   files: List<(Str, [u8])> = [("data/state.0", old_header), ("data/state.1", old_journal)]
   scenarios.run(main, settings: token_settings, files: files, () => {
-    move_clock(-53 * day)
+    set_today("2027-01-07")
     expect warnings_of("oak") == `[{"sent_on":"2026-12-28","has_lapsed":true,"not_before":null}]`
     if each(true, false) {
       expect withdraw_retirement("format/mpeg2").status() == 204
@@ -1967,7 +1917,8 @@ test "a warning that races with an unconfirmed set, list or withdrawal never lap
 
 test "of two moves of one mailing just one is made, and nobody sees part of it" {
   with_server(() => {
-    set_up_mailing("2026-12-14")
+    set_up_mpeg2(["elm", "oak"], today: "2027-01-06")
+    expect warn("2026-12-14", ["elm", "oak"], confirmed: true).status() == 200
     (first, second, seen) = simulate(
       only: [],
       () => tasks.all(
@@ -1985,7 +1936,8 @@ test "of two moves of one mailing just one is made, and nobody sees part of it" 
 
 test "a move that races with a withdrawal leaves no warning standing" {
   with_server(() => {
-    set_up_mailing("2026-12-14")
+    set_up_mpeg2(["elm", "oak"], today: "2027-01-06")
+    expect warn("2026-12-14", ["elm", "oak"], confirmed: true).status() == 200
     (moved, _) = simulate(
       only: [],
       () => tasks.all(
@@ -2107,7 +2059,8 @@ test "whatever fails, a set is saved whole or not at all" {
 
 test "whatever fails, a mailing is moved whole or not at all" {
   with_server(() => {
-    set_up_mailing("2026-12-14")
+    set_up_mpeg2(["elm", "oak"], today: "2027-01-06")
+    expect warn("2026-12-14", ["elm", "oak"], confirmed: true).status() == 200
     moved = simulate(() => move_mailing("2026-12-14", "2027-01-04", ["elm", "oak"]))
     expect days_warned() == ["2027-01-04", "2027-01-04"]
       or (days_warned() == ["2026-12-14", "2026-12-14"] and moved.end is not :status(200))
