@@ -18,9 +18,9 @@ import ./scenes/helpers/fixtures {
   with_server, with_settings,
 }
 import ./scenes/helpers/replies {
-  affected_lines, days_warned, earliest_on, expect_held_until_2035, expect_refused_for, models_due,
-  notice_ends, oak_notice_ends_on, plan_lines, records, refusal, retirement_names, stakes,
-  stakes_of, texts_at, warnings_due, warnings_of,
+  affected_lines, days_warned, earliest_on, expect_held_until_2035, expect_refused_for, lapsed,
+  models_due, notice_ends, oak_notice_ends_on, plan_lines, records, refusal, retirement_names,
+  stakes, stakes_of, standing, texts_at, warnings_due, warnings_of,
 }
 
 with scenarios
@@ -222,9 +222,7 @@ test "warnings are listed by date, once each, and can be taken back" {
 
     expect support().delete("/models/oak/warnings/2027-02-01").status() == 204
     expect support().delete("/models/oak/warnings/2027-02-01").status() == 404
-    expect warnings_of("oak")
-      == `[{"sent_on":"2027-01-05","has_lapsed":false,"not_before":null},`
-        + `{"sent_on":"2027-03-01","has_lapsed":false,"not_before":null}]`
+    expect warnings_of("oak") == [standing("2027-01-05"), standing("2027-03-01")]
     expect engineer().delete("/models/oak").status() == 409
   })
 }
@@ -238,7 +236,7 @@ test "a warning has to have gone out, to models that the plan strands" {
     expect warn("2027-03-01", ["oak", "ash"]).text_at("field") == "models[1]"
     expect warn("2027-03-01", ["oak", "oak"]).text_at("field") == "models[1]"
     expect warn("2027-03-01", ["oak", "elm"]).text_at("error") == "not_stranded"
-    expect warnings_of("oak") == "[]"
+    expect warnings_of("oak").is_empty()
   })
 }
 
@@ -257,12 +255,12 @@ test "a warning lapses when its model is spared, and stays lapsed" {
       expect plan_retirement("format/mpeg2", "2027-06-01").status() == 201
     }
 
-    expect warnings_of("oak") == `[{"sent_on":"2027-03-01","has_lapsed":true,"not_before":null}]`
-    expect warnings_of("elm") == `[{"sent_on":"2027-03-01","has_lapsed":false,"not_before":null}]`
+    expect warnings_of("oak") == [lapsed("2027-03-01")]
+    expect warnings_of("elm") == [standing("2027-03-01")]
 
     // Support can vouch for it again, as when the retirement was withdrawn by mistake.
     _ = warn("2027-03-01", ["oak"], confirmed: true)
-    expect warnings_of("oak") == `[{"sent_on":"2027-03-01","has_lapsed":false,"not_before":null}]`
+    expect warnings_of("oak") == [standing("2027-03-01")]
   })
 }
 
@@ -636,7 +634,7 @@ test "a warning that's no later than a lapsed one has to be confirmed" {
     _ = plan_retirement("format/mpeg2", "2027-01-06")
     for sent_on in ["2027-01-01", "2026-12-30"] {
       repeated = warn(sent_on, ["elm", "oak"])
-      expect refusal(repeated) == "409 unconfirmed models[1]" and warnings_of("elm") == "[]"
+      expect refusal(repeated) == "409 unconfirmed models[1]" and warnings_of("elm").is_empty()
       expect repeated.contains("lapsed") and repeated.contains(`"confirmed": true`)
     }
 
@@ -663,12 +661,11 @@ test "a warning keeps the date that it promised, until it's given another or is 
     // It's still there when a lapsed warning is made to count again.
     for plays in ["h264/hls", "mpeg2/hls"] { _ = put_model("oak", plays, confirmed: true) }
     _ = warn("2027-01-06", ["oak"], confirmed: true)
-    expect warnings_of("oak")
-      == `[{"sent_on":"2027-01-06","has_lapsed":false,"not_before":"2027-01-06"}]`
+    expect warnings_of("oak") == [standing("2027-01-06", not_before: "2027-01-06")]
 
     _ = support().delete("/models/oak/warnings/2027-01-06")
     _ = warn("2027-01-06", ["oak"])
-    expect warnings_of("oak") == `[{"sent_on":"2027-01-06","has_lapsed":false,"not_before":null}]`
+    expect warnings_of("oak") == [standing("2027-01-06")]
   })
 }
 
@@ -711,8 +708,7 @@ test "a notice ends on the later of its own last day and the day that was promis
     expect warn("2026-09-28", ["oak"], confirmed: true, not_before: "2027-01-07").status() == 200
     expect plan_lines() == ["mpeg2 2027-01-07 [notice]"]
     expect warn("2026-09-28", ["oak"], confirmed: true, not_before: "2027-01-06").status() == 200
-    expect warnings_of("oak")
-      == `[{"sent_on":"2026-09-28","has_lapsed":false,"not_before":"2027-01-06"}]`
+    expect warnings_of("oak") == [standing("2026-09-28", not_before: "2027-01-06")]
     expect plan_lines() == ["mpeg2 2027-01-06 []"]
   })
 }
@@ -724,7 +720,7 @@ test "a batch that would take a model past 100 warnings names it" {
     fill_with_warnings(["oak"], today: "2027-01-06")
     refused = warn("2027-01-06", ["elm", "oak"])
     expect refused.contains(`"field":"models[1]"`) and refused.status() == 409
-    expect warnings_of("elm") == "[]"
+    expect warnings_of("elm").is_empty()
     expect warn("2027-01-05", ["elm", "oak"]).status() == 200
   })
 }
@@ -764,7 +760,7 @@ test "a batch is refused for the first of its models that has the most pressing 
       }
     }
 
-    expect warnings_of("oak") == "[]"
+    expect warnings_of("oak").is_empty()
   })
 }
 
@@ -803,8 +799,7 @@ test "a warning that's moved keeps the date that it promised" {
     _ = warn("2027-01-04", ["oak"], not_before: "2027-06-01")
     expect move_mailing("2027-01-04", "2026-12-28", ["elm", "oak"]).status() == 200
     expect notice_ends() == ["2027-03-28", "2027-06-01"]
-    expect warnings_of("oak")
-      == `[{"sent_on":"2026-12-28","has_lapsed":false,"not_before":"2027-06-01"}]`
+    expect warnings_of("oak") == [standing("2026-12-28", not_before: "2027-06-01")]
   })
 }
 
@@ -903,9 +898,7 @@ test "a move to before a lapsed warning has to be confirmed, and one onto it is 
 
     expect move_mailing("2027-01-04", "2026-12-22", ["elm", "oak"]).status() == 200
     expect move_mailing("2026-12-22", "2026-12-20", ["elm", "oak"], confirmed: true).status() == 200
-    expect warnings_of("oak")
-      == `[{"sent_on":"2026-12-20","has_lapsed":false,"not_before":null},`
-        + `{"sent_on":"2026-12-21","has_lapsed":true,"not_before":null}]`
+    expect warnings_of("oak") == [standing("2026-12-20"), lapsed("2026-12-21")]
   })
 }
 
@@ -1048,7 +1041,7 @@ test "a set that would lapse a warning has to be confirmed" {
     expect records() == before
 
     expect try_and_save(set_body(withdraw: ["format/mpeg2"], confirmed: true)).status() == 200
-    expect warnings_of("oak") == `[{"sent_on":"2026-09-28","has_lapsed":true,"not_before":null}]`
+    expect warnings_of("oak") == [lapsed("2026-09-28")]
 
     // It counts models and not warnings, and only those that have a standing one.
     _ = plan_retirement("delivery/hls", "2027-06-01")
@@ -1168,14 +1161,6 @@ test "the limit on retirements applies to a set's result, ahead of confirmation"
   })
 }
 
-fn promise_2035() {
-  expect warn("2027-01-06", ["elm", "oak"], not_before: "2035-01-01").status() == 200
-}
-
-fn promise_json(has_lapsed: Bool) -> Text {
-  "[\{\"sent_on\":\"2027-01-06\",\"has_lapsed\":{has_lapsed},\"not_before\":\"2035-01-01\"}]"
-}
-
 fn expect_asked_to_confirm(models: Int, how: Str, send: fn() -> Reply) {
   before = records()
   refused = send()
@@ -1188,7 +1173,7 @@ const by_body = `"confirmed": true`
 test "a list or a withdrawal that would lapse a warning has to be confirmed" {
   with_server(() => {
     set_up_mpeg2(["elm", "oak"], today: "2027-01-07")
-    promise_2035()
+    expect warn("2027-01-06", ["elm", "oak"], not_before: "2035-01-01").status() == 200
     for confirmed in [none, some(false)] {
       expect_asked_to_confirm(1, by_body, () => {
         put_model("oak", "mpeg2/hls h246/hls", confirmed)
@@ -1197,7 +1182,7 @@ test "a list or a withdrawal that would lapse a warning has to be confirmed" {
 
     expect_asked_to_confirm(2, "?confirmed=true", () => withdraw_retirement("format/mpeg2"))
     expect put_model("oak", "mpeg2/hls h246/hls", confirmed: true).status() == 200
-    expect warnings_of("oak") == promise_json(has_lapsed: true)
+    expect warnings_of("oak") == [lapsed("2027-01-06", not_before: "2035-01-01")]
 
     for confirmed in [none, some(false)] {
       expect_asked_to_confirm(1, "?confirmed=true", () => {
@@ -1207,7 +1192,7 @@ test "a list or a withdrawal that would lapse a warning has to be confirmed" {
 
     expect_held_until_2035()
     expect withdraw_retirement("format/mpeg2", confirmed: true).status() == 204
-    expect warnings_of("elm") == promise_json(has_lapsed: true)
+    expect warnings_of("elm") == [lapsed("2027-01-06", not_before: "2035-01-01")]
   })
 }
 
@@ -1225,7 +1210,7 @@ test "a list that leaves a warned model with nothing to play has to be confirmed
     _ = put_model("yew", "vc1/hls h264/hls")
     _ = plan_retirement("format/vc1", "2027-01-07")
     expect complete("format/vc1").status() == 200
-    promise_2035()
+    expect warn("2027-01-06", ["elm", "oak"], not_before: "2035-01-01").status() == 200
 
     expect_asked_to_confirm(1, by_body, () => put_model("oak", "vc1/hls"))
     expect_asked_to_confirm(1, by_body, () => save_set(set_body(["oak vc1/hls"])))
@@ -1241,7 +1226,8 @@ test "a list that leaves a warned model with nothing to play has to be confirmed
       save_set(set_body(["oak vc1/hls"], confirmed: true))
     }
 
-    expect saved.status() == 200 and warnings_of("oak") == promise_json(has_lapsed: false)
+    expect saved.status() == 200
+    expect warnings_of("oak") == [standing("2027-01-06", not_before: "2035-01-01")]
     expect put_model("elm", "mpeg2/hls mpeg2/dash").status() == 200
     expect_held_until_2035()
   })
@@ -1250,7 +1236,7 @@ test "a list that leaves a warned model with nothing to play has to be confirmed
 test "any other refusal of a list or a withdrawal comes first, and a bad `confirmed` is one" {
   with_server(() => {
     set_up_mpeg2(["elm", "oak"], today: "2027-01-07")
-    promise_2035()
+    expect warn("2027-01-06", ["elm", "oak"], not_before: "2035-01-01").status() == 200
     before = records()
     expect refusal(put_model("oak", "H264/hls")) == "400 bad_request plays[0].format"
     expect analyst().delete("/retirements/format/mpeg2?confirmed=true").status() == 403
@@ -1395,7 +1381,7 @@ test "a warning that lapsed under an older release goes by its own date" {
   files: List<(Str, [u8])> = [("data/state.0", old_header), ("data/state.1", old_journal)]
   scenarios.run(main, settings: token_settings, files: files, () => {
     set_today("2027-01-07")
-    expect warnings_of("oak") == `[{"sent_on":"2026-12-28","has_lapsed":true,"not_before":null}]`
+    expect warnings_of("oak") == [lapsed("2026-12-28")]
     if each(true, false) {
       expect withdraw_retirement("format/mpeg2").status() == 204
       expect plan_retirement("format/mpeg2", "2027-01-07").status() == 201
@@ -1647,7 +1633,8 @@ fn expect_same_replies(reference: Reference) {
   }
 
   for tv in reference.plays.keys() {
-    expect warnings_of(tv.name) == expected_warnings(reference, tv)
+    listed = support().get("/models/{tv}/warnings")
+    expect listed.json_at("warnings") == expected_warnings(reference, tv)
   }
 }
 
@@ -1886,9 +1873,8 @@ test "a warning that races with a withdrawal is refused or lapses" {
       ),
     )
 
-    expect (warned, warnings_of("oak")) == (409, "[]")
-      or (warned, warnings_of("oak"))
-        == (200, `[{"sent_on":"2027-03-01","has_lapsed":true,"not_before":null}]`)
+    expect (warned == 409 and warnings_of("oak").is_empty())
+      or (warned == 200 and warnings_of("oak") == [lapsed("2027-03-01")])
   })
 }
 
@@ -1909,9 +1895,8 @@ test "a warning that races with an unconfirmed set, list or withdrawal never lap
       ),
     )
 
-    standing = `[{"sent_on":"2027-03-01","has_lapsed":false,"not_before":null}]`
-    expect (statuses, warnings_of("oak")) == ((409, accepted), "[]")
-      or (statuses, warnings_of("oak")) == ((200, 409), standing)
+    expect (statuses == (409, accepted) and warnings_of("oak").is_empty())
+      or (statuses == (200, 409) and warnings_of("oak") == [standing("2027-03-01")])
   })
 }
 
@@ -1948,8 +1933,7 @@ test "a move that races with a withdrawal leaves no warning standing" {
 
     expect moved is "200" | "409 not_warned models[0]"
     sent_on = if moved == "200" { "2027-01-04" } else { "2026-12-14" }
-    expect warnings_of("oak")
-      == "[\{\"sent_on\":\"{sent_on}\",\"has_lapsed\":true,\"not_before\":null}]"
+    expect warnings_of("oak") == [lapsed(sent_on)]
   })
 }
 
@@ -2037,8 +2021,8 @@ test "whatever fails, a completion is kept, and a withdrawal is saved along with
 
     is_withdrawn = retirement_names() == "mpeg2"
     expect is_withdrawn or withdrawn.end is not :status(204)
-    expect warnings_of("ash")
-      == "[\{\"sent_on\":\"2026-12-01\",\"has_lapsed\":{is_withdrawn},\"not_before\":null}]"
+    warning = if is_withdrawn { lapsed("2026-12-01") } else { standing("2026-12-01") }
+    expect warnings_of("ash") == [warning]
   })
 }
 
@@ -2052,7 +2036,7 @@ test "whatever fails, a set is saved whole or not at all" {
     } else {
       expect support().get("/plan").body == tried.json_at("plan")
       expect support().get("/models/yew").status() == 200
-      expect warnings_of("oak") == `[{"sent_on":"2026-09-28","has_lapsed":true,"not_before":null}]`
+      expect warnings_of("oak") == [lapsed("2026-09-28")]
     }
   })
 }

@@ -1,4 +1,5 @@
 // How the scenes read what the server replies.
+import json
 import server/scenarios { Reply }
 import ./clients { complete, support }
 
@@ -17,8 +18,23 @@ pub fn retirement_names() -> Text {
   texts_at(support().get("/retirements"), "retirements", "name").join(" ")
 }
 
-pub fn warnings_of(model: Str) -> Text {
-  support().get("/models/{model}/warnings").json_at("warnings")
+// Returns the JSON of each of the model's warnings, to compare with `standing` and `lapsed`.
+pub fn warnings_of(model: Str) -> List<Text> {
+  reply = support().get("/models/{model}/warnings")
+  List.filled_by(reply.int_at("warnings.size"), i => reply.json_at("warnings.{i}"))
+}
+
+pub fn standing(sent_on: Str, not_before: Str? = none) -> Text {
+  warning_json(sent_on, has_lapsed: false, not_before: not_before)
+}
+
+pub fn lapsed(sent_on: Str, not_before: Str? = none) -> Text {
+  warning_json(sent_on, has_lapsed: true, not_before: not_before)
+}
+
+fn warning_json(sent_on: Str, has_lapsed: Bool, not_before: Str?) -> Text {
+  promised = not_before.map(promise => json.quote(promise)) else "null"
+  "\{\"sent_on\":\"{sent_on}\",\"has_lapsed\":{has_lapsed},\"not_before\":{promised}}"
 }
 
 // Returns the days of elm's warnings, and then of oak's.
