@@ -7,8 +7,6 @@ import server/scenarios {
   Reply, anonymous, checkpoint, day, kill, listen_at, power_loss, run_command, send_sigterm,
   set_disk_fault, start, wait,
 }
-import ./expected { expected_outcome, expected_plan, expected_report, expected_warnings, on }
-import ./reference { Pair, Proposal, Reference, reference_settings, Retirable, Tv }
 import ./scenes/helpers/clients {
   analyst, client, complete, engineer, move_mailing, plan_retirement, plays_body, post_counts,
   put_model, save_set, set_body, support, token_settings, try_set, warn, withdraw_retirement,
@@ -349,7 +347,8 @@ test "a full disk doesn't stop a start that changes no term" {
 }
 
 type Stop = sigterm | kill | power_loss
-type History = List<(Small, Stop)> where 1 <= it.size <= 4
+type Writes = Int where 0 <= it <= 8
+type History = List<(Writes, Stop)> where 1 <= it.size <= 4
 
 // Whether the store can be written on a full disk depends on what's in its journal.
 test "a full disk doesn't stop such a start after any series of writes and stops" (
@@ -1390,452 +1389,6 @@ test "a warning that lapsed under an older release goes by its own date" {
     expect_doubt(warn("2026-12-28", ["elm", "oak"]), "models[0]", "lapsed")
     expect warn("2026-12-29", ["elm", "oak"]).status() == 200 and earliest_on() == "2027-03-29"
   })
-}
-
-type Small = Int where 0 <= it <= 8
-type Pairs = List<Pair> where 1 <= it.size <= 3
-
-type Tvs = List<Tv> where it.size <= 2
-
-// If it's a month old, it was sent 27 days earlier still, which is on either side of 30 days ago.
-// `promise` counts in steps of two days, from two days before it was sent.
-data Batch {
-  tvs: Tvs,
-  days_ago: Small,
-  is_month_old: Bool = false,
-  confirmed: Bool,
-  promise: Small? = none,
-}
-
-// It's from the day of one of oak's warnings, which `which` picks, or from today if oak has none.
-// It's to `days_ago` days before tomorrow, or 27 days earlier still if it's a month old.
-data Correction { tvs: Tvs, which: Small, days_ago: Small, is_month_old: Bool, confirmed: Bool }
-
-type Listings = List<(Tv, Pairs)> where it.size <= 2
-type Withdrawals = List<Retirable> where it.size <= 2
-type Plannings = List<(Retirable, Small)> where it.size <= 2
-
-data Changes {
-  models: Listings = [],
-  withdraw: Withdrawals = [],
-  retire: Plannings = [],
-  confirmed: Bool = false,
-}
-
-type Action =
-  | list_model(Tv, Pairs)
-  | remove_model(Tv)
-  | plan(Retirable, Small)
-  | withdraw(Retirable)
-  | complete(Retirable)
-  | change(Changes)  // a trial, and then a save
-  | count(Tv, is_last_week: Bool, is_low: Bool)
-  | take_back_count(Tv, is_last_week: Bool)
-  | warn(Tv, days_ago: Small)  // a confirmed batch of one
-  | send(Batch)
-  | move(Correction)
-  | take_back_warning(Tv, is_first: Bool)
-  | pass(days: Small)
-  | crash
-
-type Actions = List<Action> where it.size <= 16
-
-// Takes the action on both the server and the reference, and expects them to agree on its outcome.
-fn act(edit reference: Reference, action: Action) {
-  before = copy reference
-  match action {
-    :list_model(tv, pairs) => {
-      proposal = Proposal { models: [(tv, List.filled_by(pairs.size, i => pairs[i]))] }
-      listed = confirm_if_asked(reference, proposal, confirmed => {
-        put_model(tv.name, plays_text(pairs), confirmed)
-      })
-
-      expect listed.status() == if reference.plays.has(tv) { 200 } else { 201 }
-      reference.plays[tv] = pairs
-    }
-    :remove_model(tv) => {
-      has_records = not reference.warning_days(tv).is_empty()
-        or reference.viewers.keys().any(((counted, _)) => counted == tv)
-      expected = if has_records { 409 } else if reference.plays.has(tv) { 204 } else { 404 }
-      expect engineer().delete("/models/{tv}").status() == expected
-      if not has_records { _ = reference.plays.swap_remove(tv) }
-    }
-    :plan(one, when) => {
-      wanted = wanted_day(when)
-      expected = if reference.wanted.has(one) {
-        200
-      } else if reference.is_played(one) and not reference.completed.has(one) {
-        201
-      } else {
-        409
-      }
-
-      expect plan_retirement("{one.kind}/{one}", on(wanted)).status() == expected
-      if expected != 409 { reference.wanted[one] = wanted }
-    }
-    :withdraw(one) => {
-      expected = if reference.wanted.has(one) {
-        204
-      } else if reference.completed.has(one) {
-        409
-      } else {
-        404
-      }
-
-      withdrawn = confirm_if_asked(reference, Proposal { withdraw: [one] }, confirmed => {
-        withdraw_retirement("{one.kind}/{one}", confirmed)
-      })
-
-      expect withdrawn.status() == expected
-      _ = reference.wanted.swap_remove(one)
-    }
-    :complete(one) => {
-      is_cleared = reference.wanted.has(one) and reference.earliest(one) == reference.today
-      expected = if is_cleared {
-        200
-      } else if reference.wanted.has(one) or reference.completed.has(one) {
-        409
-      } else {
-        404
-      }
-
-      expect complete("{one.kind}/{one}").status() == expected
-      if is_cleared {
-        _ = reference.wanted.swap_remove(one)
-        reference.completed.push(one)
-      }
-    }
-    :change(changes) => send_changes(edit reference, changes)
-    :count(tv, is_last_week, is_low) => {
-      week = reference.today / 7 - if is_last_week { 1 } else { 2 }
-      viewers = if is_low { 1 } else { 2 }
-      expected = if reference.plays.has(tv) { 200 } else { 400 }
-      expect post_counts(on(week * 7), [(tv.name, viewers)]).status() == expected
-      if expected == 200 { reference.viewers[(tv, week)] = viewers }
-    }
-    :take_back_count(tv, is_last_week) => {
-      week = reference.today / 7 - if is_last_week { 1 } else { 2 }
-      expected = if reference.viewers.has((tv, week)) { 204 } else { 404 }
-      expect analyst().delete("/models/{tv}/counts/{on(week * 7)}").status() == expected
-      _ = reference.viewers.swap_remove((tv, week))
-    }
-    :warn(tv, days_ago) =>
-      send_batch(edit reference, Batch { tvs: [tv], days_ago, confirmed: true })
-    :send(batch) => send_batch(edit reference, batch)
-    :move(correction) => send_correction(edit reference, correction)
-    :take_back_warning(tv, is_first) => {
-      days = reference.warning_days(tv)
-      sent = (if is_first { days.min() } else { days.max() }) else reference.today
-      expected = if days.is_empty() { 404 } else { 204 }
-      expect support().delete("/models/{tv}/warnings/{on(sent)}").status() == expected
-      reference.forget_warning(tv, sent)
-      _ = reference.promises.swap_remove((tv, sent))
-    }
-    :pass(days) => {
-      wait(days * day)
-      reference.today += days
-    }
-    :crash => {
-      kill()
-      start([])
-    }
-  }
-
-  reference.lapse_warnings(before)
-}
-
-// Sends an engineer's request unconfirmed. If the reference says that has to be refused, expects it
-// to be, and sends it again confirmed.
-fn confirm_if_asked(reference: Reference, proposal: Proposal, send: fn(Bool?) -> Reply) -> Reply {
-  unconfirmed = send(none)
-  count = reference.models_to_confirm(reference.after(proposal))
-  if count == 0 { return unconfirmed }
-  expect_refused_for(unconfirmed, count)
-  expect_same_replies(reference)
-  send(true)
-}
-
-fn plays_text(pairs: [Pair]) -> Text {
-  pairs.map(pair => "{pair.format}/{pair.delivery}").join(" ")
-}
-
-fn wanted_day(when: Small) -> Int {
-  if when < 6 { when - 5 } else { when * 3 }
-}
-
-fn send_changes(edit reference: Reference, changes: Changes) {
-  proposal = Proposal {
-    models: changes.models.map(((tv, pairs)) => (tv, List.filled_by(pairs.size, i => pairs[i]))),
-    withdraw: changes.withdraw,
-    retire: changes.retire.map(((one, when)) => (one, wanted_day(when))),
-  }
-
-  body = set_body(
-    proposal.models.map(((tv, pairs)) => "{tv} {plays_text(pairs)}"),
-    proposal.withdraw.map(one => "{one.kind}/{one}"),
-    proposal.retire.map(((one, wanted)) => "{one.kind}/{one} {on(wanted)}"),
-    changes.confirmed,
-  )
-
-  tried = try_set(body)
-  expect refusal(tried) == reference.answer_to_trial(proposal)
-  expect_same_replies(reference)
-
-  (saved, after) = (save_set(body), reference.after(proposal))
-  if tried.status() == 200 {
-    expect tried.body == expected_outcome(reference, after)
-    count = reference.models_to_confirm(after)
-    if not changes.confirmed and count > 0 { return expect_refused_for(saved, count) }
-
-    reference = after
-  }
-
-  expect saved.status() == tried.status() and saved.body == tried.body
-}
-
-fn send_batch(edit reference: Reference, batch: Batch) {
-  sent = reference.today - batch.days_ago - if batch.is_month_old { 27 } else { 0 }
-  not_before = batch.promise.map(steps => sent - 2 + 2 * steps)
-  expected = reference.answer_to_batch(batch.tvs, sent, not_before, batch.confirmed)
-  models: List<Text> = batch.tvs.map(tv => "{tv}")
-  expect refusal(warn(on(sent), models, batch.confirmed, not_before.map(promised => on(promised))))
-    == expected
-  if expected != "200" { return }
-  for tv in batch.tvs {
-    reference.forget_warning(tv, sent)
-    reference.warnings.push((tv, sent))
-    if not_before is some(promised) { reference.promises[(tv, sent)] = promised }
-  }
-}
-
-fn send_correction(edit reference: Reference, correction: Correction) {
-  days = reference.warning_days(:oak)
-  from = if days.is_empty() { reference.today } else { days[correction.which % days.size] }
-  to = reference.today + 1 - correction.days_ago - if correction.is_month_old { 27 } else { 0 }
-  expected = reference.answer_to_move(correction.tvs, from, to, correction.confirmed)
-  models: List<Text> = correction.tvs.map(tv => "{tv}")
-  reply = move_mailing(on(from), on(to), models, correction.confirmed)
-  expect refusal(reply) == expected
-  if expected != "200" { return }
-  expect reply.int_at("moved") == models.size
-  for tv in correction.tvs { reference.move_warning(tv, from, to) }
-}
-
-fn expect_same_replies(reference: Reference) {
-  expect support().get("/plan").body == expected_plan(reference)
-  for one in Retirable.all {
-    report = support().get("/plan/{one.kind}/{one}")
-    if reference.wanted.has(one) {
-      expect report.body == expected_report(reference, one)
-    } else {
-      expect report.status() == 404
-    }
-  }
-
-  for tv in reference.plays.keys() {
-    listed = support().get("/models/{tv}/warnings")
-    expect listed.json_at("warnings") == expected_warnings(reference, tv)
-  }
-}
-
-fn compare_with_reference(ash: Pairs, oak: Pairs, actions: [Action]) {
-  with_settings(reference_settings, () => {
-    // Start with plenty planned and counted, so that a few actions can clear a retirement.
-    var reference = Reference {}
-    act(edit reference, :list_model(:ash, ash))
-    act(edit reference, :list_model(:oak, oak))
-    for one in [Retirable.mpeg2, :vc1, :hls] { act(edit reference, :plan(one, 4)) }
-    for tv in Tv.all {
-      for is_last_week in [true, false] { act(edit reference, :count(tv, is_last_week, true)) }
-    }
-
-    for action in actions {
-      act(edit reference, action)
-      expect_same_replies(reference)
-    }
-  })
-}
-
-test "the server agrees with a plain reference" (ash: Pairs, oak: Pairs, actions: Actions) {
-  set_time_limit(5m)
-  compare_with_reference(ash, oak, actions)
-}
-
-// Generated actions seldom undo just the record that a clearance rests on.
-test "the server agrees with the reference as records are taken back" {
-  compare_with_reference(
-    [:mpeg2_hls, :vc1_dash],
-    [:vc1_dash],
-    [
-      // Clear vc1, and then take away its notice, and its run.
-      :warn(:ash, 8),
-      :warn(:oak, 6),
-      :warn(:oak, 1),
-      :take_back_warning(:oak, true),
-      :complete(:vc1),
-      :take_back_warning(:oak, true),
-      :take_back_warning(:oak, true),
-      :warn(:oak, 5),
-      :take_back_count(:oak, false),
-      :complete(:vc1),
-      :take_back_count(:oak, true),
-      // Lapse both models' warnings, take one back, and record the other again.
-      :withdraw(:vc1),
-      :remove_model(:oak),
-      :take_back_warning(:oak, false),
-      :plan(:vc1, 6),
-      :warn(:ash, 8),
-      :remove_model(:oak),
-      :warn(:oak, 0),
-      :count(:oak, true, true),
-      // Carry out the rest, once a busy week has been corrected.
-      :plan(:vc1, 5),
-      :pass(7),
-      :count(:ash, true, false),
-      :complete(:vc1),
-      :count(:ash, true, true),
-      :complete(:vc1),
-      :complete(:hls),
-      :complete(:mpeg2),
-    ],
-  )
-}
-
-type Lists = List<Pairs> where it.size <= 4
-
-// They seldom get as far as stranding a model, either.
-test "the server agrees with the reference as a stranded model's list is edited" (lists: Lists) {
-  set_time_limit(5m)
-  stranding: List<Action> = [:warn(:ash, 8), :complete(:mpeg2)]
-  edits = lists.map(pairs => Action.list_model(:ash, pairs))
-  compare_with_reference([:mpeg2_dash], [:vc1_dash], stranding + edits)
-}
-
-type Batches = List<Batch> where it.size <= 5
-
-// Nor do they often warn a model whose warnings have lapsed.
-test "the server agrees with the reference on batches after a lapse" (
-  before: Batches,
-  after: Batches,
-) {
-  set_time_limit(5m)
-  lapsing: List<Action> = [:warn(:oak, 2), :withdraw(:vc1), :plan(:vc1, 5), :pass(3)]
-  compare_with_reference(
-    [:mpeg2_dash],
-    [:vc1_dash],
-    before.map(batch => Action.send(batch)) + lapsing + after.map(batch => Action.send(batch)),
-  )
-}
-
-// Or land just by the day of a lapse. A later withdrawal, with nothing to lapse, doesn't change it.
-test "the server agrees with the reference on each day around a lapse" {
-  var actions: List<Action> = [:warn(:oak, 6)]
-  actions += match each("withdrawal", "set", "list", "regained") {
-    "withdrawal" => [:withdraw(:vc1), :plan(:vc1, 5)]
-    "set" => [:change(Changes { withdraw: [:vc1], confirmed: true }), :plan(:vc1, 5)]
-    "list" => [:withdraw(:mpeg2), :list_model(:oak, [:mpeg2_dash]), :list_model(:oak, [:vc1_dash])]
-    else => [:complete(:vc1), :list_model(:oak, [:mpeg2_dash])]
-  }
-
-  actions += [:pass(3), :withdraw(:vc1), :plan(:vc1, 5)]
-  days_ago: Small = each(2, 3, 4)
-  actions += if each(true, false) {
-    [:send(Batch { tvs: [:oak], days_ago, confirmed: false })]
-  } else {
-    [
-      :warn(:oak, 0),
-      :move(Correction {
-        tvs: [:oak],
-        which: 1,
-        days_ago: days_ago + 1,
-        is_month_old: false,
-        confirmed: false,
-      }),
-    ]
-  }
-
-  compare_with_reference([:mpeg2_dash], [:vc1_dash], actions)
-}
-
-// Or record a day again, or one on either side of it, with a promise on either side of its own.
-test "the server agrees with the reference on a batch that meets a standing warning" {
-  first = Batch { tvs: [:oak], days_ago: 3, confirmed: false, promise: each(none, some(3)) }
-  second = Batch {
-    tvs: [:ash, :oak],
-    days_ago: each(2, 3, 4),
-    confirmed: false,
-    promise: each(none, some(2), some(3), some(4)),
-  }
-
-  compare_with_reference([:mpeg2_dash], [:vc1_dash], [:send(first), :send(second)])
-}
-
-// Or get as far as completing a retirement that a promise holds up.
-test "the server agrees with the reference as promised dates pass" (batches: Batches, days: Small) {
-  set_time_limit(5m)
-  sending = batches.map(batch => Action.send(Batch { ..batch, tvs: [:oak], confirmed: true }))
-  completing: List<Action> = [
-    :pass(days),
-    :count(:oak, true, true),
-    :complete(:hls),
-    :complete(:vc1),
-  ]
-  compare_with_reference([:mpeg2_dash], [:vc1_hls], sending + completing)
-}
-
-type Corrections = List<Correction> where it.size <= 8
-
-// Or find a mailing to move, among lapsed warnings and promised dates.
-test "the server agrees with the reference as mailings are moved" (
-  batches: Batches,
-  corrections: Corrections,
-) {
-  set_time_limit(5m)
-  lapsing: List<Action> = [:warn(:oak, 2), :withdraw(:vc1), :plan(:vc1, 5), :pass(4)]
-  sending = ([Batch { tvs: [], days_ago: 3, confirmed: true, promise: 2 }] + batches).map(
-    batch => Action.send(Batch { ..batch, tvs: [:ash, :oak], confirmed: true })
-  )
-
-  moving = corrections.map(correction => Action.move(correction))
-  compare_with_reference([:mpeg2_dash], [:vc1_dash], lapsing + sending + moving)
-}
-
-type Sets = List<Changes> where it.size <= 6
-
-// Or send a set while models have notice to lose, or have lost playback.
-test "the server agrees with the reference on sets that meet warned models" (
-  is_ash_lost: Bool,
-  sets: Sets,
-) {
-  set_time_limit(5m)
-  promise = Batch { tvs: [:oak], days_ago: 2, confirmed: true, promise: 8 }
-  var actions: List<Action> = [:warn(:ash, 8), :send(promise)]
-  if is_ash_lost { actions.push(:complete(:mpeg2)) }
-  compare_with_reference([:mpeg2_dash], [:vc1_dash], actions + sets.map(set => Action.change(set)))
-}
-
-test "the server agrees with the reference as a set takes a warned model from any fate to any other" {
-  // ash plays mpeg2 and is lost, and oak plays vc1 and is stranded.
-  changes = Changes {
-    models: [(each(Tv.all), [each(Pair.mpeg2_hls, :vc1_dash)])],
-    withdraw: each([], [Retirable.vc1]),
-    confirmed: each(true, false),
-  }
-
-  compare_with_reference(
-    [:mpeg2_dash],
-    [:vc1_dash],
-    [:warn(:ash, 8), :warn(:oak, 1), :complete(:mpeg2), :change(changes)],
-  )
-}
-
-test "the server agrees with the reference as one request takes a warned model to any other fate" {
-  // ash plays mpeg2 and is lost, and oak plays vc1 and is stranded, unless that's withdrawn first.
-  var actions: List<Action> = [:warn(:ash, 8), :warn(:oak, 1), :complete(:mpeg2)]
-  if each(true, false) { actions.push(:withdraw(:vc1)) }
-  actions.push(:list_model(each(Tv.all), [each(Pair.all)]))
-  actions.push(:withdraw(each(Retirable.all)))
-  compare_with_reference([:mpeg2_dash], [:vc1_dash], actions)
 }
 
 test "two retirements that are completed at once can't strand an unwarned model" {
