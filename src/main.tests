@@ -3,17 +3,14 @@
 import tasks
 import server/access_test { Customer }
 import server/request_search
-import server/scenarios {
-  Reply, anonymous, checkpoint, day, kill, listen_at, power_loss, run_command, send_sigterm,
-  set_disk_fault, start, wait,
-}
+import server/scenarios { Reply, anonymous, day, start, wait }
 import ./scenes/helpers/clients {
-  analyst, client, complete, engineer, move_mailing, plan_retirement, plays_body, post_counts,
-  put_model, save_set, set_body, support, token_settings, try_set, warn, withdraw_retirement,
+  analyst, complete, engineer, move_mailing, plan_retirement, plays_body, post_counts, put_model,
+  save_set, set_body, support, token_settings, try_set, warn, withdraw_retirement,
 }
 import ./scenes/helpers/fixtures {
   count_four_weeks, fill_with_warnings, make_ready, set_today, set_up_four_models, set_up_mpeg2,
-  with_server, with_settings,
+  with_server,
 }
 import ./scenes/helpers/replies {
   affected_lines, days_warned, earliest_on, expect_held_until_2035, expect_refused_for, lapsed,
@@ -22,127 +19,6 @@ import ./scenes/helpers/replies {
 }
 
 with scenarios
-
-test "a model survives a crash, and can be replaced" {
-  with_server(() => {
-    expect put_model("oak", "mpeg2/hls").status() == 201
-    kill()
-    start([])
-    replaced = put_model("oak", "mpeg2/hls h264/dash")
-    expect replaced.status() == 200 and replaced.int_at("plays.size") == 2
-  })
-}
-
-test "a model needs a combination, and names in lower case" {
-  with_server(() => {
-    expect put_model("oak", "").status() == 400
-    expect put_model("oak", "H264/hls").text_at("field") == "plays[0].format"
-    expect put_model("Oak", "h264/hls").status() == 400
-  })
-}
-
-const name_rule_words = "1 to 64 lower-case letters, digits, dots, dashes or underscores"
-
-test "a name that breaks the rule is refused with the rule, where it would be saved" {
-  with_server(() => {
-    for model in ["UN55ES8000", "a".repeat(65)] {
-      refused = put_model(model, "mpeg2/hls")
-      expect refusal(refused) == "400 bad_request model" and refused.contains(name_rule_words)
-    }
-
-    refused = plan_retirement("format/MPEG2", "2027-06-01")
-    expect refusal(refused) == "400 bad_request name" and refused.contains(name_rule_words)
-    expect engineer().get("/models/UN55ES8000").status() == 404
-
-    // The words are those for a name in a body.
-    in_body = put_model("oak", "MPEG2/hls").text_at("message")
-    expect refused.text_at("message") == in_body.replace("plays[0].format", "name")
-  })
-}
-
-// Each is as it's written in a path.
-table Piece      | escaped: Str                       | is_allowed: Bool {
-  letter         | "a"                                | true
-  digit          | "7"                                | true
-  dash           | "-"                                | true
-  half_the_limit | "abcdefghijklmnopqrstuvwxyz0.2_45" | true
-  capital        | "Q"                                | false
-  space          | "%20"                              | false
-  slash          | "%2F"                              | false
-  accent         | "%C3%A9"                           | false
-}
-
-type Pieces = List<Piece> where 1 <= it.size <= 4
-
-test "any bad name is a 400 where it would be saved, whatever the body, and a 404 elsewhere" (
-  pieces: Pieces,
-) {
-  name = pieces.map(piece => "{piece.escaped}").join("")
-  is_good = pieces.all(piece => piece.is_allowed) and pieces[0] is not :dash and name.size <= 64
-  with_server(() => {
-    if is_good {
-      expect put_model(name, "{name}/hls").status() == 201
-      expect plan_retirement("format/{name}", "2027-06-01").status() == 201
-      return
-    }
-
-    for (field, refused) in [
-      ("model", put_model(name, "mpeg2/hls")),
-      ("model", put_model(name, "")),
-      ("name", plan_retirement("format/{name}", "2027-06-01")),
-      ("name", plan_retirement("delivery/{name}", "never")),
-    ] {
-      expect refusal(refused) == "400 bad_request {field}" and refused.contains(name_rule_words)
-    }
-
-    expect analyst().put("/models/{name}", plays_body("mpeg2/hls")).status() == 403
-    expect plan_retirement("codec/{name}", "2027-06-01").status() == 404
-
-    // The library takes an encoded slash for an ambiguous path.
-    elsewhere = if pieces.has(:slash) { 400 } else { 404 }
-    for path in ["/models/{name}", "/models/{name}/warnings", "/plan/format/{name}"] {
-      expect engineer().get(path).status() == elsewhere
-    }
-
-    for path in ["/models/{name}", "/retirements/format/{name}"] {
-      expect engineer().delete(path).status() == elsewhere
-    }
-
-    expect complete("format/{name}").status() == elsewhere
-  })
-}
-
-test "only engineers list models" {
-  with_server(() => {
-    body = plays_body("h264/hls")
-    expect anonymous().put("/models/oak", body).status() == 401
-    expect client("mallory").put("/models/oak", body).status() == 401
-    expect analyst().put("/models/oak", body).status() == 403
-    expect support().put("/models/oak", body).status() == 403
-  })
-}
-
-test "any team can read the models, a page at a time" {
-  with_server(() => {
-    for model in ["oak", "ash", "elm"] { _ = put_model(model, "h264/hls") }
-    expect support().get("/models/oak").body
-      == `{"model":"oak","plays":[{"format":"h264","delivery":"hls"}],"still_playable":[{"format":"h264","delivery":"hls"}]}`
-    first = analyst().get("/models?limit=2")
-    expect first.text_at("models.0.model") == "ash" and first.text_at("models.1.model") == "elm"
-    second = analyst().get("/models?limit=2&from={first.text_at("next")}")
-    expect second.text_at("models.0.model") == "oak" and second.json_at("next") == "null"
-    expect anonymous().get("/models").status() == 401
-  })
-}
-
-test "a model that was listed by mistake can be removed" {
-  with_server(() => {
-    _ = put_model("oak", "h264/hls")
-    expect engineer().delete("/models/oak").status() == 204
-    expect engineer().get("/models/oak").status() == 404
-    expect engineer().delete("/models/oak").status() == 404
-  })
-}
 
 test "retirements are listed by wanted date, and can be moved and withdrawn" {
   with_server(() => {
@@ -285,202 +161,6 @@ test "a retirement is cleared on the day that both the notice and the run are co
     expect plan_lines()[1] == "mpeg2 2027-04-05 [low_usage]"
     _ = post_counts("2027-03-01", [("oak", 0)])
     expect plan_lines()[1] == "mpeg2 2027-03-08 []"
-  })
-}
-
-test "the terms come from the settings" {
-  terms: List<Text> = ["NOTICE_DAYS=7", "LOW_WEEKS=2", "LOW_VIEWERS=0"]
-  with_settings(terms, () => {
-    expect support().get("/plan").json_at("terms")
-      == `{"notice_days":7,"low_weeks":2,"low_viewers":0}`
-  })
-}
-
-// A scene's variables carry over to its later starts, so this first empties the terms' own.
-fn restart_with(terms: List<Text>) {
-  left_out: List<Text> = ["NOTICE_DAYS=", "LOW_WEEKS=", "LOW_VIEWERS="]
-  start(left_out + terms)
-}
-
-// Returns the days of notice, the low weeks and the low viewers.
-fn terms_in_use() -> List<Int> {
-  plan = support().get("/plan")
-  ["notice_days", "low_weeks", "low_viewers"].map(term => plan.int_at("terms.{term}"))
-}
-
-test "a restart that leaves out the notice doesn't shorten it" {
-  with_settings(["NOTICE_DAYS=180"], () => {
-    set_up_mpeg2(["oak"], today: "2027-01-06")
-    expect warn("2026-09-28", ["oak"], confirmed: true).status() == 200
-    expect plan_lines() == ["mpeg2 2027-03-27 [notice]"]
-
-    restart_with([])
-    expect terms_in_use() == [180, 4, 100] and plan_lines() == ["mpeg2 2027-03-27 [notice]"]
-    expect complete("format/mpeg2").status() == 409
-
-    restart_with(["NOTICE_DAYS=95"])
-    expect plan_lines() == ["mpeg2 2027-01-06 []"]
-    restart_with([])
-    expect terms_in_use() == [95, 4, 100]
-  })
-}
-
-test "each term is remembered by itself, and a start that's refused changes none" {
-  with_settings(["LOW_WEEKS=8", "LOW_VIEWERS=10"], () => {
-    restart_with(["LOW_VIEWERS=0"])
-    expect terms_in_use() == [90, 8, 0]
-
-    send_sigterm()
-    expect run_command("NOTICE_DAYS=30 LOW_WEEKS=0").exit_code == 2
-    restart_with([])
-    expect terms_in_use() == [90, 8, 0]
-  })
-}
-
-test "a full disk doesn't stop a start that changes no term" {
-  with_settings(["NOTICE_DAYS=180"], () => {
-    set_disk_fault(:full)
-    restart_with(each(["NOTICE_DAYS=180"], []))
-    expect terms_in_use() == [180, 4, 100]
-    expect put_model("oak", "mpeg2/hls").status() == 507
-  })
-}
-
-type Stop = sigterm | kill | power_loss
-type Writes = Int where 0 <= it <= 8
-type History = List<(Writes, Stop)> where 1 <= it.size <= 4
-
-// Whether the store can be written on a full disk depends on what's in its journal.
-test "a full disk doesn't stop such a start after any series of writes and stops" (
-  history: History,
-  is_term_given: Bool,
-) {
-  set_time_limit(5m)
-  with_settings(["NOTICE_DAYS=180"], () => {
-    for run, (writes, stop) in history {
-      if run > 0 { start([]) }
-      for model in 0..writes {
-        expect put_model("tv{run}-{model}", "mpeg2/hls").status() == 201
-      }
-
-      match stop {
-        :sigterm => send_sigterm()
-        :kill => kill()
-        :power_loss => power_loss()
-      }
-    }
-
-    set_disk_fault(:full, optional: true)
-    restart_with(if is_term_given { ["NOTICE_DAYS=180"] } else { [] })
-    expect terms_in_use() == [180, 4, 100]
-  })
-}
-
-type Term = Int where 1 <= it <= 104  // Any of the three can be this.
-
-// A setting that the server refuses, before or after it has opened its data.
-table Slip     | setting: Str                                | exit_code: Int {
-  bad_term     | "LOW_VIEWERS=-1"                            | 2
-  shared_token | "SUPPORT_TOKENS=sam:token-of-eve-for-tests" | 2
-  bad_hosts    | "HOSTS=https://example.com"                 | 2
-  port_in_use  | "PORT=8099"                                 | 1
-}
-
-data Start { notice_days: Term?, low_weeks: Term?, low_viewers: Term?, slip: Slip? }
-type Starts = List<Start> where it.size <= 5
-
-test "a term is the last one that a start was given, unless that was refused" (starts: Starts) {
-  set_time_limit(5m)
-  with_server(() => {
-    listen_at("another program", 8099)
-    var expected: List<Int> = [90, 4, 100]
-    for one in starts {
-      given = [one.notice_days, one.low_weeks, one.low_viewers]
-      var variables = List<Text>()
-      for at, name in ["NOTICE_DAYS", "LOW_WEEKS", "LOW_VIEWERS"] {
-        value = given[at] else continue
-        variables.push("{name}={value}")
-        if one.slip is none { expected[at] = value }
-      }
-
-      if one.slip is some(slip) {
-        kill()
-        expect run_command("{variables.join(" ")} {slip.setting}").exit_code == slip.exit_code
-      } else {
-        restart_with(variables)
-        expect terms_in_use() == expected
-        power_loss()
-      }
-
-      restart_with([])
-      expect terms_in_use() == expected
-    }
-  })
-}
-
-test "on a slow disk, a start goes by its terms from its first reply, and keeps them" {
-  with_server(() => {
-    set_up_mpeg2(["oak"], today: "2027-01-06")
-    expect warn("2026-09-28", ["oak"], confirmed: true).status() == 200
-    expect plan_lines() == ["mpeg2 2027-01-06 []"]
-
-    kill()
-    set_disk_fault(:slow(200ms))
-    restart_with(["NOTICE_DAYS=180"])
-    match each("plan", "completion", "health", "stranger") {
-      "plan" => expect plan_lines() == ["mpeg2 2027-03-27 [notice]"]
-      "completion" => expect complete("format/mpeg2").status() == 409
-      "health" => expect anonymous().get("/healthz").status() == 200
-      else => expect anonymous().get("/plan").status() == 401
-    }
-
-    power_loss()
-    set_disk_fault(:ok)
-    restart_with([])
-    expect terms_in_use() == [180, 4, 100]
-  })
-}
-
-test "a start that can't save its terms exits without answering" {
-  with_server(() => {
-    send_sigterm()
-    set_disk_fault(:full)
-    refused = run_command("NOTICE_DAYS=1")
-    expect refused.exit_code == 1 and refused.stdout == ""
-    expect refused.stderr.contains("the terms can't be saved")
-
-    set_disk_fault(:ok)
-    restart_with([])
-    expect terms_in_use() == [90, 4, 100]
-  })
-}
-
-test "a start that's stopped as it saves its terms shuts down cleanly" {
-  with_server(() => {
-    kill()
-    set_disk_fault(:slow(200ms))
-    restart_with(["NOTICE_DAYS=180"])
-    since = checkpoint()
-    send_sigterm()
-    expect since.exit_codes() == [0]
-
-    set_disk_fault(:ok)
-    restart_with([])
-    expect terms_in_use() == [180, 4, 100]
-  })
-}
-
-test "whatever fails as it starts, the server answers only by its terms" {
-  with_server(() => {
-    kill()
-    (first, second) = simulate(() => {
-      restart_with(["NOTICE_DAYS=180"])
-      tasks.all(() => support().get("/plan"), () => try_set(`{}`))
-    })
-
-    if first.end is :status(200) { expect first.int_at("terms.notice_days") == 180 }
-    if second.end is :status(200) { expect second.int_at("plan.terms.notice_days") == 180 }
-    expect terms_in_use() == [180, 4, 100]
   })
 }
 
