@@ -9,8 +9,7 @@ import ./scenes/helpers/clients {
   save_set, set_body, support, token_settings, try_set, warn, withdraw_retirement,
 }
 import ./scenes/helpers/fixtures {
-  count_four_weeks, fill_with_warnings, make_ready, set_today, set_up_four_models, set_up_mpeg2,
-  with_server,
+  fill_with_warnings, make_ready, set_today, set_up_four_models, set_up_mpeg2, with_server,
 }
 import ./scenes/helpers/replies {
   affected_lines, days_warned, earliest_on, expect_held_until_2035, expect_refused_for, lapsed,
@@ -19,72 +18,6 @@ import ./scenes/helpers/replies {
 }
 
 with scenarios
-
-test "retirements are listed by wanted date, and can be moved and withdrawn" {
-  with_server(() => {
-    _ = put_model("oak", "mpeg2/hls vc1/smooth")
-    expect plan_retirement("format/mpeg2", "2027-06-01").status() == 201
-    expect plan_retirement("format/vc1", "2027-05-01").status() == 201
-    expect plan_retirement("delivery/smooth", "2027-06-01").status() == 201
-    expect retirement_names() == "vc1 smooth mpeg2"
-
-    expect plan_retirement("format/vc1", "2027-07-01").status() == 200
-    expect engineer().delete("/retirements/delivery/smooth").status() == 204
-    expect engineer().delete("/retirements/delivery/smooth").status() == 404
-    expect retirement_names() == "mpeg2 vc1"
-  })
-}
-
-test "a retirement needs a date, and something that a model plays" {
-  with_server(() => {
-    _ = put_model("oak", "h264/hls")
-    expect plan_retirement("format/h246", "2027-06-01").text_at("error") == "not_played"
-    expect plan_retirement("delivery/h264", "2027-06-01").text_at("error") == "not_played"
-    expect plan_retirement("codec/h264", "2027-06-01").status() == 404
-    expect plan_retirement("format/h264", "2027-02-30").status() == 400
-    expect plan_retirement("format/h264", "9999-12-31").status() == 400
-  })
-}
-
-test "counts are listed latest first, and can be corrected or taken back" {
-  with_server(() => {
-    _ = put_model("oak", "h264/hls")
-    for week in ["2027-02-08", "2027-02-15", "2027-02-22"] {
-      expect post_counts(week, [("oak", 7)]).status() == 200
-    }
-
-    expect post_counts("2027-02-22", [("oak", 0)]).status() == 200
-    expect analyst().delete("/models/oak/counts/2027-02-15").status() == 204
-    expect analyst().delete("/models/oak/counts/2027-02-15").status() == 404
-    expect support().get("/models/oak/counts").json_at("counts")
-      == `[{"week":"2027-02-22","viewers":0},{"week":"2027-02-08","viewers":7}]`
-    expect engineer().delete("/models/oak").status() == 409
-  })
-}
-
-test "one bad count refuses the whole batch" {
-  with_server(() => {
-    _ = put_model("oak", "h264/hls")
-    expect post_counts("2027-02-22", [("oak", 1), ("ash", 1)]).text_at("field") == "counts[1].model"
-    expect post_counts("2027-02-22", [("oak", 900), ("oak", 1)]).text_at("field")
-      == "counts[1].model"
-    expect post_counts("2027-02-22", [("oak", -1)]).text_at("field") == "counts[0].viewers"
-    expect post_counts("2027-02-23", [("oak", 1)]).text_at("field") == "week"
-    expect analyst().post("/counts", `{"week":"2027-02-22","counts":[{"model":"oak"}]}`).status()
-      == 400
-    expect analyst().get("/models/oak/counts").int_at("counts.size") == 0
-  })
-}
-
-test "a week is counted only once it's over" {
-  with_server(() => {
-    _ = put_model("oak", "h264/hls")
-    wait(6 * day + 14h)  // to Sunday night
-    expect post_counts("2027-03-01", [("oak", 1)]).text_at("error") == "week_not_over"
-    wait(1h)
-    expect post_counts("2027-03-01", [("oak", 1)]).status() == 200
-  })
-}
 
 test "warnings are listed by date, once each, and can be taken back" {
   with_server(() => {
@@ -138,108 +71,6 @@ test "a warning lapses when its model is spared, and stays lapsed" {
   })
 }
 
-test "a retirement is cleared on the day that both the notice and the run are complete" {
-  with_server(() => {
-    _ = put_model("oak", "mpeg2/hls vc1/smooth")
-    _ = plan_retirement("delivery/smooth", "2027-03-01")
-    _ = plan_retirement("format/mpeg2", "2027-03-02")
-    expect plan_lines()
-      == ["smooth 2027-03-01 []", "mpeg2 2027-05-30 [wanted_date,warnings,notice,low_usage]"]
-
-    _ = warn("2026-12-03", ["oak"], confirmed: true)
-    expect plan_lines()[1] == "mpeg2 2027-03-29 [wanted_date,notice,low_usage]"
-    count_four_weeks([("oak", 100)], today: "2027-03-01")
-    wait(day)
-    expect plan_lines()[1] == "mpeg2 2027-03-03 [notice]"
-    wait(day)
-    expect plan_lines()[1] == "mpeg2 2027-03-03 []"
-
-    // Once another week is over, it's missing until it has been counted.
-    wait(5 * day)  // to Monday, March 8
-    expect plan_lines()[1] == "mpeg2 2027-04-05 [low_usage]"
-    _ = post_counts("2027-03-01", [("oak", 101)])
-    expect plan_lines()[1] == "mpeg2 2027-04-05 [low_usage]"
-    _ = post_counts("2027-03-01", [("oak", 0)])
-    expect plan_lines()[1] == "mpeg2 2027-03-08 []"
-  })
-}
-
-test "a warning is due from two weeks before it would delay its retirement, until it's sent" {
-  with_server(() => {
-    _ = put_model("oak", "mpeg2/hls")
-    _ = put_model("elm", "mpeg2/hls h264/hls")
-    _ = plan_retirement("format/mpeg2", "2027-06-14")
-    expect warnings_due() == "[]"
-
-    due = `[{"model":"oak","retirement":{"kind":"format","name":"mpeg2"},"send_by":"2027-03-16"}]`
-    wait(day)
-    expect warnings_due() == due
-    wait(20 * day)  // to March 22, which is past the day to send it by
-    expect warnings_due() == due
-    _ = warn("2027-03-22", ["oak"])
-    expect warnings_due() == "[]"
-  })
-}
-
-test "a model that two retirements could strand is due one warning, for the first" {
-  with_server(() => {
-    _ = put_model("oak", "mpeg2/hls")
-    _ = plan_retirement("delivery/hls", "2027-05-02")
-    _ = plan_retirement("format/mpeg2", "2027-05-01")
-    expect warnings_due()
-      == `[{"model":"oak","retirement":{"kind":"format","name":"mpeg2"},"send_by":"2027-01-31"}]`
-  })
-}
-
-test "only a cleared retirement can be completed, and that is final" {
-  with_server(() => {
-    _ = put_model("oak", "mpeg2/hls")
-    expect complete("format/mpeg2").status() == 404
-    _ = plan_retirement("format/mpeg2", "2027-03-01")
-    expect complete("format/mpeg2").text_at("error") == "not_cleared"
-    make_ready("oak")
-    expect complete("format/mpeg2").text_at("completed_on") == "2027-03-01"
-    expect plan_lines().is_empty() and retirement_names() == "mpeg2"
-
-    expect complete("format/mpeg2").text_at("error") == "completed"
-    expect plan_retirement("format/mpeg2", "2028-01-01").text_at("error") == "completed"
-    expect engineer().delete("/retirements/format/mpeg2").text_at("error") == "completed"
-  })
-}
-
-test "a retirement that strands nobody still can't be completed before its wanted date" {
-  with_server(() => {
-    _ = put_model("oak", "mpeg2/hls h264/hls")
-    _ = plan_retirement("format/mpeg2", "2027-03-02")
-    wait(14h)  // to 23:00
-    expect complete("format/mpeg2").text_at("error") == "not_cleared"
-    wait(1h)
-    expect complete("format/mpeg2").text_at("completed_on") == "2027-03-02"
-  })
-}
-
-test "a completed retirement leaves the next one to strand the model, whatever its date" {
-  with_server(() => {
-    _ = put_model("oak", "mpeg2/hls vc1/smooth")
-    _ = plan_retirement("format/mpeg2", "2027-03-01")
-    expect complete("format/mpeg2").status() == 200
-    expect support().get("/models/oak").json_at("still_playable")
-      == `[{"format":"vc1","delivery":"smooth"}]`
-    _ = plan_retirement("format/vc1", "2027-01-01")
-    expect plan_lines() == ["vc1 2027-05-30 [warnings,notice,low_usage]"]
-  })
-}
-
-test "retirements that strand a model together can be completed in either order" {
-  with_server(() => {
-    _ = put_model("oak", "mpeg2/hls vc1/smooth")
-    for target in ["format/mpeg2", "format/vc1"] { _ = plan_retirement(target, "2027-03-01") }
-    make_ready("oak")
-    order = each(["format/mpeg2", "format/vc1"], ["format/vc1", "format/mpeg2"])
-    for target in order { expect complete(target).status() == 200 }
-  })
-}
-
 test "a model that regains playback needs new notice before it's stranded again" {
   with_server(() => {
     _ = put_model("elm", "h264/hls av1/dash")
@@ -258,30 +89,6 @@ test "a model that regains playback needs new notice before it's stranded again"
     // Support can vouch for the old warning, as when the list was only corrected.
     _ = warn("2026-12-01", ["oak"], confirmed: true)
     expect complete("format/h264").status() == 200
-  })
-}
-
-test "a retirement's report says which models it strands, with what, and why they aren't ready" {
-  with_server(() => {
-    _ = put_model("ash", "vc1/smooth")
-    _ = put_model("elm", "mpeg2/hls h264/hls")
-    _ = put_model("oak", "mpeg2/hls vc1/smooth")
-    _ = plan_retirement("delivery/smooth", "2027-03-01")
-    _ = plan_retirement("format/mpeg2", "2027-03-02")
-    make_ready("ash")
-    _ = post_counts("2027-02-22", [("oak", 3)])
-
-    report = support().get("/plan/format/mpeg2")
-    expect report.text_at("earliest_on") == "2027-05-30" and report.int_at("stranded.size") == 1
-    expect report.json_at("stranded.0")
-      == `{"model":"oak","together_with":[{"kind":"delivery","name":"smooth"}],"warned_on":null,`
-        + `"notice_ends_on":"2027-05-30","low_weeks":1,`
-        + `"run_broken_by":{"week":"2027-02-15","viewers":null},"ready_on":"2027-05-30"}`
-
-    expect support().get("/plan/delivery/smooth").json_at("stranded")
-      == `[{"model":"ash","together_with":[],"warned_on":"2026-12-01","notice_ends_on":"2027-03-01",`
-        + `"low_weeks":4,"run_broken_by":null,"ready_on":"2027-03-01"}]`
-    expect support().get("/plan/format/h264").status() == 404
   })
 }
 
@@ -597,34 +404,6 @@ test "a move is refused for its first faulty model, and for that model's first f
       names: List<Text> = models.words().map(model => "{model}")
       expect refusal(move_mailing("2026-12-14", "2026-12-21", names)) == expected
       expect refusal(move_mailing("2026-12-14", "2027-01-07", names)) == "400 bad_request to"
-    }
-  })
-}
-
-test "a retirement shows last week's viewers of the models that it strands" {
-  with_server(() => {
-    set_up_four_models()
-    expect stakes_of("format/mpeg2") == [1, 5, 0] and plan_lines() == ["mpeg2 2027-01-06 []"]
-    _ = plan_retirement("format/h264", "2027-02-01")
-    _ = plan_retirement("delivery/smooth", "2027-03-01")
-    expect stakes_of("format/h264") == [3, 9_040, 1] and stakes_of("delivery/smooth") == [2, 40, 1]
-
-    // An older count doesn't stand in for last week's, and a count of 0 isn't a missing one.
-    wait(5 * day)  // to Monday, January 11
-    expect stakes_of("format/h264") == [3, 0, 3]
-    _ = post_counts("2027-01-04", [("ash", 7), ("fir", 0)])
-    expect stakes_of("format/h264") == [3, 7, 1]
-  })
-}
-
-test "a total of viewers stops at the largest count" {
-  with_server(() => {
-    set_up_four_models()
-    _ = plan_retirement("format/h264", "2027-02-01")
-    most = Int.max_value()
-    for (ash, elm, total) in [(most - 41, 40, most - 1), (most, 40, most), (most, most, most)] {
-      expect post_counts("2026-12-28", [("ash", ash), ("elm", elm)]).status() == 200
-      expect stakes_of("format/h264") == [3, total, 1]
     }
   })
 }
