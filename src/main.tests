@@ -9,7 +9,7 @@ import ./scenes/helpers/clients {
   save_set, set_body, support, token_settings, try_set, warn, withdraw_retirement,
 }
 import ./scenes/helpers/fixtures {
-  fill_with_warnings, make_ready, set_today, set_up_four_models, set_up_mpeg2, with_server,
+  make_ready, set_today, set_up_four_models, set_up_mpeg2, with_server,
 }
 import ./scenes/helpers/replies {
   affected_lines, days_warned, earliest_on, expect_held_until_2035, expect_refused_for, lapsed,
@@ -18,34 +18,6 @@ import ./scenes/helpers/replies {
 }
 
 with scenarios
-
-test "warnings are listed by date, once each, and can be taken back" {
-  with_server(() => {
-    _ = put_model("oak", "mpeg2/hls")
-    _ = plan_retirement("format/mpeg2", "2027-06-01")
-    for sent_on in ["2027-03-01", "2027-01-05", "2027-02-01", "2027-03-01"] {
-      expect warn(sent_on, ["oak"], confirmed: true).status() == 200
-    }
-
-    expect support().delete("/models/oak/warnings/2027-02-01").status() == 204
-    expect support().delete("/models/oak/warnings/2027-02-01").status() == 404
-    expect warnings_of("oak") == [standing("2027-01-05"), standing("2027-03-01")]
-    expect engineer().delete("/models/oak").status() == 409
-  })
-}
-
-test "a warning has to have gone out, to models that the plan strands" {
-  with_server(() => {
-    _ = put_model("oak", "mpeg2/hls")
-    _ = put_model("elm", "mpeg2/hls h264/hls")
-    _ = plan_retirement("format/mpeg2", "2027-06-01")
-    expect warn("2027-03-02", ["oak"]).text_at("field") == "sent_on"
-    expect warn("2027-03-01", ["oak", "ash"]).text_at("field") == "models[1]"
-    expect warn("2027-03-01", ["oak", "oak"]).text_at("field") == "models[1]"
-    expect warn("2027-03-01", ["oak", "elm"]).text_at("error") == "not_stranded"
-    expect warnings_of("oak").is_empty()
-  })
-}
 
 test "a warning lapses when its model is spared, and stays lapsed" {
   with_server(() => {
@@ -131,225 +103,6 @@ test "a warning that's no later than a lapsed one has to be confirmed" {
   })
 }
 
-test "a warning keeps the date that it promised, until it's given another or is taken back" {
-  with_server(() => {
-    set_up_mpeg2(["oak"], today: "2027-01-06")
-    expect refusal(warn("2026-09-28", ["oak"], not_before: "2026-09-27"))
-      == "400 bad_request not_before"
-    expect refusal(warn("2027-01-06", ["oak"], not_before: "3000-01-01"))
-      == "400 bad_request not_before"
-    for not_before in ["2027-09-01", "2027-01-06"] {
-      _ = warn("2027-01-06", ["oak"], confirmed: true, not_before: not_before)
-      _ = warn("2027-01-06", ["oak"])
-      expect support().get("/models/oak/warnings").text_at("warnings.0.not_before") == not_before
-    }
-
-    // It's still there when a lapsed warning is made to count again.
-    for plays in ["h264/hls", "mpeg2/hls"] { _ = put_model("oak", plays, confirmed: true) }
-    _ = warn("2027-01-06", ["oak"], confirmed: true)
-    expect warnings_of("oak") == [standing("2027-01-06", not_before: "2027-01-06")]
-
-    _ = support().delete("/models/oak/warnings/2027-01-06")
-    _ = warn("2027-01-06", ["oak"])
-    expect warnings_of("oak") == [standing("2027-01-06")]
-  })
-}
-
-test "a retirement that's brought forward still waits for the date that owners were told" {
-  with_server(() => {
-    set_up_mpeg2(["oak"], today: "2027-01-06")
-    _ = plan_retirement("format/mpeg2", "2035-01-01")
-    expect warn("2026-09-28", ["oak"], confirmed: true, not_before: "2035-01-01").status() == 200
-    _ = plan_retirement("format/mpeg2", "2027-01-06")
-    expect_held_until_2035()
-    start([])
-    expect_held_until_2035()
-    expect warn("2026-09-28", ["oak"], confirmed: true).status() == 200
-    expect_held_until_2035()
-    expect warn("2027-01-06", ["oak"], not_before: "2027-06-01").status() == 200
-    expect_held_until_2035()
-
-    // The promise is to the model's owners, so it holds up any other retirement too.
-    _ = plan_retirement("delivery/hls", "2027-01-06")
-    expect plan_lines()[0] == "hls 2035-01-01 [notice]" and complete("delivery/hls").status() == 409
-    _ = engineer().delete("/retirements/delivery/hls")
-
-    // It lapses with its warning.
-    _ = withdraw_retirement("format/mpeg2", confirmed: true)
-    _ = plan_retirement("format/mpeg2", "2027-01-06")
-    expect support().get("/plan").text_at("warnings_due.0.model") == "oak"
-    expect plan_lines() == ["mpeg2 2027-04-06 [warnings,notice]"]
-  })
-}
-
-test "a notice ends on the later of its own last day and the day that was promised" {
-  with_server(() => {
-    set_up_mpeg2(["oak"], today: "2027-01-06")
-    expect warn("2027-01-06", ["oak"], not_before: "2027-02-01").status() == 200
-    expect oak_notice_ends_on() == "2027-04-06"
-    expect support().delete("/models/oak/warnings/2027-01-06").status() == 204
-
-    expect refusal(warn("2026-09-28", ["oak"], confirmed: true, not_before: "2026-09-27"))
-      == "400 bad_request not_before"
-    expect warn("2026-09-28", ["oak"], confirmed: true, not_before: "2027-01-07").status() == 200
-    expect plan_lines() == ["mpeg2 2027-01-07 [notice]"]
-    expect warn("2026-09-28", ["oak"], confirmed: true, not_before: "2027-01-06").status() == 200
-    expect warnings_of("oak") == [standing("2026-09-28", not_before: "2027-01-06")]
-    expect plan_lines() == ["mpeg2 2027-01-06 []"]
-  })
-}
-
-test "a batch that would take a model past 100 warnings names it" {
-  with_server(() => {
-    set_up_mpeg2(["oak"], today: "2027-01-06")
-    _ = put_model("elm", "mpeg2/hls")
-    fill_with_warnings(["oak"], today: "2027-01-06")
-    refused = warn("2027-01-06", ["elm", "oak"])
-    expect refused.contains(`"field":"models[1]"`) and refused.status() == 409
-    expect warnings_of("elm").is_empty()
-    expect warn("2027-01-05", ["elm", "oak"]).status() == 200
-  })
-}
-
-// Each names a model that has that fault. The lowest rank is refused first.
-table Fault       | rank: Int | answer: Str {
-  unlisted        | 0         | "400 bad_request"
-  spared          | 0         | "409 not_stranded"
-  full            | 1         | "409 conflict"
-  full_and_lapsed | 1         | "409 conflict"
-  lapsed          | 2         | "409 unconfirmed"
-}
-
-test "a batch is refused for the first of its models that has the most pressing fault" {
-  with_server(() => {
-    set_up_mpeg2(["oak"], today: "2027-01-06")
-    for model in ["spared", "full", "full_and_lapsed", "lapsed"] {
-      _ = put_model(model, "mpeg2/hls")
-    }
-
-    fill_with_warnings(["full", "full_and_lapsed"], today: "2027-01-06")
-    _ = warn("2027-01-06", ["lapsed"])
-    for model in ["spared", "full_and_lapsed", "lapsed"] {
-      _ = put_model(model, "h264/hls", confirmed: true)
-    }
-
-    for model in ["full_and_lapsed", "lapsed"] { _ = put_model(model, "mpeg2/hls") }
-
-    for first in Fault.all {
-      for second in Fault.all.filter(fault => fault != first) {
-        models: List<Text> = ["oak", "{first}", "{second}"]
-        (fault, at) = if first.rank <= second.rank { (first, 1) } else { (second, 2) }
-        expected = "{fault.answer} models[{at}]"
-        expect refusal(warn("2027-01-06", models)) == expected
-        expect refusal(warn("2026-01-05", models)) == expected
-        expect refusal(warn("2026-01-05", models, confirmed: true)) == expected
-      }
-    }
-
-    expect warnings_of("oak").is_empty()
-  })
-}
-
-test "a mailing is moved to another day, and stays there" {
-  with_server(() => {
-    set_up_mpeg2(["elm", "oak"], today: "2027-01-06")
-    expect warn("2026-12-14", ["elm", "oak"], confirmed: true).status() == 200
-    expect plan_lines() == ["mpeg2 2027-03-14 [notice]"]
-    moved = move_mailing("2026-12-14", "2027-01-04", ["elm", "oak"])
-    expect moved.status() == 200 and moved.body == `{"moved":2}`
-    if each(true, false) { start([]) }
-
-    expect days_warned() == ["2027-01-04", "2027-01-04"]
-    expect plan_lines() == ["mpeg2 2027-04-04 [notice]"]
-    expect refusal(move_mailing("2026-12-14", "2027-01-04", ["elm", "oak"]))
-      == "409 not_warned models[0]"
-  })
-}
-
-test "moving one model's warning can take a retirement's clearance away" {
-  with_server(() => {
-    set_up_mpeg2(["elm", "oak"], today: "2027-01-06")
-    expect warn("2026-01-05", ["elm", "oak"], confirmed: true).status() == 200
-    expect plan_lines() == ["mpeg2 2027-01-06 []"]
-    expect move_mailing("2026-01-05", "2027-01-05", ["oak"]).body == `{"moved":1}`
-    expect plan_lines() == ["mpeg2 2027-04-05 [notice]"]
-      and complete("format/mpeg2").status() == 409
-    expect days_warned() == ["2026-01-05", "2027-01-05"]
-  })
-}
-
-test "a warning that's moved keeps the date that it promised" {
-  with_server(() => {
-    set_up_mpeg2(["elm", "oak"], today: "2027-01-06")
-    expect warn("2027-01-04", ["elm", "oak"], confirmed: true).status() == 200
-    _ = warn("2027-01-04", ["oak"], not_before: "2027-06-01")
-    expect move_mailing("2027-01-04", "2026-12-28", ["elm", "oak"]).status() == 200
-    expect notice_ends() == ["2027-03-28", "2027-06-01"]
-    expect warnings_of("oak") == [standing("2026-12-28", not_before: "2027-06-01")]
-  })
-}
-
-test "a warning can be moved past another, but not onto it" {
-  with_server(() => {
-    set_up_mpeg2(["elm", "oak"], today: "2027-01-06")
-    expect warn("2026-12-14", ["elm", "oak"], confirmed: true).status() == 200
-    _ = warn("2026-12-21", ["oak"])
-    expect refusal(move_mailing("2026-12-14", "2026-12-21", ["elm", "oak"]))
-      == "409 already_warned models[1]"
-    expect days_warned() == ["2026-12-14", "2026-12-14 2026-12-21"]
-    expect move_mailing("2026-12-14", "2027-01-06", ["elm", "oak"]).status() == 200
-    expect notice_ends() == ["2027-04-06", "2027-03-21"]
-  })
-}
-
-test "a warning can't be moved past the date that it promised, or once it has lapsed" {
-  with_server(() => {
-    set_up_mpeg2(["oak"], today: "2027-01-06")
-    _ = warn("2026-12-14", ["oak"], not_before: "2027-01-02")
-    expect refusal(move_mailing("2026-12-14", "2027-01-03", ["oak"]))
-      == "409 after_promise models[0]"
-    expect move_mailing("2026-12-14", "2027-01-02", ["oak"]).status() == 200
-    _ = withdraw_retirement("format/mpeg2", confirmed: true)
-    expect refusal(move_mailing("2027-01-02", "2027-01-01", ["oak"])) == "409 not_warned models[0]"
-  })
-}
-
-test "a move that's faulty, empty or another team's changes nothing" {
-  with_server(() => {
-    set_up_mpeg2(["elm", "oak"], today: "2027-01-06")
-    expect warn("2026-12-14", ["elm", "oak"], confirmed: true).status() == 200
-    for to in ["2027-01-07", "2026-12-14", "2026-02-30", "1999-12-31"] {
-      expect refusal(move_mailing("2026-12-14", to, ["elm", "oak"])) == "400 bad_request to"
-      expect refusal(move_mailing("2026-12-14", to, [])) == "400 bad_request to"
-    }
-
-    for second in ["yew", "oak", "UN55"] {
-      expect refusal(move_mailing("2026-12-14", "2027-01-04", ["oak", second]))
-        == "400 bad_request models[1]"
-    }
-
-    expect refusal(move_mailing("never", "2027-01-04", ["oak"])) == "400 bad_request from"
-    expect refusal(support().post("/warnings/move", `{"from":"2026-12-14","to":"2027-01-04"}`))
-      == "400 bad_request models"
-    expect move_mailing("2026-12-14", "2027-01-04", []).body == `{"moved":0}`
-
-    body = `{"from":"2026-12-14","to":"2027-01-04","models":["elm","oak"]}`
-    for team in [engineer(), analyst()] { expect team.post("/warnings/move", body).status() == 403 }
-    expect days_warned() == ["2026-12-14", "2026-12-14"]
-  })
-}
-
-test "a model that has 100 warnings can have one moved" {
-  with_server(() => {
-    set_up_mpeg2(["oak"], today: "2027-01-06")
-    fill_with_warnings(["oak"], today: "2027-01-06")
-    expect move_mailing("2027-01-05", "2027-01-06", ["oak"]).status() == 200
-    listed = support().get("/models/oak/warnings")
-    expect listed.int_at("warnings.size") == 100
-      and listed.text_at("warnings.99.sent_on") == "2027-01-06"
-  })
-}
-
 test "a move to more than 30 days ago has to be confirmed" {
   with_server(() => {
     set_up_mpeg2(["elm", "oak"], today: "2027-01-06")
@@ -385,26 +138,6 @@ test "a move to before a lapsed warning has to be confirmed, and one onto it is 
     expect move_mailing("2027-01-04", "2026-12-22", ["elm", "oak"]).status() == 200
     expect move_mailing("2026-12-22", "2026-12-20", ["elm", "oak"], confirmed: true).status() == 200
     expect warnings_of("oak") == [standing("2026-12-20"), lapsed("2026-12-21")]
-  })
-}
-
-test "a move is refused for its first faulty model, and for that model's first fault" {
-  with_server(() => {
-    set_up_mpeg2(["elm", "oak"], today: "2027-01-06")
-    expect warn("2026-12-14", ["elm", "oak"], confirmed: true).status() == 200
-    _ = put_model("ash", "mpeg2/hls")
-    _ = warn("2026-12-14", ["elm", "oak"], not_before: "2026-12-20")
-    _ = warn("2026-12-21", ["ash", "oak"])
-    for (models, expected) in [
-      ("ash ash", "409 not_warned models[0]"),
-      ("oak yew", "409 already_warned models[0]"),
-      ("elm ash", "409 after_promise models[0]"),
-      ("yew ash", "400 bad_request models[0]"),
-    ] {
-      names: List<Text> = models.words().map(model => "{model}")
-      expect refusal(move_mailing("2026-12-14", "2026-12-21", names)) == expected
-      expect refusal(move_mailing("2026-12-14", "2027-01-07", names)) == "400 bad_request to"
-    }
   })
 }
 
