@@ -3,143 +3,18 @@
 import tasks
 import server/access_test { Customer }
 import server/request_search
-import server/scenarios { Reply, anonymous, day, start, wait }
+import server/scenarios { anonymous, start }
 import ./scenes/helpers/clients {
-  analyst, complete, engineer, move_mailing, plan_retirement, plays_body, post_counts, put_model,
-  save_set, set_body, support, token_settings, try_set, warn, withdraw_retirement,
+  analyst, complete, engineer, move_mailing, plan_retirement, post_counts, put_model, save_set,
+  set_body, support, try_set, warn, withdraw_retirement,
 }
-import ./scenes/helpers/fixtures {
-  make_ready, set_today, set_up_four_models, set_up_mpeg2, with_server,
-}
+import ./scenes/helpers/fixtures { make_ready, set_up_four_models, set_up_mpeg2, with_server }
 import ./scenes/helpers/replies {
-  affected_lines, days_warned, earliest_on, expect_held_until_2035, expect_refused_for, lapsed,
-  models_due, notice_ends, oak_notice_ends_on, plan_lines, records, refusal, retirement_names,
-  stakes, stakes_of, standing, texts_at, warnings_due, warnings_of,
+  affected_lines, days_warned, lapsed, notice_ends, plan_lines, records, refusal, retirement_names,
+  stakes, stakes_of, standing, texts_at, try_and_save, warnings_due, warnings_of,
 }
 
 with scenarios
-
-test "a warning lapses when its model is spared, and stays lapsed" {
-  with_server(() => {
-    _ = put_model("oak", "mpeg2/hls")
-    _ = put_model("elm", "vc1/smooth")
-    for target in ["format/mpeg2", "format/vc1"] { _ = plan_retirement(target, "2027-06-01") }
-    _ = warn("2027-03-01", ["oak", "elm"])
-
-    if each(true, false) {
-      expect put_model("oak", "mpeg2/hls h264/hls", confirmed: true).status() == 200
-      expect put_model("oak", "mpeg2/hls").status() == 200
-    } else {
-      expect withdraw_retirement("format/mpeg2", confirmed: true).status() == 204
-      expect plan_retirement("format/mpeg2", "2027-06-01").status() == 201
-    }
-
-    expect warnings_of("oak") == [lapsed("2027-03-01")]
-    expect warnings_of("elm") == [standing("2027-03-01")]
-
-    // Support can vouch for it again, as when the retirement was withdrawn by mistake.
-    _ = warn("2027-03-01", ["oak"], confirmed: true)
-    expect warnings_of("oak") == [standing("2027-03-01")]
-  })
-}
-
-test "a model that regains playback needs new notice before it's stranded again" {
-  with_server(() => {
-    _ = put_model("elm", "h264/hls av1/dash")
-    _ = put_model("oak", "mpeg2/hls")
-    for target in ["format/mpeg2", "format/h264"] { _ = plan_retirement(target, "2027-03-01") }
-    make_ready("oak")
-    expect complete("format/mpeg2").status() == 200
-
-    // An update brings oak back, with a format whose end its owners were never warned of.
-    expect put_model("oak", "mpeg2/hls h264/hls", confirmed: true).int_at("still_playable.size")
-      == 1
-    expect plan_lines() == ["h264 2027-05-30 [warnings,notice]"]
-    expect support().get("/plan").text_at("warnings_due.0.model") == "oak"
-    expect complete("format/h264").text_at("error") == "not_cleared"
-
-    // Support can vouch for the old warning, as when the list was only corrected.
-    _ = warn("2026-12-01", ["oak"], confirmed: true)
-    expect complete("format/h264").status() == 200
-  })
-}
-
-test "a warning from more than 30 days ago has to be confirmed" {
-  with_server(() => {
-    set_up_mpeg2(["oak"], today: "2027-01-06")
-    mistyped = warn("2026-01-05", ["oak"])
-    expect refusal(mistyped) == "409 unconfirmed sent_on"
-    expect mistyped.contains("more than 30 days") and mistyped.contains(`"confirmed": true`)
-    expect support().get("/plan").text_at("warnings_due.0.model") == "oak"
-    expect refusal(warn("2026-12-06", ["oak"], confirmed: false)) == "409 unconfirmed sent_on"
-
-    expect warn("2026-12-07", ["oak"]).status() == 200
-    expect oak_notice_ends_on() == "2027-03-07"
-    expect refusal(warn("2027-01-07", ["oak"], confirmed: true)) == "400 bad_request sent_on"
-    expect warn("2026-01-05", ["oak"], confirmed: true).status() == 200
-    expect plan_lines() == ["mpeg2 2027-01-06 []"]
-  })
-}
-
-test "a warning that's no later than a lapsed one has to be confirmed" {
-  with_server(() => {
-    set_up_mpeg2(["oak"], today: "2027-01-06")
-    _ = put_model("elm", "mpeg2/hls")
-    set_today("2027-01-01")  // so that it lapses on the day that it's sent
-    _ = warn("2027-01-01", ["oak"])
-    _ = withdraw_retirement("format/mpeg2", confirmed: true)
-    set_today("2027-01-06")
-    _ = plan_retirement("format/mpeg2", "2027-01-06")
-    for sent_on in ["2027-01-01", "2026-12-30"] {
-      repeated = warn(sent_on, ["elm", "oak"])
-      expect refusal(repeated) == "409 unconfirmed models[1]" and warnings_of("elm").is_empty()
-      expect repeated.contains("lapsed") and repeated.contains(`"confirmed": true`)
-    }
-
-    expect warn("2027-01-02", ["elm", "oak"]).status() == 200
-    expect oak_notice_ends_on() == "2027-04-02"
-    expect warn("2027-01-01", ["elm", "oak"], confirmed: true).status() == 200
-    expect oak_notice_ends_on() == "2027-04-01"
-  })
-}
-
-test "a move to more than 30 days ago has to be confirmed" {
-  with_server(() => {
-    set_up_mpeg2(["elm", "oak"], today: "2027-01-06")
-    expect warn("2027-01-04", ["elm", "oak"], confirmed: true).status() == 200
-    for to in ["2026-01-05", "2026-12-06"] {
-      expect refusal(move_mailing("2027-01-04", to, ["elm", "oak"])) == "409 unconfirmed to"
-      expect refusal(move_mailing("2027-01-04", to, ["elm", "yew"])) == "400 bad_request models[1]"
-      expect move_mailing("2027-01-04", to, []).body == `{"moved":0}`
-    }
-
-    expect plan_lines() == ["mpeg2 2027-04-04 [notice]"]
-    expect move_mailing("2027-01-04", "2026-12-07", ["elm", "oak"]).status() == 200
-    expect move_mailing("2026-12-07", "2026-01-05", ["elm", "oak"], confirmed: true).status() == 200
-    expect plan_lines() == ["mpeg2 2027-01-06 []"]
-    expect refusal(move_mailing("2026-01-05", "2026-02-05", ["oak"])) == "409 unconfirmed to"
-  })
-}
-
-test "a move to before a lapsed warning has to be confirmed, and one onto it is refused" {
-  with_server(() => {
-    set_up_mpeg2(["elm", "oak"], today: "2027-01-06")
-    expect warn("2026-12-21", ["elm", "oak"], confirmed: true).status() == 200
-    _ = support().delete("/models/elm/warnings/2026-12-21")
-    set_today("2026-12-21")  // so that oak's lapses on the day that it was sent
-    for plays in ["h264/hls", "mpeg2/hls"] { _ = put_model("oak", plays, confirmed: true) }
-    set_today("2027-01-06")
-    _ = warn("2027-01-04", ["elm", "oak"])
-    expect refusal(move_mailing("2027-01-04", "2026-12-21", ["elm", "oak"], each(true, false)))
-      == "409 already_warned models[1]"
-    expect refusal(move_mailing("2027-01-04", "2026-12-20", ["elm", "oak"]))
-      == "409 unconfirmed models[1]"
-
-    expect move_mailing("2027-01-04", "2026-12-22", ["elm", "oak"]).status() == 200
-    expect move_mailing("2026-12-22", "2026-12-20", ["elm", "oak"], confirmed: true).status() == 200
-    expect warnings_of("oak") == [standing("2026-12-20"), lapsed("2026-12-21")]
-  })
-}
 
 test "a trial says what a retirement would cost, and changes nothing" {
   with_server(() => {
@@ -196,21 +71,6 @@ test "any team may try a set, and an empty one gives the present plan" {
   })
 }
 
-// Tries a set and then saves it, and expects the same answer from both. A refusal changes nothing.
-fn try_and_save(body: Str) -> Reply {
-  before = records()
-  tried = try_set(body)
-  saved = save_set(body)
-  expect saved.status() == tried.status() and saved.body == tried.body
-  if saved.status() == 200 {
-    expect support().get("/plan").body == saved.json_at("plan")
-  } else {
-    expect records() == before
-  }
-
-  saved
-}
-
 test "only an engineer saves a set, and it's answered just as its trial was" {
   with_server(() => {
     set_up_four_models()
@@ -219,27 +79,6 @@ test "only an engineer saves a set, and it's answered just as its trial was" {
     expect retirement_names() == "mpeg2"
     expect try_and_save(body).status() == 200 and retirement_names() == "mpeg2 smooth"
     expect try_and_save(`{}`).json_at("affected") == "[]" and retirement_names() == "mpeg2 smooth"
-  })
-}
-
-test "a set that would lapse a warning has to be confirmed" {
-  with_server(() => {
-    set_up_four_models()
-    before = records()
-    refused = save_set(set_body(withdraw: ["format/mpeg2"]))
-    expect refused.status() == 409 and refused.text_at("error") == "unconfirmed"
-    expect refused.contains("1 model would lose") and refused.contains(`"confirmed": true`)
-    expect records() == before
-
-    expect try_and_save(set_body(withdraw: ["format/mpeg2"], confirmed: true)).status() == 200
-    expect warnings_of("oak") == [lapsed("2026-09-28")]
-
-    // It counts models and not warnings, and only those that have a standing one.
-    _ = plan_retirement("delivery/hls", "2027-06-01")
-    _ = plan_retirement("format/h264", "2027-06-01")
-    for sent_on in ["2027-01-04", "2027-01-05"] { _ = warn(sent_on, ["elm", "fir"]) }
-    expect save_set(set_body(withdraw: ["delivery/hls", "format/h264"]))
-      .contains("2 models would lose")
   })
 }
 
@@ -349,237 +188,6 @@ test "the limit on retirements applies to a set's result, ahead of confirmation"
 
     expect refusal(try_and_save(set_body(retire: dash + dash))) == "400 bad_request retire[1]"
     expect try_and_save(set_body([], ["format/f7"], dash)).int_at("plan.retirements.size") == 200
-  })
-}
-
-fn expect_asked_to_confirm(models: Int, how: Str, send: fn() -> Reply) {
-  before = records()
-  refused = send()
-  expect_refused_for(refused, models)
-  expect refused.text_at("message").contains(how) and records() == before
-}
-
-const by_body = `"confirmed": true`
-
-test "a list or a withdrawal that would lapse a warning has to be confirmed" {
-  with_server(() => {
-    set_up_mpeg2(["elm", "oak"], today: "2027-01-07")
-    expect warn("2027-01-06", ["elm", "oak"], not_before: "2035-01-01").status() == 200
-    for confirmed in [none, some(false)] {
-      expect_asked_to_confirm(1, by_body, () => {
-        put_model("oak", "mpeg2/hls h246/hls", confirmed)
-      })
-    }
-
-    expect_asked_to_confirm(2, "?confirmed=true", () => withdraw_retirement("format/mpeg2"))
-    expect put_model("oak", "mpeg2/hls h246/hls", confirmed: true).status() == 200
-    expect warnings_of("oak") == [lapsed("2027-01-06", not_before: "2035-01-01")]
-
-    for confirmed in [none, some(false)] {
-      expect_asked_to_confirm(1, "?confirmed=true", () => {
-        withdraw_retirement("format/mpeg2", confirmed)
-      })
-    }
-
-    expect_held_until_2035()
-    expect withdraw_retirement("format/mpeg2", confirmed: true).status() == 204
-    expect warnings_of("elm") == [lapsed("2027-01-06", not_before: "2035-01-01")]
-  })
-}
-
-test "neither needs confirming if nobody was warned" {
-  with_server(() => {
-    set_up_mpeg2(["elm", "oak"], today: "2027-01-07")
-    expect put_model("oak", "mpeg2/hls h246/hls").status() == 200
-    expect withdraw_retirement("format/mpeg2").status() == 204
-  })
-}
-
-test "a list that leaves a warned model with nothing to play has to be confirmed" {
-  with_server(() => {
-    set_up_mpeg2(["elm", "oak"], today: "2027-01-07")
-    _ = put_model("yew", "vc1/hls h264/hls")
-    _ = plan_retirement("format/vc1", "2027-01-07")
-    expect complete("format/vc1").status() == 200
-    expect warn("2027-01-06", ["elm", "oak"], not_before: "2035-01-01").status() == 200
-
-    expect_asked_to_confirm(1, by_body, () => put_model("oak", "vc1/hls"))
-    expect_asked_to_confirm(1, by_body, () => save_set(set_body(["oak vc1/hls"])))
-    expect affected_lines(try_set(set_body(["oak vc1/hls"]))) == ["oak stranded lost 5 false"]
-
-    // Models that would be lost are counted along with those whose warnings would lapse.
-    both = set_body(["oak vc1/hls", "elm h264/hls", "yew vc1/hls"])
-    expect_asked_to_confirm(2, by_body, () => save_set(both))
-
-    saved = if each(true, false) {
-      put_model("oak", "vc1/hls", confirmed: true)
-    } else {
-      save_set(set_body(["oak vc1/hls"], confirmed: true))
-    }
-
-    expect saved.status() == 200
-    expect warnings_of("oak") == [standing("2027-01-06", not_before: "2035-01-01")]
-    expect put_model("elm", "mpeg2/hls mpeg2/dash").status() == 200
-    expect_held_until_2035()
-  })
-}
-
-test "any other refusal of a list or a withdrawal comes first, and a bad `confirmed` is one" {
-  with_server(() => {
-    set_up_mpeg2(["elm", "oak"], today: "2027-01-07")
-    expect warn("2027-01-06", ["elm", "oak"], not_before: "2035-01-01").status() == 200
-    before = records()
-    expect refusal(put_model("oak", "H264/hls")) == "400 bad_request plays[0].format"
-    expect analyst().delete("/retirements/format/mpeg2?confirmed=true").status() == 403
-    expect withdraw_retirement("format/h264", each(true, false)).status() == 404
-
-    worded = plays_body("h264/hls", true).replace("true", `"no"`)
-    expect refusal(engineer().put("/models/oak", worded)) == "400 bad_request confirmed"
-    for query in ["confirmed=maybe", "confirmed=", "confirmed"] {
-      expect refusal(engineer().delete("/retirements/format/mpeg2?{query}"))
-        == "400 bad_request confirmed"
-    }
-
-    expect_refused_for(engineer().delete("/retirements/format/mpeg2?confirmed=no"), 2)
-    expect records() == before
-  })
-}
-
-// Expects support's request to be refused as unconfirmed, and to be told what's doubtful.
-fn expect_doubt(reply: Reply, field: Str, doubt: Str) {
-  expect refusal(reply) == "409 unconfirmed {field}"
-  expect reply.text_at("message").contains(doubt) and reply.text_at("message").contains(by_body)
-}
-
-test "a batch that's sent again doesn't undo a move, unless it's confirmed" {
-  with_server(() => {
-    set_up_mpeg2(["elm", "oak"], today: "2027-01-07")
-    both: List<Text> = ["elm", "oak"]
-    expect warn("2026-12-14", both).status() == 200
-    expect move_mailing("2026-12-14", "2027-01-04", both).status() == 200
-    expect_doubt(warn("2026-12-14", both), "models[0]", "first warned on a later day")
-    expect earliest_on() == "2027-04-04"
-
-    for sent_on in ["2027-01-04", "2027-01-07"] { expect warn(sent_on, both).status() == 200 }
-    expect move_mailing("2027-01-04", "2027-01-02", both).status() == 200
-    expect earliest_on() == "2027-04-02"
-    expect warn("2026-12-14", both, confirmed: true).status() == 200
-    expect earliest_on() == "2027-03-14"
-  })
-}
-
-test "a batch doesn't cut a promise short, unless it's confirmed" {
-  with_server(() => {
-    set_up_mpeg2(["elm", "oak"], today: "2027-01-07")
-    both: List<Text> = ["elm", "oak"]
-    expect warn("2026-09-29", both, confirmed: true).status() == 200
-    expect warn("2027-01-06", ["oak"], not_before: "2035-01-01").status() == 200
-    expect_doubt(
-      warn("2027-01-06", both, not_before: "2027-01-07"),
-      "models[1]",
-      "later not_before",
-    )
-    expect days_warned() == ["2026-09-29", "2026-09-29 2027-01-06"]
-
-    expect warn("2027-01-06", both).status() == 200 and earliest_on() == "2035-01-01"
-    for _ in 0..2 {
-      expect warn("2027-01-06", both, not_before: "2036-01-01").status() == 200
-    }
-
-    expect earliest_on() == "2036-01-01"
-    expect warn("2027-01-06", both, confirmed: true, not_before: "2027-01-07").status() == 200
-    expect plan_lines() == ["mpeg2 2027-01-07 []"]
-  })
-}
-
-test "a warning from before a lapse, or from its day, has to be confirmed" {
-  with_server(() => {
-    set_up_mpeg2(["elm", "oak"], today: "2027-01-07")
-    both: List<Text> = ["elm", "oak"]
-    expect warn("2026-12-28", both).status() == 200
-    expect move_mailing("2026-12-28", "2026-12-27", both).status() == 200
-    expect withdraw_retirement("format/mpeg2", confirmed: true).status() == 204
-    expect plan_retirement("format/mpeg2", "2027-01-07").status() == 201
-    start([])
-    for sent_on in ["2026-12-28", "2027-01-07"] {
-      expect_doubt(warn(sent_on, both), "models[0]", "lapsed")
-    }
-
-    expect models_due() == both
-
-    wait(day)
-    expect warn("2027-01-08", both).status() == 200 and earliest_on() == "2027-04-08"
-    expect_doubt(move_mailing("2027-01-08", "2027-01-07", both), "models[0]", "lapsed")
-    expect move_mailing("2027-01-08", "2027-01-07", both, confirmed: true).status() == 200
-  })
-}
-
-test "a reminder of one loss of playback isn't taken as notice of the next" {
-  with_server(() => {
-    set_up_mpeg2(["elm", "oak"], today: "2027-01-07")
-    expect warn("2026-09-09", ["elm", "oak"], confirmed: true).status() == 200
-    expect complete("format/mpeg2").status() == 200
-    expect_refused_for(put_model("oak", "mpeg2/hls h264/hls"), 1)
-    expect put_model("oak", "mpeg2/hls h264/hls", confirmed: true).status() == 200
-    expect plan_retirement("format/h264", "2027-01-07").status() == 201
-
-    expect_doubt(warn("2026-12-08", ["oak"]), "models[0]", "lapsed")
-    expect models_due() == ["oak"] and earliest_on() == "2027-04-07"
-  })
-}
-
-test "a lapsed warning still has to be confirmed if the clock was behind when it lapsed" {
-  with_server(() => {
-    set_up_mpeg2(["elm", "oak"], today: "2027-01-07")
-    expect warn("2027-01-07", ["oak"]).status() == 200
-    set_today("2027-01-05")
-    expect withdraw_retirement("format/mpeg2", confirmed: true).status() == 204
-    set_today("2027-01-07")
-    expect plan_retirement("format/mpeg2", "2027-01-07").status() == 201
-    expect_doubt(warn(each("2027-01-06", "2027-01-07"), ["oak"]), "models[0]", "lapsed")
-  })
-}
-
-test "an unconfirmed batch names its first model that's doubtful for any reason, unless it's old" {
-  with_server(() => {
-    set_up_mpeg2(["elm", "oak"], today: "2027-01-07")
-    _ = put_model("ash", "mpeg2/hls")
-    _ = warn("2026-12-21", ["ash"])
-    for plays in ["h264/hls", "mpeg2/hls"] { _ = put_model("ash", plays, confirmed: true) }
-    _ = warn("2027-01-05", ["elm"])
-    _ = warn("2027-01-04", ["oak"], not_before: "2035-01-01")
-
-    doubts = [("ash", "lapsed"), ("elm", "first warned"), ("oak", "not_before")]
-    for (first, doubt) in doubts {
-      for (second, _) in doubts.filter(((model, _)) => model != first) {
-        models: List<Text> = [first, second]
-        expect_doubt(warn("2027-01-04", models, not_before: "2027-06-01"), "models[0]", doubt)
-        expect_doubt(warn("2026-12-07", models), "sent_on", "30 days")
-        expect refusal(warn("2027-01-04", models + ["yew"], not_before: "2027-06-01"))
-          == "400 bad_request models[2]"
-      }
-    }
-  })
-}
-
-// The release before lapses were dated wrote these files, which have only lost their padding. They
-// have the records of `set_up_mpeg2` for elm and oak on 2027-01-07. Both models were warned on
-// 2026-12-28, and mpeg2 was then withdrawn and planned again.
-const old_header: [u8] = embed "old_data/state.0"
-const old_journal: [u8] = embed "old_data/state.1"
-
-test "a warning that lapsed under an older release goes by its own date" {
-  files: List<(Str, [u8])> = [("data/state.0", old_header), ("data/state.1", old_journal)]
-  scenarios.run(main, settings: token_settings, files: files, () => {
-    set_today("2027-01-07")
-    expect warnings_of("oak") == [lapsed("2026-12-28")]
-    if each(true, false) {
-      expect withdraw_retirement("format/mpeg2").status() == 204
-      expect plan_retirement("format/mpeg2", "2027-01-07").status() == 201
-    }
-
-    expect_doubt(warn("2026-12-28", ["elm", "oak"]), "models[0]", "lapsed")
-    expect warn("2026-12-29", ["elm", "oak"]).status() == 200 and earliest_on() == "2027-03-29"
   })
 }
 

@@ -1,7 +1,7 @@
 // How the scenes read what the server replies.
 import json
 import server/scenarios { Reply }
-import ./clients { complete, support }
+import ./clients { complete, save_set, support, try_set }
 
 // Returns a refusal's status, error and field, or just the status of a reply that isn't one.
 pub fn refusal(reply: Reply) -> Text {
@@ -115,4 +115,19 @@ pub fn expect_refused_for(reply: Reply, models: Int) {
 pub fn expect_held_until_2035() {
   expect plan_lines() == ["mpeg2 2035-01-01 [notice]"] and warnings_due() == "[]"
   expect complete("format/mpeg2").status() == 409
+}
+
+// Tries a set and then saves it, and expects the same answer from both. A refusal changes nothing.
+pub fn try_and_save(body: Str) -> Reply {
+  before = records()
+  tried = try_set(body)
+  saved = save_set(body)
+  expect saved.status() == tried.status() and saved.body == tried.body
+  if saved.status() == 200 {
+    expect support().get("/plan").body == saved.json_at("plan")
+  } else {
+    expect records() == before
+  }
+
+  saved
 }
