@@ -3,7 +3,9 @@ import time
 import server/scenarios { day, move_clock }
 import /src/main
 import /src/notation { date }
-import ./clients { plan_retirement, post_counts, put_model, support, token_settings, warn }
+import ./clients {
+  plan_retirement, post_counts, put_model, set_body, support, token_settings, warn,
+}
 
 // Runs the scene on a new server, on Monday 2027-03-01 just after 09:00.
 pub fn with_server(scene: fn()) { with_settings([], scene) }
@@ -65,4 +67,9 @@ pub fn set_up_four_models() {
   expect plan_retirement("format/mpeg2", today).status() == 201
   count_four_weeks([("ash", 9_000), ("elm", 40), ("oak", 5)], today)
   expect warn("2026-09-28", ["oak"], confirmed: true).status() == 200
+}
+
+// Returns a set that changes the models, retirements and warnings of `set_up_four_models`.
+pub fn wide_set() -> Text {
+  set_body(["yew vp9/dash"], ["format/mpeg2"], ["format/vp9 2027-02-01"], confirmed: true)
 }
