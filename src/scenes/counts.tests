@@ -1,7 +1,8 @@
 // Saving, listing and taking back the weekly viewer counts.
 import server/scenarios { day, wait }
 import ./helpers/clients { analyst, engineer, post_counts, put_model, support }
-import ./helpers/fixtures { with_server }
+import ./helpers/fixtures { set_up_mpeg2, with_server }
+import ./helpers/replies { refusal, texts_at }
 
 with scenarios
 
@@ -21,6 +22,33 @@ test "counts are listed latest first, and can be corrected or taken back" {
   })
 }
 
+test "counts are listed a page at a time" {
+  with_server(() => {
+    set_up_mpeg2(["elm", "oak"], today: "2027-01-07")
+    first = support().get("/models/oak/counts?limit=3")
+    expect texts_at(first, "counts", "week") == ["2026-12-28", "2026-12-21", "2026-12-14"]
+    second = support().get("/models/oak/counts?limit=3&from={first.text_at("next")}")
+    expect texts_at(second, "counts", "week") == ["2026-12-07"] and second.json_at("next") == "null"
+  })
+}
+
+test "there are no counts of an unlisted model, or of a day that isn't a Monday" {
+  with_server(() => {
+    set_up_mpeg2(["elm", "oak"], today: "2027-01-07")
+    expect support().get("/models/yew/counts").status() == 404
+    expect analyst().delete("/models/oak/counts/2026-12-29").status() == 404
+  })
+}
+
+test "a batch says how many counts it saved, which may be none" {
+  with_server(() => {
+    set_up_mpeg2(["elm", "oak"], today: "2027-01-07")
+    expect post_counts("2026-12-28", [("elm", 5), ("oak", 5)]).body == `{"saved":2}`
+    expect post_counts("2026-12-28", []).body == `{"saved":0}`
+    expect post_counts("2027-01-04", []).text_at("error") == "week_not_over"
+  })
+}
+
 test "one bad count refuses the whole batch" {
   with_server(() => {
     _ = put_model("oak", "h264/hls")
@@ -32,6 +60,20 @@ test "one bad count refuses the whole batch" {
     expect analyst().post("/counts", `{"week":"2027-02-22","counts":[{"model":"oak"}]}`).status()
       == 400
     expect analyst().get("/models/oak/counts").int_at("counts.size") == 0
+  })
+}
+
+test "counts are refused for a repeated model, then for their week, then for an unlisted model" {
+  with_server(() => {
+    set_up_mpeg2(["elm", "oak"], today: "2027-01-07")
+    repeated = post_counts("2026-12-28", [("yew", 5), ("elm", 5), ("elm", 5)])
+    expect refusal(repeated) == "400 bad_request counts[2].model"
+    expect repeated.text_at("message") == "counts[2].model: is listed twice"
+
+    expect refusal(post_counts("2027-01-04", [("elm", 5), ("elm", 5)]))
+      == "400 bad_request counts[1].model"
+    too_soon = post_counts("2027-01-04", [("yew", 5)])
+    expect too_soon.status() == 409 and too_soon.text_at("error") == "week_not_over"
   })
 }
 

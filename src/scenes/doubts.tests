@@ -38,6 +38,14 @@ test "a warning from more than 30 days ago has to be confirmed" {
   })
 }
 
+test "a batch from more than 30 days ago has to be confirmed even if it has no models" {
+  with_server(() => {
+    set_up_mpeg2(["elm", "oak"], today: "2027-01-07")
+    expect_doubt(warn("2026-12-07", []), "sent_on", "30 days")
+    expect warn("2026-12-07", [], confirmed: true).body == `{"saved":0}`
+  })
+}
+
 test "a move to more than 30 days ago has to be confirmed" {
   with_server(() => {
     set_up_mpeg2(["elm", "oak"], today: "2027-01-06")
@@ -143,6 +151,19 @@ test "a lapsed warning still has to be confirmed if the clock was behind when it
     set_today("2027-01-07")
     expect plan_retirement("format/mpeg2", "2027-01-07").status() == 201
     expect_doubt(warn(each("2027-01-06", "2027-01-07"), ["oak"]), "models[0]", "lapsed")
+  })
+}
+
+test "a lapsed warning that's taken back no longer calls for confirmation" {
+  with_server(() => {
+    set_up_mpeg2(["elm", "oak"], today: "2027-01-07")
+    expect warn("2027-01-06", ["elm", "oak"]).status() == 200
+    expect withdraw_retirement("format/mpeg2", confirmed: true).status() == 204
+    expect plan_retirement("format/mpeg2", "2027-01-07").status() == 201
+    expect support().delete("/models/oak/warnings/2027-01-06").status() == 204
+
+    expect_doubt(warn("2027-01-07", ["oak", "elm"]), "models[1]", "lapsed")
+    expect warn("2027-01-07", ["oak"]).status() == 200 and models_due() == ["elm"]
   })
 }
 

@@ -171,3 +171,18 @@ test "any other refusal of a list or a withdrawal comes first, and a bad `confir
     expect records() == before
   })
 }
+
+test "a withdrawal's `confirmed` may be another word for true or false, but can't be repeated" {
+  with_server(() => {
+    set_up_mpeg2(["elm", "oak"], today: "2027-01-07")
+    expect warn("2027-01-06", ["elm", "oak"]).status() == 200
+    path = "/retirements/format/mpeg2"
+    expect refusal(engineer().delete("{path}?confirmed=true&confirmed=true"))
+      == "400 bad_request confirmed"
+    for word in ["0", "off"] {
+      expect_refused_for(engineer().delete("{path}?confirmed={word}"), 2)
+    }
+
+    expect engineer().delete("{path}?confirmed=yes").status() == 204
+  })
+}

@@ -3,8 +3,8 @@ import server/scenarios { anonymous, kill, start }
 import ./helpers/clients {
   analyst, client, complete, engineer, plan_retirement, plays_body, put_model, support,
 }
-import ./helpers/fixtures { with_server }
-import ./helpers/replies { refusal }
+import ./helpers/fixtures { set_up_mpeg2, with_server }
+import ./helpers/replies { refusal, stakes_of, texts_at }
 
 with scenarios
 
@@ -23,6 +23,17 @@ test "a model needs a combination, and names in lower case" {
     expect put_model("oak", "").status() == 400
     expect put_model("oak", "H264/hls").text_at("field") == "plays[0].format"
     expect put_model("Oak", "h264/hls").status() == 400
+  })
+}
+
+test "a combination that's listed twice is kept twice, and its model is counted once" {
+  with_server(() => {
+    set_up_mpeg2(["elm", "oak"], today: "2027-01-07")
+    listed = put_model("oak", "mpeg2/hls mpeg2/hls")
+    expect listed.status() == 200
+    expect texts_at(listed, "plays", "format") == ["mpeg2", "mpeg2"]
+    expect listed.json_at("still_playable") == listed.json_at("plays")
+    expect stakes_of("format/mpeg2") == [2, 10, 0]
   })
 }
 

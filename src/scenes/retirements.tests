@@ -1,8 +1,10 @@
 // Planning, withdrawing and completing retirements.
 import server/scenarios { wait }
-import ./helpers/clients { complete, engineer, plan_retirement, put_model, support }
-import ./helpers/fixtures { make_ready, with_server }
-import ./helpers/replies { plan_lines, retirement_names }
+import ./helpers/clients {
+  complete, engineer, plan_retirement, put_model, set_body, support, withdraw_retirement,
+}
+import ./helpers/fixtures { make_ready, set_up_mpeg2, with_server }
+import ./helpers/replies { plan_lines, retirement_names, try_and_save }
 
 with scenarios
 
@@ -21,6 +23,19 @@ test "retirements are listed by wanted date, and can be moved and withdrawn" {
   })
 }
 
+test "a completed retirement is listed with the day on which it was completed" {
+  with_server(() => {
+    set_up_mpeg2(["elm", "oak"], today: "2027-01-07")
+    expect put_model("yew", "vc1/hls h264/hls").status() == 201
+    expect plan_retirement("format/vc1", "2027-01-01").status() == 201
+    expect complete("format/vc1").status() == 200
+    expect support().get("/retirements").body
+      == `{"retirements":[`
+        + `{"kind":"format","name":"vc1","wanted_on":"2027-01-01","completed_on":"2027-01-07"},`
+        + `{"kind":"format","name":"mpeg2","wanted_on":"2027-01-07","completed_on":null}]}`
+  })
+}
+
 test "a retirement needs a date, and something that a model plays" {
   with_server(() => {
     _ = put_model("oak", "h264/hls")
@@ -29,6 +44,30 @@ test "a retirement needs a date, and something that a model plays" {
     expect plan_retirement("codec/h264", "2027-06-01").status() == 404
     expect plan_retirement("format/h264", "2027-02-30").status() == 400
     expect plan_retirement("format/h264", "9999-12-31").status() == 400
+  })
+}
+
+test "a retirement is refused in its route's words, and in a set by its entry" {
+  with_server(() => {
+    set_up_mpeg2(["elm", "oak"], today: "2027-01-07")
+    expect put_model("yew", "vc1/hls h264/hls").status() == 201
+    expect plan_retirement("format/vc1", "2027-01-01").status() == 201
+    expect complete("format/vc1").status() == 200
+
+    for (target, alone, in_set) in [
+      ("format/vp8", "no model plays that format", "retire[0]: isn't played by any model"),
+      ("format/vc1", "that retirement is already completed", "retire[0]: is already completed"),
+    ] {
+      refused = plan_retirement(target, "2027-06-01")
+      expect refused.status() == 409 and refused.text_at("message") == alone
+      expect not refused.body.contains(`"field"`)
+      expect try_and_save(set_body(retire: ["{target} 2027-06-01"])).text_at("message") == in_set
+    }
+
+    expect withdraw_retirement("format/h264").status() == 404
+    unplanned = try_and_save(set_body(withdraw: ["format/h264"]))
+    expect unplanned.status() == 400
+      and unplanned.text_at("message") == "withdraw[0]: isn't planned"
   })
 }
 

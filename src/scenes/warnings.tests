@@ -21,6 +21,18 @@ test "warnings are listed by date, once each, and can be taken back" {
   })
 }
 
+test "an unlisted model has no list of warnings" {
+  with_server(() => { expect support().get("/models/yew/warnings").status() == 404 })
+}
+
+test "a batch says how many warnings it saved, which may be none" {
+  with_server(() => {
+    set_up_mpeg2(["elm", "oak"], today: "2027-01-07")
+    expect warn("2027-01-07", ["elm", "oak"]).body == `{"saved":2}`
+    expect warn("2027-01-07", []).body == `{"saved":0}`
+  })
+}
+
 test "a warning has to have gone out, to models that the plan strands" {
   with_server(() => {
     _ = put_model("oak", "mpeg2/hls")
@@ -31,6 +43,15 @@ test "a warning has to have gone out, to models that the plan strands" {
     expect warn("2027-03-01", ["oak", "oak"]).text_at("field") == "models[1]"
     expect warn("2027-03-01", ["oak", "elm"]).text_at("error") == "not_stranded"
     expect warnings_of("oak").is_empty()
+  })
+}
+
+test "a batch is refused for an unlisted model ahead of a later one that's repeated" {
+  with_server(() => {
+    set_up_mpeg2(["elm", "oak"], today: "2027-01-07")
+    refused = warn("2027-01-07", ["yew", "elm", "elm"])
+    expect refused.status() == 400
+      and refused.text_at("message") == "models[0]: isn't a listed model"
   })
 }
 
