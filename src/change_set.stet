@@ -8,6 +8,7 @@ import ./lapses { Confirmation, settle_warnings }
 import ./meaning { has_same_completions, is_affected, is_true_entry, keeps_notice, must_lapse }
 import ./playback { Kind, Name, Target, Targets }
 import ./readiness { is_warned }
+import ./refusals { bad_request_at, check_named_once, conflict_at, listed_twice }
 import ./state { key_of, max_models, max_retirements, Model, Plays, Retirement, State }
 
 pub data Listing is Json { model: Name, plays: Plays }
@@ -86,13 +87,9 @@ fn list_models(edit state: State, listings: [Listing]) {
     (old state).models.row(model) is none or state.models.row(model) is not none
   }
 
-  var seen = Set<Text>()
+  var named = Set<Text>()
   for index, listing in listings {
-    if seen.has(listing.model) {
-      fail error.with_field(error.bad_request("is listed twice"), "models[{index}]")
-    }
-
-    seen.add(listing.model)
+    check_named_once(edit named, listing.model, "models[{index}]")
     state.models.put(listing.model, Model { plays: listing.plays })
   }
 }
@@ -105,9 +102,7 @@ fn change_plan(edit state: State, withdraw: [Target], retire: [Planning]) {
   for index, target in withdraw {
     field = "withdraw[{index}]"
     check_may_change(state, target, named, field)
-    if not state.retirements.has(key_of(target)) {
-      fail error.with_field(error.bad_request("isn't planned"), field)
-    }
+    if not state.retirements.has(key_of(target)) { fail bad_request_at(field, "isn't planned") }
 
     named.add(target)
     state.retirements.remove(key_of(target))
@@ -120,7 +115,7 @@ fn change_plan(edit state: State, withdraw: [Target], retire: [Planning]) {
 
     // A misspelled name would strand nobody, and so be cleared at once.
     if not state.retirements.has(key_of(target)) and not played.has(target) {
-      fail error.with_field(error.conflict("isn't played by any model", code: "not_played"), field)
+      fail conflict_at(field, "isn't played by any model", code: "not_played")
     }
 
     named.add(target)
@@ -132,12 +127,9 @@ fn change_plan(edit state: State, withdraw: [Target], retire: [Planning]) {
 fn check_may_change(state: State, target: Target, named: Targets, field: Str) {
   claim if succeeds { state.retirements.row(key_of(target))?.completed_on is none }
 
-  if named.has(target) {
-    fail error.with_field(error.bad_request("is listed twice"), field)
-  }
-
+  if named.has(target) { fail listed_twice(field) }
   if state.is_completed(target) {
-    fail error.with_field(error.conflict("is already completed", code: "completed"), field)
+    fail conflict_at(field, "is already completed", code: "completed")
   }
 }
 

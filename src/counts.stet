@@ -8,6 +8,7 @@ import ./access { Analyst }
 import ./calendar { date_of, GivenDate, monday_of, Week, week_of }
 import ./paging { PageQuery }
 import ./playback { Name }
+import ./refusals { check_named_once, unlisted_model }
 import ./state { database, State, Viewers }
 
 pub fn add_routes(edit router: http.Router<Text>) {
@@ -26,10 +27,9 @@ data Saved is Json { saved: Int }
 
 // Saves all of the counts or none. A count replaces any earlier one for its model and week.
 fn add(analyst: Analyst, request: Request, body: WeekOfCounts) -> Response {
-  var seen = Set<Text>()
+  var named = Set<Text>()
   for index, count in body.counts {
-    if seen.has(count.model) { fail bad_model(index, "is listed twice") }
-    seen.add(count.model)
+    check_named_once(edit named, count.model, model_field(index))
   }
 
   database.write(request, analyst.caller, (state, tx) => {
@@ -51,14 +51,12 @@ fn record(edit state: State, week: Week, counts: [ModelCount], today: time.Date)
   }
 
   for index, count in counts {
-    if not state.models.has(count.model) { fail bad_model(index, "isn't a listed model") }
+    if not state.models.has(count.model) { fail unlisted_model(model_field(index)) }
     state.counts.put((count.model, week), count.viewers)
   }
 }
 
-fn bad_model(index: Int, reason: error.Sentence) -> error.Error {
-  error.with_field(error.bad_request(reason), "counts[{index}].model")
-}
+fn model_field(index: Int) -> Text { "counts[{index}].model" }
 
 data WeekCount is Json { week: time.Date, viewers: Viewers }
 

@@ -9,6 +9,7 @@ import ./calendar { GivenDate }
 import ./meaning { is_doomed, is_notice_shortened, was_promised_more }
 import ./playback { Name }
 import ./readiness { is_warned }
+import ./refusals { bad_request_at, check_named_once, conflict_at, unlisted_model }
 import ./state { database, max_warnings, State, Warning }
 
 pub fn add_routes(edit router: http.Router<Text>) {
@@ -50,12 +51,9 @@ fn record(edit state: State, mailing: Mailing, today: time.Date) {
     every model: Name { not is_notice_shortened(old state, state, model) }
   }
 
-  if mailing.sent_on > today {
-    fail error.with_field(error.bad_request("can't be in the future"), "sent_on")
-  }
-
+  if mailing.sent_on > today { fail bad_request_at("sent_on", "can't be in the future") }
   if mailing.not_before is some(promised) and promised < mailing.sent_on {
-    fail error.with_field(error.bad_request("can't be before sent_on"), "not_before")
+    fail bad_request_at("not_before", "can't be before sent_on")
   }
 
   check_models(state, mailing.models)
@@ -121,23 +119,15 @@ fn check_models(state: State, models: [Name]) {
   }
 
   targets = state.all_targets()
-  var seen = Set<Text>()
+  var named = Set<Text>()
   for index, model in models {
     field = "models[{index}]"
-    if seen.has(model) {
-      fail error.with_field(error.bad_request("is listed twice"), field)
-    }
-
-    seen.add(model)
-    row = state.models.get(model)
-      else fail error.with_field(error.bad_request("isn't a listed model"), field)
+    check_named_once(edit named, model, field)
+    row = state.models.get(model) else fail unlisted_model(field)
 
     // Otherwise the clock would start before there's anything to warn of.
     if not targets.takes_all(row.plays) {
-      fail error.with_field(
-        error.conflict("isn't stranded by the plan", code: "not_stranded"),
-        field,
-      )
+      fail conflict_at(field, "isn't stranded by the plan", code: "not_stranded")
     }
   }
 }
@@ -147,10 +137,7 @@ fn check_room(state: State, mailing: Mailing) {
   for index, model in mailing.models {
     others = state.warnings_of(model).count(warning => warning.sent_on != mailing.sent_on)
     if others >= max_warnings {
-      fail error.with_field(
-        error.conflict("can have at most {max_warnings} warnings"),
-        "models[{index}]",
-      )
+      fail conflict_at("models[{index}]", "can have at most {max_warnings} warnings")
     }
   }
 }
@@ -211,12 +198,10 @@ fn check_after_lapses(sent: [Warning], sent_on: time.Date, field: Str) {
 }
 
 fn unconfirmed(field: Str, doubt: error.Sentence) -> error.Error {
-  error.with_field(
-    error.conflict(
-      "{doubt}. If the mailing is right, send it again with \"confirmed\": true",
-      code: "unconfirmed",
-    ),
+  conflict_at(
     field,
+    "{doubt}. If the mailing is right, send it again with \"confirmed\": true",
+    code: "unconfirmed",
   )
 }
 
@@ -291,13 +276,8 @@ fn move_warnings(edit state: State, move: Move, today: time.Date) {
     every model: Name { adds_nothing_doubtful(old state, state, model, today) }
   }
 
-  if move.to > today {
-    fail error.with_field(error.bad_request("can't be in the future"), "to")
-  }
-
-  if move.to == move.from {
-    fail error.with_field(error.bad_request("can't be the same as from"), "to")
-  }
+  if move.to > today { fail bad_request_at("to", "can't be in the future") }
+  if move.to == move.from { fail bad_request_at("to", "can't be the same as from") }
 
   check_movable(state, move)
   if not move.confirmed and not move.models.is_empty() {
@@ -329,27 +309,24 @@ fn check_movable(state: State, move: Move) {
     }
   }
 
-  var seen = Set<Text>()
+  var named = Set<Text>()
   for index, model in move.models {
     field = "models[{index}]"
-    if seen.has(model) {
-      fail error.with_field(error.bad_request("is listed twice"), field)
-    }
-
-    seen.add(model)
-    if not state.models.has(model) {
-      fail error.with_field(error.bad_request("isn't a listed model"), field)
-    }
+    check_named_once(edit named, model, field)
+    if not state.models.has(model) { fail unlisted_model(field) }
 
     sent = state.warnings_of(model)
-    moving = sent.first_where(warning => move.applies_to(warning))
-      else fail conflict_at(field, "has no standing warning of the day to move from", "not_warned")
+    moving = sent.first_where(warning => move.applies_to(warning)) else fail conflict_at(
+      field,
+      "has no standing warning of the day to move from",
+      code: "not_warned",
+    )
     if sent.any(warning => warning.sent_on == move.to) {
-      fail conflict_at(field, "already has a warning of the day to move to", "already_warned")
+      fail conflict_at(field, "already has a warning of the day to move to", code: "already_warned")
     }
 
     if moving.not_before is some(promised) and move.to > promised {
-      fail conflict_at(field, "would be warned later than its not_before", "after_promise")
+      fail conflict_at(field, "would be warned later than its not_before", code: "after_promise")
     }
   }
 }
@@ -365,10 +342,6 @@ fn check_move_not_doubtful(state: State, move: Move, today: time.Date) {
   for index, model in move.models {
     check_after_lapses(state.warnings_of(model), move.to, "models[{index}]")
   }
-}
-
-fn conflict_at(field: Str, reason: error.Sentence, code: error.Sentence) -> error.Error {
-  error.with_field(error.conflict(reason, code: code), field)
 }
 
 // The model had a standing warning of the day `from`. That now has the day `to`, and nothing else
