@@ -359,6 +359,7 @@ fn State.may_stand(self, model: Name, targets: Targets) -> Bool {
   not @has_standing_warning(model) or @is_all_taken(model, targets)
 }
 
-fn State.is_all_taken(self, model: Name, targets: Targets) -> Bool {
+// Returns whether the model is listed, and `targets` take all that it plays.
+pub fn State.is_all_taken(self, model: Name, targets: Targets) -> Bool {
   @models.read(model, row => targets.takes_all(row.plays)) else false
 }
