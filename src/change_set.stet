@@ -108,13 +108,11 @@ fn change_plan(edit state: State, withdraw: [Target], retire: [Planning]) {
     state.retirements.remove(key_of(target))
   }
 
-  played = all_played(state)
+  unplayed = state.unplayed(retire.map(planning => planning.target()))
   for index, planning in retire {
     (target, field) = (planning.target(), "retire[{index}]")
     check_may_change(state, target, named, field)
-
-    // A misspelled name would strand nobody, and so be cleared at once.
-    if not state.retirements.has(key_of(target)) and not played.has(target) {
+    if not state.retirements.has(key_of(target)) and unplayed.has(target) {
       fail conflict_at(field, "isn't played by any model", code: "not_played")
     }
 
@@ -131,19 +129,6 @@ fn check_may_change(state: State, target: Target, named: Targets, field: Str) {
   if state.is_completed(target) {
     fail conflict_at(field, "is already completed", code: "completed")
   }
-}
-
-// Returns every format and delivery method that's in a model's list.
-fn all_played(state: State) -> Targets {
-  var played = Targets {}
-  for row in state.models.all() {
-    for combination in row.value().plays {
-      played.formats.add(combination.format)
-      played.deliveries.add(combination.delivery)
-    }
-  }
-
-  played
 }
 
 // `State.rules` has these limits too, but a trial never gets as far as the rules.

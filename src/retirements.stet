@@ -56,9 +56,7 @@ fn put(
   database.write(request, engineer.caller, (state, _) => {
     plan.check_not_completed(state, target)
     is_new = not state.retirements.has(key_of(target))
-
-    // A misspelled name would strand nobody, and so be cleared at once.
-    if is_new and not is_played(state, target) {
+    if is_new and state.unplayed([target]).has(target) {
       fail error.conflict("no model plays that {kind}", code: "not_played")
     }
 
@@ -66,14 +64,6 @@ fn put(
     state.retirements.put(key_of(target), retirement)
     http.json_of(if is_new { 201 } else { 200 }, view(target, retirement))
   })
-}
-
-fn is_played(state: State, target: Target) -> Bool {
-  for row in state.models.all() {
-    if row.value().plays.any(combination => target.takes(combination)) { return true }
-  }
-
-  false
 }
 
 data Withdrawal is http.Query { confirmed: Bool = false }

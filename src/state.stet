@@ -153,6 +153,24 @@ pub fn State.all_targets(self) -> Targets {
   targets
 }
 
+// Returns those of `targets` that aren't in any model's list. They can't be newly planned, since a
+// misspelled name would strand nobody, and so be cleared at once.
+pub fn State.unplayed(self, targets: [Target]) -> Targets {
+  var unplayed = Targets {}
+  for target in targets { unplayed.add(target) }
+
+  // One pass serves a set with thousands of entries, and it usually ends early.
+  for row in @models.all() {
+    if unplayed.formats.is_empty() and unplayed.deliveries.is_empty() { break }
+    for combination in row.value().plays {
+      unplayed.formats.swap_remove(combination.format)
+      unplayed.deliveries.swap_remove(combination.delivery)
+    }
+  }
+
+  unplayed
+}
+
 // Returns those of `plays` that no completed retirement has taken.
 pub fn State.still_playable(self, plays: [Combination]) -> List<Combination> {
   plays.filter(combination => @is_playable(combination))
