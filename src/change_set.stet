@@ -5,11 +5,12 @@ import time
 import ./calendar { GivenDate }
 import ./fates { Affected }
 import ./lapses { Confirmation, settle_warnings }
+import ./limits { Limit }
 import ./meaning { has_same_completions, is_affected, is_true_entry, keeps_notice, must_lapse }
 import ./playback { Kind, Name, Target, Targets }
 import ./readiness { is_warned }
 import ./refusals { bad_request_at, check_named_once, conflict_at, listed_twice }
-import ./state { key_of, max_models, max_retirements, Model, Plays, Retirement, State }
+import ./state { key_of, Model, Plays, Retirement, State }
 
 pub data Listing is Json { model: Name, plays: Plays }
 pub data Planning is Json { kind: Kind, name: Name, wanted_on: GivenDate }
@@ -133,8 +134,10 @@ fn check_may_change(state: State, target: Target, named: Targets, field: Str) {
 
 // `State.rules` has these limits too, but a trial never gets as far as the rules.
 fn check_limits(state: State) {
-  if state.models.size() > max_models { fail error.conflict("There can be at most 5,000 models.") }
-  if state.retirements.size() > max_retirements {
-    fail error.conflict("There can be at most 200 retirements.")
+  for (limit, size) in [
+    (Limit.models, state.models.size()),
+    (Limit.retirements, state.retirements.size()),
+  ] {
+    if size > limit.most { fail error.conflict("{limit.message}") }
   }
 }

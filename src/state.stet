@@ -6,6 +6,7 @@ import server/saved_state { Tx }
 import server/store
 import ./access { Team }
 import ./calendar { GivenDate, Week, week_of }
+import ./limits { Limit }
 import ./meaning {
   all_are_rightly_warned, can_play, dates_its_lapses, is_cleared, regains_playback,
   was_promised_more,
@@ -35,10 +36,6 @@ pub data Warning {
 pub fn Warning.lapsed(self, today: time.Date) -> Warning {
   if @has_lapsed { self } else { Warning { ..self, has_lapsed: true, lapsed_on: today } }
 }
-
-pub const max_models = 5_000
-pub const max_retirements = 200
-pub const max_warnings = 100  // for each model
 
 pub type State {
   pub models: store.Table<Name, Model> = store.Table(),
@@ -305,9 +302,13 @@ pub State is saved_state.Stored {
     proved require is_sent
 
     tx.guard_rule(
-      "a model has at most 100 warnings",
-      warnings.all_new_values(before.warnings, sent => sent.size, size => size <= max_warnings),
-      message: "A model can have at most 100 warnings.",
+      "a model's warnings are within their limit",
+      warnings.all_new_values(
+        before.warnings,
+        sent => sent.size,
+        size => size <= Limit.warnings.most,
+      ),
+      message: Limit.warnings.message,
     )
 
     // Removing a model would clear the retirements that strand it, so it's only for a mistake.
@@ -335,15 +336,15 @@ pub State is saved_state.Stored {
     }
 
     tx.guard_rule(
-      "there are at most 5,000 models",
-      models.size() <= max_models,
-      message: "There can be at most 5,000 models.",
+      "the models are within their limit",
+      models.size() <= Limit.models.most,
+      message: Limit.models.message,
     )
 
     tx.guard_rule(
-      "there are at most 200 retirements",
-      retirements.size() <= max_retirements,
-      message: "There can be at most 200 retirements.",
+      "the retirements are within their limit",
+      retirements.size() <= Limit.retirements.most,
+      message: Limit.retirements.message,
     )
   }
 }

@@ -2,11 +2,12 @@
 import json { Json }
 import time
 import /src/calendar { GivenDate }
+import /src/limits { Limit }
 import /src/meaning { is_doomed, is_notice_shortened }
 import /src/playback { Name }
 import /src/readiness { is_warned }
 import /src/refusals { bad_request_at, conflict_at }
-import /src/state { max_warnings, State, Warning }
+import /src/state { State, Warning }
 import ./checks { are_distinct, check_has_gone_out, check_listed_once, model_field }
 import ./doubts { adds_nothing_doubtful, check_batch_not_doubtful, undercuts }
 
@@ -79,8 +80,8 @@ fn check_models(state: State, models: [Name]) {
 fn check_room(state: State, mailing: Mailing) {
   for index, model in mailing.models {
     others = state.warnings_of(model).count(warning => warning.sent_on != mailing.sent_on)
-    if others >= max_warnings {
-      fail conflict_at(model_field(index), "can have at most {max_warnings} warnings")
+    if others >= Limit.warnings.most {
+      fail conflict_at(model_field(index), "can have at most {Limit.warnings.most} warnings")
     }
   }
 }
