@@ -26,7 +26,7 @@ data Outcome is Json { plan: PlanView, affected: List<Affected> }
 
 fn carry_out(edit state: State, set: ChangeSet, today: time.Date) -> Outcome {
   affected = apply(edit state, set, today)
-  Outcome { plan: plan_view(state, state.terms, today), affected }
+  Outcome { plan: plan_view(state, today), affected }
 }
 
 fn try_out(_: SignedIn<Text>, request: Request, set: ChangeSet) -> Outcome {

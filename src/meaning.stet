@@ -47,11 +47,11 @@ pub spec fn one_goes_before(state: State, kind: Kind, name: Str, target: Target)
 }
 
 // The retirement is planned, its wanted date has come, and each model that it strands is ready.
-pub spec fn is_cleared(state: State, target: Target, terms: Terms, today: time.Date) -> Bool {
+pub spec fn is_cleared(state: State, target: Target, today: time.Date) -> Bool {
   wanted_on(state, target) is some(wanted)
     and wanted.day_number() <= today.day_number()
     and every (model, row) in state.models.entries() {
-      if may_strand(state, target, row.plays) { is_ready(state, model, terms, today) }
+      if may_strand(state, target, row.plays) { is_ready(state, model, today) }
     }
 }
 
@@ -59,31 +59,24 @@ pub spec fn is_cleared(state: State, target: Target, terms: Terms, today: time.D
 pub spec fn is_expected_cleared(
   state: State,
   target: Target,
-  terms: Terms,
   today: time.Date,
   day: time.Date,
 ) -> Bool {
   wanted_on(state, target) is some(wanted)
     and max(wanted.day_number(), today.day_number()) <= day.day_number()
     and every (model, row) in state.models.entries() {
-      if may_strand(state, target, row.plays) { is_expected_ready(state, model, terms, today, day) }
+      if may_strand(state, target, row.plays) { is_expected_ready(state, model, today, day) }
     }
 }
 
-pub spec fn is_true_verdict(
-  verdict: Verdict,
-  state: State,
-  terms: Terms,
-  today: time.Date,
-) -> Bool {
+pub spec fn is_true_verdict(verdict: Verdict, state: State, today: time.Date) -> Bool {
   target = verdict.planned.target
   wanted_on(state, target) == verdict.planned.wanted_on
     and lists_the_stranded(verdict, state)
-    and (every readiness in verdict.stranded { readiness.is_true_of(state, terms, today) })
-    and verdict.is_cleared(today) == is_cleared(state, target, terms, today)
+    and (every readiness in verdict.stranded { readiness.is_true_of(state, today) })
+    and verdict.is_cleared(today) == is_cleared(state, target, today)
     and every day: time.Date {
-      (verdict.earliest_day <= day.day_number())
-        == is_expected_cleared(state, target, terms, today, day)
+      (verdict.earliest_day <= day.day_number()) == is_expected_cleared(state, target, today, day)
     }
 }
 
@@ -100,18 +93,12 @@ pub spec fn lists_the_stranded(verdict: Verdict, state: State) -> Bool {
 }
 
 // A warning is due from 14 days before it would delay a retirement that strands its model.
-pub spec fn is_due_for(
-  state: State,
-  model: Name,
-  target: Target,
-  terms: Terms,
-  today: time.Date,
-) -> Bool {
+pub spec fn is_due_for(state: State, model: Name, target: Target, today: time.Date) -> Bool {
   not is_warned(state, model)
     and state.models.row(model) is some(row)
     and may_strand(state, target, row.plays)
     and wanted_on(state, target) is some(wanted)
-    and time.days_between(today, wanted) <= terms.notice_days + 14
+    and time.days_between(today, wanted) <= state.terms.notice_days + 14
 }
 
 // The model can play something now, and couldn't if all that's wanted by this day went ahead. This

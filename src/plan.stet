@@ -15,41 +15,40 @@ import ./schedule {
 }
 import ./state { key_of, Retirement, State }
 import ./stranding { Gone, strands }
-import ./terms { Terms }
 
 // Judges every planned retirement, in the order in which they're meant to happen.
-pub fn verdicts(state: State, terms: Terms, today: time.Date) -> List<Verdict> {
+pub fn verdicts(state: State, today: time.Date) -> List<Verdict> {
   claim is_the_plan(result.map(verdict => verdict.planned), state)
-  claim every verdict in result { is_true_verdict(verdict, state, terms, today) }
+  claim every verdict in result { is_true_verdict(verdict, state, today) }
 
   // If all that's cleared is carried out, a model that isn't ready can still play something.
   claim every (model, row) in state.models.entries() {
-    if can_play(state, row.plays) and not is_ready(state, model, terms, today) {
+    if can_play(state, row.plays) and not is_ready(state, model, today) {
       any combination in row.plays {
         not is_retired(state, combination) and outlasts_cleared(combination, result, today)
       }
     }
   }
 
-  (plan, outlooks) = (planned_in_order(state), outlooks_of(state, terms, today))
+  (plan, outlooks) = (planned_in_order(state), outlooks_of(state, today))
   judged = judge_all(plan, outlooks, today)
-  prove every at, verdict in judged { is_true_verdict(verdict, state, terms, today) } by {
-    judgment_is_true(verdict, plan, at, outlooks, state, terms, today)
+  prove every at, verdict in judged { is_true_verdict(verdict, state, today) } by {
+    judgment_is_true(verdict, plan, at, outlooks, state, today)
   }
 
   judged
 }
 
 // Judges one retirement as `verdicts` does. Returns none if it isn't planned, or is completed.
-pub fn verdict_for(state: State, target: Target, terms: Terms, today: time.Date) -> Verdict? {
+pub fn verdict_for(state: State, target: Target, today: time.Date) -> Verdict? {
   claim (result is not none) == (wanted_on(state, target) is not none)
   claim if result is some(verdict) {
-    verdict.planned.target == target and is_true_verdict(verdict, state, terms, today)
+    verdict.planned.target == target and is_true_verdict(verdict, state, today)
   }
 
   claim if result is some(verdict) and verdict.is_cleared(today) {
     every (model, row) in state.models.entries() {
-      if can_play(state, row.plays) and not is_ready(state, model, terms, today) {
+      if can_play(state, row.plays) and not is_ready(state, model, today) {
         any combination in row.plays {
           not is_retired(state, combination) and not target.takes(combination)
         }
@@ -59,14 +58,14 @@ pub fn verdict_for(state: State, target: Target, terms: Terms, today: time.Date)
 
   plan = planned_in_order(state)
   at = try plan.find_where(planned => planned.target == target)
-  outlooks = outlooks_of(state, terms, today)
+  outlooks = outlooks_of(state, today)
   spec nothing = Gone { formats: SpecSet<Text>(), deliveries: SpecSet<Text>() }
   prove every outlook in outlooks {
     if strands(target, nothing, outlook.playable) { strands_in_turn(plan, at, outlook.playable) }
   }
 
   verdict = judge(plan, at, outlooks, today)
-  proof judgment_is_true(verdict, plan, at, outlooks, state, terms, today)
+  proof judgment_is_true(verdict, plan, at, outlooks, state, today)
   prove every outlook in outlooks {
     if strands(target, nothing, outlook.playable) {
       outlook.readiness.ready_day() <= verdict.earliest_day
@@ -77,9 +76,8 @@ pub fn verdict_for(state: State, target: Target, terms: Terms, today: time.Date)
 }
 
 // The plan, a retirement's own report and its completion all go by one verdict.
-pub proof fn verdicts_agree(state: State, target: Target, terms: Terms, today: time.Date) {
-  claim if verdicts(state, terms, today) returns all
-      and verdict_for(state, target, terms, today) returns one {
+pub proof fn verdicts_agree(state: State, target: Target, today: time.Date) {
+  claim if verdicts(state, today) returns all and verdict_for(state, target, today) returns one {
     (every verdict in all {
       if verdict.planned.target == target { one == verdict }
     }) and if one is some(verdict) { verdict.planned.target == target and all.has(verdict) }
@@ -87,8 +85,8 @@ pub proof fn verdicts_agree(state: State, target: Target, terms: Terms, today: t
 }
 
 // Records that a retirement has been carried out. Fails unless it's cleared.
-pub fn complete(edit state: State, target: Target, terms: Terms, today: time.Date) {
-  claim succeeds == is_cleared(old state, target, terms, today)
+pub fn complete(edit state: State, target: Target, today: time.Date) {
+  claim succeeds == is_cleared(old state, target, today)
   claim if succeeds { state.is_completed(target) }
 
   // All that changes is the day on which this retirement was completed.
@@ -100,12 +98,12 @@ pub fn complete(edit state: State, target: Target, terms: Terms, today: time.Dat
 
   claim every (model, row) in (old state).models.entries() {
     if can_play(old state, row.plays) and not can_play(state, row.plays) {
-      is_ready(old state, model, terms, today)
+      is_ready(old state, model, today)
     }
   }
 
   check_not_completed(state, target)
-  verdict = error.found(verdict_for(state, target, terms, today))
+  verdict = error.found(verdict_for(state, target, today))
   if not verdict.is_cleared(today) {
     fail error.conflict("that retirement isn't cleared yet", code: "not_cleared")
   }
@@ -120,28 +118,28 @@ pub fn check_not_completed(state: State, target: Target) {
   }
 }
 
-fn outlooks_of(state: State, terms: Terms, today: time.Date) -> List<Outlook> {
-  claim describe_all(result, state, terms, today)
+fn outlooks_of(state: State, today: time.Date) -> List<Outlook> {
+  claim describe_all(result, state, today)
 
   var outlooks = List<Outlook>()
   rows = state.models.all().to_list()
   for done, (model, row) in rows {
     invariant outlooks.size == done
     invariant every at in 0..done {
-      describes(outlooks[at], state, rows[at].0, rows[at].1.plays, terms, today)
+      describes(outlooks[at], state, rows[at].0, rows[at].1.plays, today)
     }
 
     playable = state.still_playable(row.plays)
-    outlooks.push(Outlook { playable, readiness: readiness_of(state, model, terms, today) })
+    outlooks.push(Outlook { playable, readiness: readiness_of(state, model, today) })
   }
 
   outlooks
 }
 
-spec fn describe_all(outlooks: [Outlook], state: State, terms: Terms, today: time.Date) -> Bool {
+spec fn describe_all(outlooks: [Outlook], state: State, today: time.Date) -> Bool {
   outlooks.size == state.models.entries().size
     and every at, (model, row) in state.models.entries() {
-      describes(outlooks[at], state, model, row.plays, terms, today)
+      describes(outlooks[at], state, model, row.plays, today)
     }
 }
 
@@ -150,10 +148,9 @@ spec fn describes(
   state: State,
   model: Name,
   plays: [Combination],
-  terms: Terms,
   today: time.Date,
 ) -> Bool {
   outlook.readiness.model == model
-    and outlook.readiness.is_true_of(state, terms, today)
+    and outlook.readiness.is_true_of(state, today)
     and outlook.playable == not_retired(state, plays)
 }

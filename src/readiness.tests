@@ -6,9 +6,9 @@ const usual = Terms { notice_days: 30, low_weeks: 3, low_viewers: 10 }
 const wednesday = date("2027-03-03")
 
 fn notice_end(sent: List<Warning>) -> Text {
-  var state = State {}
+  var state = State { terms: usual }
   state.warnings.put("oak", sent)
-  "{date_of(readiness_of(state, "oak", usual, wednesday).notice_ends)}"
+  "{date_of(readiness_of(state, "oak", wednesday).notice_ends)}"
 }
 
 fn sent(on: Str, has_lapsed: Bool = false) -> Warning { Warning { sent_on: date(on), has_lapsed } }
@@ -33,14 +33,14 @@ test "notice lasts until the latest day that a standing warning promised" {
 
 // The last of `weeks` is last week.
 fn run_end(weeks: [Viewers?], today: time.Date = wednesday) -> Text {
-  var state = State {}
+  var state = State { terms: usual }
   for index, count in weeks {
     if count is some(viewers) {
       state.counts.put(("oak", week_of(today) - weeks.size + index), viewers)
     }
   }
 
-  "{date_of(readiness_of(state, "oak", usual, today).run_ends)}"
+  "{date_of(readiness_of(state, "oak", today).run_ends)}"
 }
 
 test "a run needs the latest weeks to be low" {

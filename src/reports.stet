@@ -41,12 +41,12 @@ data VerdictView is Json {
 
 spec fn VerdictView.target(self) -> Target { Target { kind: @kind, name: @name } }
 
-spec fn VerdictView.is_true_of(self, state: State, terms: Terms, today: time.Date) -> Bool {
+spec fn VerdictView.is_true_of(self, state: State, today: time.Date) -> Bool {
   wanted_on(state, @target()) == @wanted_on
-    and @is_cleared == is_cleared(state, @target(), terms, today)
+    and @is_cleared == is_cleared(state, @target(), today)
     and every day: time.Date {
       (@earliest_on.day_number() <= day.day_number())
-        == is_expected_cleared(state, @target(), terms, today, day)
+        == is_expected_cleared(state, @target(), today, day)
     }
 }
 
@@ -98,11 +98,11 @@ pub data PlanView is Json {
 
 fn show_plan(_: SignedIn<Text>, request: Request) -> PlanView {
   today = time.date(Clock.now())
-  database.read(request, state => plan_view(state, state.terms, today))
+  database.read(request, state => plan_view(state, today))
 }
 
-pub fn plan_view(state: State, terms: Terms, today: time.Date) -> PlanView {
-  claim every shown in result.retirements { shown.is_true_of(state, terms, today) }
+pub fn plan_view(state: State, today: time.Date) -> PlanView {
+  claim every shown in result.retirements { shown.is_true_of(state, today) }
   claim every target: Target {
     if wanted_on(state, target) is not none {
       any shown in result.retirements { shown.target() == target }
@@ -112,27 +112,27 @@ pub fn plan_view(state: State, terms: Terms, today: time.Date) -> PlanView {
   // The warnings due are just those whose time has come.
   claim every (model, _) in state.models.entries() {
     every target: Target {
-      if is_due_for(state, model, target, terms, today) {
+      if is_due_for(state, model, target, today) {
         any due in result.warnings_due { due.model == model }
       }
     }
   }
 
   claim every due in result.warnings_due {
-    is_due_for(state, due.model, due.retirement, terms, today)
+    is_due_for(state, due.model, due.retirement, today)
       and wanted_on(state, due.retirement) is some(wanted)
-      and time.days_between(due.send_by, wanted) == terms.notice_days
+      and time.days_between(due.send_by, wanted) == state.terms.notice_days
   }
 
   // Nobody who is about to lose playback is overlooked, whichever retirements do it between them.
   claim every (model, row) in state.models.entries() {
-    if is_stranded_by(state, row.plays, today.day_number() + terms.notice_days + 14) {
+    if is_stranded_by(state, row.plays, today.day_number() + state.terms.notice_days + 14) {
       is_warned(state, model) or any due in result.warnings_due { due.model == model }
     }
   }
 
-  verdicts = plan.verdicts(state, terms, today)
-  due = due_warnings(verdicts, terms, today)
+  verdicts = plan.verdicts(state, today)
+  due = due_warnings(verdicts, state.terms, today)
   spec planned = verdicts.map(verdict => verdict.planned)
   prove every target: Target {
     if wanted_on(state, target) is not none {
@@ -142,26 +142,24 @@ pub fn plan_view(state: State, terms: Terms, today: time.Date) -> PlanView {
 
   prove every (model, _) in state.models.entries() {
     every target: Target {
-      if is_due_for(state, model, target, terms, today) {
+      if is_due_for(state, model, target, today) {
         any one in due { one.model == model }
       }
     }
   }
 
   prove every (model, row) in state.models.entries() {
-    if is_stranded_by(state, row.plays, today.day_number() + terms.notice_days + 14)
+    if is_stranded_by(state, row.plays, today.day_number() + state.terms.notice_days + 14)
         and not is_warned(state, model) {
-      any verdict in verdicts {
-        is_due_for(state, model, verdict.planned.target, terms, today)
-      }
+      any verdict in verdicts { is_due_for(state, model, verdict.planned.target, today) }
     }
   } by {
-    plan.one_is_held(state, planned, row.plays, today.day_number() + terms.notice_days + 14)
+    plan.one_is_held(state, planned, row.plays, today.day_number() + state.terms.notice_days + 14)
   }
 
   PlanView {
     today,
-    terms,
+    terms: state.terms,
     retirements: verdicts.map(verdict => view(verdict, today)),
     warnings_due: due.map(one => DueView {
       model: one.model,
@@ -191,13 +189,13 @@ data VerdictDetail is Json { verdict: format.Flat<VerdictView>, stranded: List<S
 
 fn show_verdict(_: SignedIn<Text>, request: Request, kind: Kind, name: Name) -> VerdictDetail {
   today = time.date(Clock.now())
-  database.read(request, state => verdict_detail(state, Target { kind, name }, state.terms, today))
+  database.read(request, state => verdict_detail(state, Target { kind, name }, today))
 }
 
-fn verdict_detail(state: State, target: Target, terms: Terms, today: time.Date) -> VerdictDetail {
+fn verdict_detail(state: State, target: Target, today: time.Date) -> VerdictDetail {
   claim succeeds == (wanted_on(state, target) is not none)
   claim if succeeds {
-    result.verdict.value.target() == target and result.verdict.value.is_true_of(state, terms, today)
+    result.verdict.value.target() == target and result.verdict.value.is_true_of(state, today)
   }
 
   claim if succeeds {
@@ -206,7 +204,7 @@ fn verdict_detail(state: State, target: Target, terms: Terms, today: time.Date) 
     }
   }
 
-  verdict = error.found(plan.verdict_for(state, target, terms, today))
+  verdict = error.found(plan.verdict_for(state, target, today))
   earlier = planned_before(state, target)
   stranded = verdict.stranded.map(readiness => StrandedView {
     model: readiness.model,
@@ -214,7 +212,7 @@ fn verdict_detail(state: State, target: Target, terms: Terms, today: time.Date) 
     warned_on: readiness.warned_on,
     notice_ends_on: date_of(readiness.notice_ends),
     low_weeks: readiness.low_weeks,
-    run_broken_by: run_broken_by(state, readiness, terms, today),
+    run_broken_by: run_broken_by(state, readiness, today),
     ready_on: date_of(max(readiness.ready_day(), today.day_number())),
   })
 
@@ -230,8 +228,8 @@ fn together_with(state: State, model: Name, target: Target, earlier: [Target]) -
 }
 
 // Returns the latest week that was busy or is missing, or none if the run is complete.
-fn run_broken_by(state: State, readiness: Readiness, terms: Terms, today: time.Date) -> WeekView? {
-  if readiness.low_weeks == terms.low_weeks { return none }
+fn run_broken_by(state: State, readiness: Readiness, today: time.Date) -> WeekView? {
+  if readiness.low_weeks == state.terms.low_weeks { return none }
   week = week_of(today) - readiness.low_weeks - 1
   WeekView { week: date_of(monday_of(week)), viewers: state.counts.get((readiness.model, week)) }
 }

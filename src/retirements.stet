@@ -103,7 +103,7 @@ fn remove_planned(edit state: State, target: Target, confirmed: Bool, today: tim
 fn complete(engineer: Engineer, request: Request, kind: Kind, name: Name) -> Response {
   target = Target { kind, name }
   database.write(request, engineer.caller, (state, tx) => {
-    plan.complete(edit state, target, state.terms, time.date(tx.now))
+    plan.complete(edit state, target, time.date(tx.now))
     http.json_of(200, view(target, error.found(state.retirements.get(key_of(target)))))
   })
 }

@@ -256,14 +256,14 @@ pub State is saved_state.Stored {
       // Only a cleared retirement is completed.
       proved require every target: Target {
         if after.is_completed(target) and not before.is_completed(target) {
-          is_cleared(before, target, before.terms, today)
+          is_cleared(before, target, today)
         }
       }
 
       // No model loses playback to a retirement without full notice and a full run.
       proved require every (model, row) in before.models.entries() {
         if can_play(before, row.plays) and not can_play(after, row.plays) {
-          is_ready(before, model, before.terms, today)
+          is_ready(before, model, today)
         }
       }
     }

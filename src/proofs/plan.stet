@@ -23,13 +23,12 @@ proof fn judgment_is_true(
   at: Int,
   outlooks: [Outlook],
   state: State,
-  terms: Terms,
   today: time.Date,
 ) {
-  require is_the_plan(plan, state), describe_all(outlooks, state, terms, today)
+  require is_the_plan(plan, state), describe_all(outlooks, state, today)
   require verdict.is_judgment(plan, at, outlooks, today)
 
-  claim is_true_verdict(verdict, state, terms, today)
+  claim is_true_verdict(verdict, state, today)
 
   spec target = plan[at].target
   spec rows = state.models.entries()
@@ -50,11 +49,10 @@ proof fn judgment_is_true(
   }
 
   prove lists_the_stranded(verdict, state)
-  prove every readiness in verdict.stranded { readiness.is_true_of(state, terms, today) }
-  prove verdict.is_cleared(today) == is_cleared(state, target, terms, today)
+  prove every readiness in verdict.stranded { readiness.is_true_of(state, today) }
+  prove verdict.is_cleared(today) == is_cleared(state, target, today)
   prove every day: time.Date {
-    (verdict.earliest_day <= day.day_number())
-      == is_expected_cleared(state, target, terms, today, day)
+    (verdict.earliest_day <= day.day_number()) == is_expected_cleared(state, target, today, day)
   }
 }
 
