@@ -1,5 +1,7 @@
-// The stored data, and the rules that it follows. Rows are kept in memory, and each change is
-// synced to a log on disk before its response is sent.
+// The stored data. Rows are kept in memory, and each change is synced to a log on disk before its
+// response is sent. The rules that every change has to pass are in src/state_rules.stet.
+part state_rules
+
 import settings
 import time
 import server/saved_state { Tx }
@@ -199,183 +201,6 @@ pub fn State.warnings_of(self, model: Name) -> List<Warning> { @warnings.get(mod
 
 pub fn State.has_standing_warning(self, model: Name) -> Bool {
   @warnings_of(model).any(warning => not warning.has_lapsed)
-}
-
-pub State is saved_state.Stored {
-  // This runs after every change, whichever route made it. If a rule is broken, nothing is saved.
-  fn rules(before: State, after: State, edit tx: Tx) {
-    // A new table won't compile until it's listed here.
-    State { models, retirements, counts, warnings, terms } = after
-
-    // No term changes unless the operator set it.
-    if not tx.skips_proof {
-      given = settings.Given<TermSettings>.get()
-      proved require terms.notice_days == before.terms.notice_days
-        or given.notice_days == terms.notice_days
-      proved require terms.low_weeks == before.terms.low_weeks or given.low_weeks == terms.low_weeks
-      proved require terms.low_viewers == before.terms.low_viewers
-        or given.low_viewers == terms.low_viewers
-    }
-
-    by_engineer = tx.role == Team.engineers.role
-    tx.guard_rule(
-      "only engineers change models and retirements",
-      models.all_changes(before.models, (_, _, _) => by_engineer)
-        and retirements.all_changes(before.retirements, (_, _, _) => by_engineer),
-    )
-
-    completed_are_kept =
-      retirements.all_old_rows(before.retirements, row => row.completed_on is none)
-    is_final = tx.keeps_rule("a completed retirement is final", completed_are_kept)
-    proved require is_final
-
-    today = time.date(tx.now)
-    completed_as_planned = retirements.all_changes(before.retirements, (_, was, row) => {
-      row?.completed_on is none
-        or (was is some(planned)
-          and planned.wanted_on <= today
-          and row == Retirement { ..planned, completed_on: today })
-    })
-
-    is_in_time = tx.keeps_rule(
-      "a retirement is completed as planned, once its date has come",
-      completed_as_planned,
-    )
-    proved require is_in_time
-
-    // These are proved for every route, and never run, since judging every model a second time
-    // would hold up other writers.
-    if not tx.skips_proof {
-      // No model loses playback to a retirement before a date that its owners were promised.
-      proved require every (model, row) in before.models.entries() {
-        if can_play(before, row.plays) and was_promised_more(before, model, today) {
-          can_play(after, row.plays)
-        }
-      }
-
-      // Only a cleared retirement is completed.
-      proved require every target: Target {
-        if after.is_completed(target) and not before.is_completed(target) {
-          is_cleared(before, target, today)
-        }
-      }
-
-      // No model loses playback to a retirement without full notice and a full run.
-      proved require every (model, row) in before.models.entries() {
-        if can_play(before, row.plays) and not can_play(after, row.plays) {
-          is_ready(before, model, today)
-        }
-      }
-    }
-
-    tx.guard_rule(
-      "only analysts change counts",
-      counts.all_changes(before.counts, (_, _, _) => tx.role == Team.analysts.role),
-    )
-
-    this_week = week_of(today)
-    counts_are_whole = counts.all_changes(before.counts, ((model, week), _, viewers) => {
-      viewers is none or (models.has(model) and week < this_week)
-    })
-
-    is_whole =
-      tx.keeps_rule("a count is for a listed model and a week that is over", counts_are_whole)
-    proved require is_whole
-
-    // An engineer's change may lapse a warning, but can't give a model any notice.
-    tx.guard_rule(
-      "only support records warnings",
-      warnings.all_changes(before.warnings, (model, _, sent) => {
-        tx.role == Team.support.role
-          or sent == before.warnings_of(model).map(warning => warning.lapsed(today))
-      }),
-    )
-
-    // One that's already stored is let be, since the clock may have been set back.
-    sent_by_today = warnings.all_changes(before.warnings, (model, _, _) => {
-      after.warnings_of(model).all(warning => {
-        warning.sent_on <= today or warning.has_lapsed or before.warnings_of(model).has(warning)
-      })
-    })
-
-    is_sent = tx.keeps_rule("a warning isn't dated in the future", sent_by_today)
-    proved require is_sent
-
-    tx.guard_rule(
-      "a model's warnings are within their limit",
-      warnings.all_new_values(
-        before.warnings,
-        sent => sent.size,
-        size => size <= Limit.warnings.most,
-      ),
-      message: Limit.warnings.message,
-    )
-
-    // Removing a model would clear the retirements that strand it, so it's only for a mistake.
-    tx.guard_rule(
-      "a model with records isn't removed",
-      models.all_changes(
-        before.models,
-        (model, _, row) => row is not none
-          or (counts.count_under(model) == 0 and not warnings.has(model)),
-      ),
-      message: "That model has viewer counts or warnings.",
-    )
-
-    guard_standing_warnings(before, after, edit tx)
-    if not tx.skips_proof {
-      proved require if all_are_rightly_warned(before) { all_are_rightly_warned(after) }
-
-      // A warning of one loss of playback is never notice of the next.
-      proved require every model: Name {
-        if regains_playback(before, after, model) { not is_warned(after, model) }
-      }
-
-      // The day of each lapse is on record.
-      proved require every model: Name { dates_its_lapses(before, after, model, today) }
-    }
-
-    tx.guard_rule(
-      "the models are within their limit",
-      models.size() <= Limit.models.most,
-      message: Limit.models.message,
-    )
-
-    tx.guard_rule(
-      "the retirements are within their limit",
-      retirements.size() <= Limit.retirements.most,
-      message: Limit.retirements.message,
-    )
-  }
-}
-
-// A warning stands only while the plan strands its model, and doesn't lapse without a reason.
-fn guard_standing_warnings(before: State, after: State, edit tx: Tx) {
-  // A withdrawal may spare any model.
-  none_is_withdrawn =
-    after.retirements.all_changes(before.retirements, (_, _, row) => row is not none)
-  targets = after.all_targets()
-  tx.guard_rule(
-    "a standing warning is for a model that the plan strands",
-    after.warnings.all_changes(before.warnings, (model, _, _) => after.may_stand(model, targets))
-      and after.models.all_changes(before.models, (model, _, _) => after.may_stand(model, targets))
-      and (none_is_withdrawn
-        or after.warnings.all().keys().all(model => after.may_stand(model, targets))),
-  )
-
-  tx.guard_rule(
-    "a warning lapses only when its model is spared or regains playback",
-    after.warnings.all_changes(before.warnings, (model, _, _) => {
-      was = before.warnings_of(model)
-      after.warnings_of(model).all(warning => not warning.has_lapsed or was.has(warning))
-        or not after.is_all_taken(model, targets)
-        or (before.has_lost_playback(model) and not after.has_lost_playback(model))
-    }),
-  )
-}
-
-fn State.may_stand(self, model: Name, targets: Targets) -> Bool {
-  not @has_standing_warning(model) or @is_all_taken(model, targets)
 }
 
 // Returns whether the model is listed, and `targets` take all that it plays.
