@@ -1,4 +1,5 @@
-// What the retirements mean for each model, and how a set of changes alters that.
+// What the retirements mean for each model, and how an engineer's change alters that, whether it's
+// a new list, a withdrawal or a set.
 import json { Json }
 import time
 import ./meaning { fate_in, is_affected, is_true_entry }

@@ -8,7 +8,7 @@ import server/config
 import server/http
 import server/saved_state
 import ./access
-import ./changes
+import ./change_set_routes
 import ./counts
 import ./models
 import ./reports
@@ -21,7 +21,7 @@ import ./warnings
 fn add_routes(edit router: http.Router<Text>) {
   models.add_routes(edit router)
   retirements.add_routes(edit router)
-  changes.add_routes(edit router)
+  change_set_routes.add_routes(edit router)
   counts.add_routes(edit router)
   warnings.add_routes(edit router)
   reports.add_routes(edit router)

@@ -1,5 +1,5 @@
-// What verdicts and warnings have to mean, in terms of the stored rows and nothing that the
-// code found. Only claims use this.
+// What verdicts and warnings have to mean, going by the stored rows and nothing that the code
+// found. Only claims use this.
 import time
 import ./calendar { week_of }
 import ./fates { Affected, Fate }

@@ -24,20 +24,20 @@ pub fn finish(port: Int) {
 
 fn save_given_terms() {
   // On a full disk, the store may refuse even a change that changes nothing.
-  if has_given_terms() { return }
+  if given_terms_are_saved() { return }
   database.change(rules.no_caller(), (state, tx) => {
     tx.allow_when_full()
     state.terms = state.terms.updated_by(settings.Given<TermSettings>.get())
   })
 }
 
-fn has_given_terms() -> Bool {
+fn given_terms_are_saved() -> Bool {
   saved = database.state().terms
   saved == saved.updated_by(settings.Given<TermSettings>.get())
 }
 
 // Returns false if the wait is canceled, as when the start fails.
-pub fn wait_for_terms() -> Bool { terms_saved.wait_until(() => has_given_terms()) }
+pub fn wait_for_terms() -> Bool { terms_saved.wait_until(() => given_terms_are_saved()) }
 
 // Makes every request wait, apart from a health check, which doesn't come this way.
 pub data TermsFirst {}

@@ -26,12 +26,13 @@ pub type Viewers = Int where it >= 0
 pub data Retirement { wanted_on: GivenDate, completed_on: time.Date? = none }
 
 // A warning lapses, and no longer counts as notice, if the plan stops stranding its model, or if
-// the model regains playback after losing it.
+// the model regains playback after losing it. Only `has_lapsed` says whether it has. Earlier
+// releases didn't save the day, so a warning that lapsed under one of those has no `lapsed_on`.
 pub data Warning {
   sent_on: GivenDate,
   has_lapsed: Bool = false,
   not_before: GivenDate? = none,  // the first day on which it said that playback may stop
-  lapsed_on: time.Date? = none,   // none too if it lapsed before this was saved
+  lapsed_on: time.Date? = none,   // the day on which it lapsed, if that's known
 }
 
 // One that has already lapsed keeps the day on which it did.

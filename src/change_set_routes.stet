@@ -1,4 +1,5 @@
-// The routes by which a set of changes is tried, and then saved.
+// The routes by which a set of changes is tried, and then saved. What a set does to the records is
+// in src/change_set.stet.
 import json { Json }
 import time
 import server/http { Request, Response, SignedIn }
