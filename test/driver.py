@@ -1,5 +1,6 @@
 # What the scripts share: starting the built server, and calling it over a real socket. The program's
 # path is in PROGRAM, and a free port in PORT.
+import contextlib
 import http.client
 import json
 import os
@@ -25,6 +26,17 @@ def start(**settings):
     raise AssertionError("the server didn't start")
 
 
+@contextlib.contextmanager
+def serving(**settings):
+    """Runs the server until the block ends, and then kills it."""
+    server = start(**settings)
+    try:
+        yield server
+    finally:
+        server.kill()
+        server.wait()
+
+
 def call(team, method, path, body=None, status=200, size=0):
     """Returns the response's JSON body, and prints how long a slow request took. Spaces pad the body to `size`."""
     headers = {"Content-Type": "application/json", "Authorization": f"Bearer test-token-of-{team}"}
@@ -38,3 +50,10 @@ def call(team, method, path, body=None, status=200, size=0):
         print(f"{took:.2f} s, {len(text)} bytes: {method} {path.replace('_', '')}")
     assert response.status == status, (method, path, response.status, text[:300])
     return json.loads(text) if text else None
+
+
+def run_tests(*tests):
+    """Gives each test a data folder of its own, so their order doesn't matter."""
+    for test in tests:
+        SETTINGS["DATA"] = test.__name__
+        test()

@@ -10,20 +10,9 @@ import shutil
 import socket
 import subprocess
 
-from driver import PORT, SETTINGS, call, start
+from driver import PORT, SETTINGS, TEAMS, call, run_tests, serving
 
 TAKE_OVER = {"STET_TAKE_OVER": f"127.0.0.1:{PORT}"}
-
-
-@contextlib.contextmanager
-def serving(**settings):
-    """Runs the server until the block ends, and then kills it."""
-    server = start(**settings)
-    try:
-        yield server
-    finally:
-        server.kill()
-        server.wait()
 
 
 def launch(settings, open_files=None):
@@ -47,6 +36,11 @@ def serves(settings, open_files=None):
     return is_ready
 
 
+def run_to_exit(settings):
+    """Runs a start that's expected to be refused."""
+    return subprocess.run([os.environ["PROGRAM"]], env={**SETTINGS, **settings}, capture_output=True, timeout=60)
+
+
 def port_taken():
     return socket.create_server(("127.0.0.1", PORT))
 
@@ -66,6 +60,20 @@ def warn_oak(days_ago):
     sent_on = today - datetime.timedelta(days=days_ago)
     call("SUPPORT", "POST", "/warnings", {"sent_on": str(sent_on), "models": ["oak"]})
     return sent_on
+
+
+def test_refuses_shared_token():
+    for first, second in itertools.combinations(TEAMS, 2):
+        ended = run_to_exit({f"{second}_TOKENS": SETTINGS[f"{first}_TOKENS"]})
+        assert ended.returncode == 2 and f"{second}_TOKENS".encode() in ended.stderr, ended
+
+
+def test_refused_start_changes_no_term():
+    """The scenes can't try this refusal, which comes from the runtime."""
+    ended = run_to_exit({"NOTICE_DAYS": "1", "STET_CORES": "none"})
+    assert ended.returncode != 0 and b"STET_CORES" in ended.stderr, ended
+    with serving():
+        assert plan()["terms"]["notice_days"] == 90
 
 
 def test_start_that_cant_listen_shortens_no_notice():
@@ -134,10 +142,10 @@ def test_backup_is_restored_whole_or_refused():
     assert not serves({"DATA_THERE": "1"})
 
 
-for test in [
+run_tests(
+    test_refuses_shared_token,
+    test_refused_start_changes_no_term,
     test_start_that_cant_listen_shortens_no_notice,
     test_terms_are_those_of_the_last_start_that_served,
     test_backup_is_restored_whole_or_refused,
-]:
-    SETTINGS["DATA"] = test.__name__
-    test()
+)
