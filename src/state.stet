@@ -162,10 +162,12 @@ pub fn State.unplayed(self, targets: [Target]) -> Targets {
   // One pass serves a set with thousands of entries, and it usually ends early.
   for row in @models.all() {
     if unplayed.formats.is_empty() and unplayed.deliveries.is_empty() { break }
-    for combination in row.value().plays {
-      unplayed.formats.swap_remove(combination.format)
-      unplayed.deliveries.swap_remove(combination.delivery)
-    }
+    row.read(model => {
+      for combination in model.plays {
+        unplayed.formats.swap_remove(combination.format)
+        unplayed.deliveries.swap_remove(combination.delivery)
+      }
+    })
   }
 
   unplayed
