@@ -243,7 +243,7 @@ The first three are the *terms*, and are saved with the data. One that's left ou
 
 A start that never listens changes no term, whatever stopped it. Once it's listening it saves them, and only then prints `ready` and answers requests, so it goes by its terms from its first reply. If it can't save them, it exits without serving. If it dies or the disk fails during that save, they may or may not be kept.
 
-At its limits, the server takes about 2 seconds to work out the plan, and other data within those limits can take it to about 4. A trial or a save takes up to a second more than the plan. Reads go on during a save, but other writes wait for it.
+At its limits, the server takes about 2 seconds to work out the plan, and other data within those limits can take it to about 4. A trial or a save takes up to a second more than the plan. A report or a trial that takes over 30 seconds, as when dozens are asked for at once, gets 504. Reads go on during a save, but other writes wait for it.
 
 ### Backing up and restoring
 What's acknowledged survives a crash, but the server can't protect it from two ways of handling its data folder:

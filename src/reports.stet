@@ -18,8 +18,10 @@ import ./state { database, key_of, State, Viewers }
 import ./terms { Terms }
 
 pub fn add_routes(edit router: http.Router<Text>) {
-  // These look at every model, which takes a second or two at the limits.
-  router.with(http.Options { slow: :cut }, group => {
+  // These look at every model, which takes a second or two at the limits. With a `time_limit`,
+  // the CPU limit is on each stretch that holds up other requests. With `slow` it stays a total,
+  // which stops a request whose read ends just short of it.
+  router.with(http.Options { time_limit: 30s }, group => {
     group.read("GET /plan", show_plan)
     group.read("GET /plan/:kind/:name", show_verdict)
   })
