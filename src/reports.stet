@@ -4,7 +4,7 @@ import error
 import format
 import json { Json }
 import time
-import server/http { Request, SignedIn }
+import server/http { Request, Response, SignedIn }
 import server/verbs { Verbs }
 import ./calendar { date_of, monday_of, week_of }
 import ./due { due_warnings }
@@ -189,9 +189,10 @@ StrandedView is Json { writes_null = true }
 
 data VerdictDetail is Json { verdict: format.Flat<VerdictView>, stranded: List<StrandedView> }
 
-fn show_verdict(_: SignedIn<Text>, request: Request, kind: Kind, name: Name) -> VerdictDetail {
-  today = time.date(Clock.now())
-  database.read(request, state => verdict_detail(state, Target { kind, name }, today))
+// The reply can be 60 MB, so it's encoded inside the read, which shares the core.
+fn show_verdict(_: SignedIn<Text>, request: Request, kind: Kind, name: Name) -> Response {
+  (target, today) = (Target { kind, name }, time.date(Clock.now()))
+  database.read(request, state => http.json_of(200, verdict_detail(state, target, today)))
 }
 
 fn verdict_detail(state: State, target: Target, today: time.Date) -> VerdictDetail {

@@ -18,16 +18,16 @@ def plays(model):
     return [{"format": name("f", n), "delivery": name("d", n)} for n in numbers]
 
 
-def put_models(numbers):
+def put_models(numbers, plays_of=plays):
     def put_model(number):
-        call("ENGINEER", "PUT", f"/models/{MODELS[number]}", {"plays": plays(number)}, 201)
+        call("ENGINEER", "PUT", f"/models/{MODELS[number]}", {"plays": plays_of(number)}, 201)
 
     with ThreadPoolExecutor(8) as pool:
         list(pool.map(put_model, numbers))
 
 
-def plan_retirements():
+def plan_retirements(numbers=range(100)):
     """The formats go first, so each delivery method can strand every model that uses it."""
     for kind, wanted_on in [("format", "2020-01-01"), ("delivery", "2020-01-02")]:
-        for number in range(100):
+        for number in numbers:
             call("ENGINEER", "PUT", f"/retirements/{kind}/{name(kind[0], number)}", {"wanted_on": wanted_on}, 201)

@@ -59,6 +59,15 @@ def test_largest_reports():
         assert len(call("SUPPORT", "GET", "/models?limit=200")["models"]) > 0
 
 
+def test_largest_reply():
+    """One retirement strands every model, together with both retirements of each other combination."""
+    with serving():
+        put_models(range(len(MODELS)), lambda _: plays(36))
+        plan_retirements(range(36, 100))
+        stranded = call("SUPPORT", "GET", f"/plan/{LAST}")["stranded"]
+        assert [len(model["together_with"]) for model in stranded] == [126] * 5000
+
+
 def test_largest_batches_clear_the_plan_and_outlast_a_kill():
     with serving_full_data():
         call("ENGINEER", "POST", f"/retirements/{LAST}/complete", status=409)
@@ -136,6 +145,7 @@ def test_sets_beyond_the_limits():
 
 run_tests(
     test_largest_reports,
+    test_largest_reply,
     test_largest_batches_clear_the_plan_and_outlast_a_kill,
     test_largest_move,
     test_largest_withdrawal,
