@@ -1,5 +1,6 @@
 # What the scripts share: starting the built server, and calling it over a real socket. The program's
 # path is in PROGRAM, and a free port in PORT.
+import collections
 import contextlib
 import http.client
 import json
@@ -11,6 +12,8 @@ import time
 PORT = int(os.environ["PORT"])
 TEAMS = ["ENGINEER", "ANALYST", "SUPPORT"]
 SETTINGS = {**os.environ, **{f"{team}_TOKENS": f"{team.lower()}:test-token-of-{team}" for team in TEAMS}}
+
+Reply = collections.namedtuple("Reply", "status text seconds")
 
 
 def start(**settings):
@@ -37,8 +40,8 @@ def serving(**settings):
         server.wait()
 
 
-def call(team, method, path, body=None, status=200, size=0):
-    """Returns the response's JSON body, and prints how long a slow request took. Spaces pad the body to `size`."""
+def send(team, method, path, body=None, size=0):
+    """Returns the reply, whatever its status is. Spaces pad the body to `size`."""
     headers = {"Content-Type": "application/json", "Authorization": f"Bearer test-token-of-{team}"}
     connection = http.client.HTTPConnection("127.0.0.1", PORT, timeout=60)
     began = time.monotonic()
@@ -46,10 +49,16 @@ def call(team, method, path, body=None, status=200, size=0):
     response = connection.getresponse()
     text = response.read()
     connection.close()
-    if (took := time.monotonic() - began) > 0.1:
-        print(f"{took:.2f} s, {len(text)} bytes: {method} {path.replace('_', '')}")
-    assert response.status == status, (method, path, response.status, text[:300])
-    return json.loads(text) if text else None
+    return Reply(response.status, text, time.monotonic() - began)
+
+
+def call(team, method, path, body=None, status=200, size=0):
+    """Returns the JSON body of a reply that has this status, and prints how long a slow request took."""
+    reply = send(team, method, path, body, size)
+    if reply.seconds > 0.1:
+        print(f"{reply.seconds:.2f} s, {len(reply.text)} bytes: {method} {path.replace('_', '')}")
+    assert reply.status == status, (method, path, reply.status, reply.text[:300])
+    return json.loads(reply.text) if reply.text else None
 
 
 def run_tests(*tests):

@@ -21,4 +21,12 @@ def test_a_report_is_answered_at_every_size():
             assert [one["model"] for one in call("SUPPORT", "GET", f"/plan/{LAST}")["stranded"]] == expected
 
 
-run_tests(test_a_report_is_answered_at_every_size)
+def test_a_report_that_takes_about_250_ms_is_answered_every_time():
+    with serving():
+        put_models(range(2000))
+        plan_retirements()
+        for _ in range(50):
+            assert len(call("SUPPORT", "GET", f"/plan/{LAST}")["stranded"]) == 1280
+
+
+run_tests(test_a_report_is_answered_at_every_size, test_a_report_that_takes_about_250_ms_is_answered_every_time)

@@ -1,7 +1,9 @@
 # The models and retirements that fill the server to its limits, with the longest names.
+import functools
+import shutil
 from concurrent.futures import ThreadPoolExecutor
 
-from driver import call
+from driver import SETTINGS, call, serving
 
 
 def name(prefix, number):
@@ -31,3 +33,18 @@ def plan_retirements(numbers=range(100)):
     for kind, wanted_on in [("format", "2020-01-01"), ("delivery", "2020-01-02")]:
         for number in numbers:
             call("ENGINEER", "PUT", f"/retirements/{kind}/{name(kind[0], number)}", {"wanted_on": wanted_on}, 201)
+
+
+@functools.cache
+def full_data():
+    """Returns a data folder that has all of the models and retirements, and no counts or warnings."""
+    with serving(DATA="full"):
+        put_models(range(len(MODELS)))
+        plan_retirements()
+    return "full"
+
+
+def serving_full_data():
+    """Runs the server on the test's own copy of `full_data`."""
+    shutil.copytree(full_data(), SETTINGS["DATA"])
+    return serving()

@@ -2,29 +2,12 @@
 # Runs the built server at its limits, over a real socket: 5,000 models of 64 combinations each, and
 # 200 retirements, with the longest names.
 import datetime
-import functools
 import os
-import shutil
 
-from driver import SETTINGS, call, run_tests, serving
-from large_data import LAST, MODELS, name, plan_retirements, plays, put_models
+from driver import call, run_tests, serving
+from large_data import LAST, MODELS, name, plan_retirements, plays, put_models, serving_full_data
 
 LOW_WEEKS = int(os.environ.get("LOW_WEEKS", 4))
-
-
-@functools.cache
-def full_data():
-    """Returns a data folder that has all of the models and retirements, and no counts or warnings."""
-    with serving(DATA="full"):
-        put_models(range(len(MODELS)))
-        plan_retirements()
-    return "full"
-
-
-def serving_full_data():
-    """Runs the server on the test's own copy of `full_data`."""
-    shutil.copytree(full_data(), SETTINGS["DATA"])
-    return serving()
 
 
 def days_ago(days):
@@ -53,7 +36,7 @@ def test_largest_reports():
     with serving_full_data():
         plan = call("SUPPORT", "GET", "/plan")
         assert try_and_save({}) == {"plan": plan, "affected": []}
-        assert len(plan["warnings_due"]) == 5000
+        assert len(plan["retirements"]) == 200 and len(plan["warnings_due"]) == 5000
         assert sum(retirement["is_cleared"] for retirement in plan["retirements"]) == 63
         assert len(call("SUPPORT", "GET", f"/plan/{LAST}")["stranded"]) == 3200
         assert len(call("SUPPORT", "GET", "/models?limit=200")["models"]) > 0
