@@ -4,6 +4,7 @@
 import contextlib
 import os
 import pathlib
+import random
 import sys
 import tempfile
 import time
@@ -14,8 +15,8 @@ sys.path.append(str(PROJECT / "test"))
 os.environ.setdefault("PROGRAM", str(PROJECT / "tmp/main"))
 os.environ.setdefault("PORT", "8099")
 
-from driver import run_tests, send, serving
-from large_data import LAST, MODELS, serving_full_data
+from driver import SETTINGS, run_tests, send, serving
+from large_data import LAST, MODELS, name, plan_retirements, plays, put_models, serving_full_data
 
 PLAN = ("GET", "/plan")
 REPORT = ("GET", f"/plan/{LAST}")
@@ -90,6 +91,42 @@ def test_writes_and_health_are_prompt_during_24_plans():
         expect_prompt_answers_until_done(futures)
 
 
+def draw_records(draw):
+    """Either the models' lists differ, or they're all alike and one retirement strands every model."""
+    plays_of, retired = draw.choice([(plays, range(100)), (lambda _: plays(36), range(36, 100))])
+    put_models(range(draw.randint(4000, 5000)), plays_of)
+    plan_retirements(retired)
+
+
+def test_any_crowd_is_answered_as_if_alone():
+    """Draws the records, and how many of which requests are sent. SEED repeats a run's draws."""
+    seed = int(os.environ.get("SEED", random.randrange(1 << 32)))
+    print(f"SEED={seed}")
+    draw = random.Random(seed)
+
+    # None of these looks at the counts that are saved meanwhile, since their week is long past.
+    large_set = {"models": [{"model": MODELS[number], "plays": plays(number + 1)} for number in range(400)]}
+    faulty_set = {"withdraw": [{"kind": "format", "name": "unplanned"}]}
+    kinds = [
+        [PLAN],
+        [REPORT, ("GET", f"/plan/format/{name('f', 50)}"), ("GET", "/plan/format/unplanned")],
+        [TRIAL, ("POST", "/changes/try", large_set), ("POST", "/changes/try", faulty_set)],
+    ]
+    for number in range(4):
+        SETTINGS["DATA"] = f"drawn-{number}"
+        with serving():
+            draw_records(draw)
+        for requests in kinds + [sum(kinds, [])]:
+            with serving():
+                alone = [ask(request) for request in requests]
+                assert alone[0].status == 200 and all(reply.status < 500 for reply in alone)
+                crowd = draw.choices(range(len(requests)), k=draw.randint(20, 48))
+                with asking_at_once([requests[at] for at in crowd]) as futures:
+                    expect_prompt_answers_until_done(futures)
+            for at, future in zip(crowd, futures):
+                expect_as_alone_or_late(future.result(), alone[at])
+
+
 def test_sigterm_lets_running_ones_finish():
     with serving_full_data() as server:
         ask_alone(HEALTH)
@@ -104,6 +141,7 @@ TESTS = [
     test_40_plans_at_once_and_then_one,
     test_24_trials_at_once_and_then_48_reports,
     test_writes_and_health_are_prompt_during_24_plans,
+    test_any_crowd_is_answered_as_if_alone,
     test_sigterm_lets_running_ones_finish,
 ]
 

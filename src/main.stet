@@ -19,6 +19,12 @@ import ./terms { terms_from_settings }
 import ./warnings
 
 fn add_routes(edit router: http.Router<Text>) {
+  // A route that's given a time limit can use all of it. Reaching that limit gets 504, where
+  // reaching the CPU limit would get 500.
+  claim before http.Router.with(_, options, _) {
+    if options.time_limit is some(time_limit) { options.cpu is some(cpu) and cpu > time_limit }
+  }
+
   models.add_routes(edit router)
   retirements.add_routes(edit router)
   change_set_routes.add_routes(edit router)
