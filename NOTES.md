@@ -28,6 +28,10 @@ There are none.
 12. Each team changes only its own records.
 13. No term changes unless someone sets it. A start that never listens changes none, and one that
     serves goes by its terms from its first reply, and keeps them.
+14. A valid request for the plan, a retirement's report or a trial never gets 500 because the server
+    is busy. Within the limits that README.md gives, it gets the answer that it would get alone, or
+    504 once it has taken 30 seconds.
+15. Writes and the health check are answered promptly while reports are being worked out.
 
 ## Other rules
 - Retirements that are wanted on the same day go in this order: delivery methods, then formats, each

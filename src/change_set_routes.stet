@@ -7,16 +7,14 @@ import server/verbs { Verbs }
 import ./access { Engineer }
 import ./change_set { apply, ChangeSet }
 import ./fates { Affected }
-import ./reports { plan_view, PlanView }
+import ./reports { long_read, plan_view, PlanView }
 import ./state { database, State }
 
 const max_body = 4 << 20
 
 // Both work out the whole plan, which takes a few seconds at the limits.
 pub fn add_routes(edit router: http.Router<Text>) {
-  // `cpu` is for reading the body, which doesn't share the core. The `time_limit` keeps it from
-  // being a limit on the whole request.
-  trying = http.Options { max_body, cpu: 2s, time_limit: 30s }
+  trying = http.Options { ..long_read, max_body }
   router.with(trying, group => group.read("POST /changes/try", try_out))
 
   // A change gets only 1 s unless `cpu` is more. Reads go on while it runs, but other writes wait.

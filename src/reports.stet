@@ -17,11 +17,13 @@ import ./schedule { Verdict }
 import ./state { database, key_of, State, Viewers }
 import ./terms { Terms }
 
+// For a read that looks at every model, which takes a few seconds at the limits. The `time_limit`
+// makes `cpu` a limit on each turn on the core, and not a total. But a busy server can be late in
+// ending a turn, so `cpu` is also out of reach. It doesn't make the turns any longer.
+pub const long_read = http.Options { time_limit: 30s, cpu: 60s }
+
 pub fn add_routes(edit router: http.Router<Text>) {
-  // These look at every model, which takes a second or two at the limits. With a `time_limit`,
-  // the CPU limit is on each stretch that holds up other requests. With `slow` it stays a total,
-  // which stops a request whose read ends just short of it.
-  router.with(http.Options { time_limit: 30s }, group => {
+  router.with(long_read, group => {
     group.read("GET /plan", show_plan)
     group.read("GET /plan/:kind/:name", show_verdict)
   })
