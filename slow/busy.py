@@ -127,6 +127,21 @@ def test_any_crowd_is_answered_as_if_alone():
                 expect_as_alone_or_late(future.result(), alone[at])
 
 
+def test_one_that_the_server_has_no_room_for_is_refused():
+    """These are the limits that README.md gives: too many at once, and too little memory."""
+    with serving_full_data():
+        alone = ask_alone(REPORT)
+    for count, settings, refusals in [(200, {}, []), (300, {}, [503]), (100, {"STET_MEMORY": "512M"}, [503, 507])]:
+        with serving(**settings):
+            with asking_at_once([REPORT] * count) as futures:
+                replies = [future.result() for future in futures]
+            accepted = [reply for reply in replies if reply.status not in refusals]
+            assert accepted and (len(accepted) < count) == bool(refusals), (count, settings, len(accepted))
+            for reply in accepted:
+                expect_as_alone_or_late(reply, alone)
+            assert ask_alone(REPORT).text == alone.text
+
+
 def test_sigterm_lets_running_ones_finish():
     with serving_full_data() as server:
         ask_alone(HEALTH)
@@ -142,6 +157,7 @@ TESTS = [
     test_24_trials_at_once_and_then_48_reports,
     test_writes_and_health_are_prompt_during_24_plans,
     test_any_crowd_is_answered_as_if_alone,
+    test_one_that_the_server_has_no_room_for_is_refused,
     test_sigterm_lets_running_ones_finish,
 ]
 
