@@ -134,7 +134,7 @@ The compiler checks that a trial can't save anything. These rules are checked on
 - Only a list, a withdrawal or a set lapses a warning. An engineer is asked to confirm one only when a notice is at stake, and is told for how many models.
 - A trial answers as a confirmed save does, though it can't foresee a full or failing disk, or a server that's too busy.
 - Sign-in works, and so do requests that arrive at the same time. A batch, a move or a set is saved whole or not at all, and what's acknowledged survives crashes and disk faults.
-- A busy server gives a report or a trial the answer that it would get alone, or one of the refusals under "When it's busy", and SIGTERM lets a running one finish. It saves a count and answers the health check within a second during dozens of reports. All that's proved of this is that a route which is given a time limit has a longer limit on its CPU time.
+- A busy server gives a report or a trial the answer that it would get alone, or one of the refusals under "When it's busy", and SIGTERM lets a running one finish. It saves a count and answers the health check within a second during dozens of reports. All that's proved of this is that any route options which set a time limit also set a longer limit on CPU time.
 - The notice period, the length of a run and the limit on viewers are read from the settings, hold from the first reply and outlast a restart. A start that never listens changes none, which is tried with a taken port and each low limit on open files.
 - A backup that's made as described below can be restored, and is refused if it's cut short.
 
@@ -248,7 +248,7 @@ At its limits, the server takes about 2 seconds to work out the plan, and other 
 
 ### When it's busy
 A request for the plan, a retirement's report or a trial gets the answer that it would get alone, or 504 once it has taken 30 seconds, counted from when its body has arrived. At the limits, four cores work out about 24 plans in that time. Being busy never makes it a 500 or a 429, and writes and the health check are still answered meanwhile. That promise has these limits, and a request that's refused for one of them can be sent again later:
-- **Too many are waiting.** With more than about 200 at once, some may get 503 without waiting.
+- **Too many are waiting.** With more than about 200 at once, some may get 503.
 - **Memory is short.** A request may then get 503, or 507 `over_memory`. At the limits, 24 plans at once use about 2 GB if they can have it, and get by with 1 GB. Dozens of trials with the largest bodies need more than 2 GB. The server goes by the memory of its machine or container, or by a setting such as `STET_MEMORY=4G`.
 - **It's being stopped.** After SIGTERM, one that's running has up to about 8 seconds to finish, and is then cut off with 503.
 
